@@ -1,0 +1,44 @@
+// The stored data, and the rules that it follows. Each change is synced to disk before its response
+// is sent.
+import server/saved_state { Tx }
+import server/store
+import ./symbols { Name, Security, Symbol }
+
+pub const desk_role = 1
+
+// What the symbol list says about a name.
+pub data Listing { security: Security, common_word: Bool }
+
+pub type State { pub symbols: store.Table<Text, Listing> = store.Table() }
+pub State is store.Tables
+
+pub const database = saved_state.Database<State>.new()
+
+// Adds the symbol, or replaces the one that has its name.
+pub fn State.put_symbol(edit self, symbol: Symbol) {
+  @symbols.put(symbol.name, Listing { security: symbol.security, common_word: symbol.common_word })
+}
+
+// Returns the symbols in the order of their names.
+pub fn State.symbol_list(self) -> List<Symbol> {
+  var list = List<Symbol>()
+  for row in @symbols.all() {
+    name = Name.of(row.key()) else panic("only a symbol's name is used as a key")
+    Listing { security, common_word } = row.value()
+    list.push(Symbol { name, security, common_word })
+  }
+
+  list
+}
+
+pub State is saved_state.Stored {
+  keeps_members = true
+
+  // This runs after every change, whichever route made it. If a rule is broken, nothing is saved.
+  fn rules(before: State, after: State, edit tx: Tx) {
+    State { symbols } = after  // A new table won't compile until it's listed here.
+
+    by_desk = symbols.all_changes(before.symbols, (_, _, _) => tx.role >= desk_role)
+    tx.guard_rule("only the desk changes the symbol list", by_desk)
+  }
+}
