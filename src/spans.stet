@@ -1,0 +1,96 @@
+// Decides which of the symbol names in a headline become tags. Offsets count Unicode code points,
+// and a span's end is exclusive.
+import unicode
+
+// A place where a symbol's name occurs. `symbol` is its position in the symbol list.
+pub data Mention { start: Size, end: Size, symbol: Size, common_word: Bool } where start < end
+
+// Accents that are written as separate marks, soft hyphens and joiners are part of their word.
+pub fn is_word_char(c: Char) -> Bool {
+  c is '_' | '\u{ad}' | '\u{200c}' | '\u{200d}'
+    or unicode.is_letter(c)
+    or unicode.category(c) is :decimal_number | :nonspacing_mark | :spacing_mark | :enclosing_mark
+}
+
+// Whether the offset falls between two characters of one word. Any other offset is a word boundary,
+// so a name such as "Yahoo!" can end in punctuation.
+pub spec fn splits_word(headline: [Char], at: Int) -> Bool {
+  0 < at < headline.size and is_word_char(headline[at - 1]) and is_word_char(headline[at])
+}
+
+pub spec fn has_cashtag(headline: [Char], start: Int) -> Bool {
+  0 < start <= headline.size and headline[start - 1] == '$'
+}
+
+pub spec fn may_be_tagged(headline: [Char], mention: Mention) -> Bool {
+  mention.end <= headline.size
+    and not splits_word(headline, mention.start)
+    and not splits_word(headline, mention.end)
+    and (not mention.common_word or has_cashtag(headline, mention.start))
+}
+
+// Whether `tag` overlaps `other`, and is longer, or is as long and starts no later.
+spec fn prevails(tag: Mention, other: Mention) -> Bool {
+  (length, other_length) = (tag.end - tag.start, other.end - other.start)
+  tag.start < other.end
+    and other.start < tag.end
+    and (length > other_length or (length == other_length and tag.start <= other.start))
+}
+
+fn is_boundary(headline: [Char], at: Size) -> Bool {
+  require at <= headline.size
+
+  at == 0
+    or at == headline.size
+    or not is_word_char(headline[at - 1])
+    or not is_word_char(headline[at])
+}
+
+fn is_candidate(headline: [Char], mention: Mention) -> Bool {
+  require mention.end <= headline.size
+  claim result == may_be_tagged(headline, mention)
+
+  if mention.common_word and (mention.start == 0 or headline[mention.start - 1] != '$') {
+    return false
+  }
+
+  is_boundary(headline, mention.start) and is_boundary(headline, mention.end)
+}
+
+// Returns the mentions that become tags, from left to right.
+pub fn choose(headline: [Char], mentions: [Mention]) -> List<Mention> {
+  require every mention in mentions { mention.end <= headline.size }
+  claim every tag in result { mentions.has(tag) and may_be_tagged(headline, tag) }
+  claim every j in 0..result.size {
+    every i in 0..j { result[i].end <= result[j].start }
+  }
+
+  // A candidate is tagged, or else it lost to a tag.
+  claim every mention in mentions {
+    if may_be_tagged(headline, mention) {
+      any tag in result { prevails(tag, mention) }
+    }
+  }
+
+  // Those that can't be tagged go first, so that they never hide a shorter name.
+  var candidates = mentions.filter(mention => is_candidate(headline, mention))
+  candidates.sort_by(mention => (mention.start - mention.end, mention.start))
+
+  var tags = List<Mention>()
+  for done, candidate in candidates {
+    invariant every tag in tags { candidates[..done].has(tag) }
+    invariant every j in 0..tags.size {
+      every i in 0..j { tags[i].end <= tags[j].start }
+    }
+
+    invariant every earlier in candidates[..done] {
+      any tag in tags { prevails(tag, earlier) }
+    }
+
+    next = tags.partition_point(tag => tag.end <= candidate.start)
+    if next == tags.size or candidate.end <= tags[next].start { tags.insert(next, candidate) }
+    prove prevails(tags[next], candidate)
+  }
+
+  tags
+}
