@@ -1,0 +1,96 @@
+// Tags a headline with the securities that it mentions.
+import json { Json }
+import extra/multi_search
+import ./spans { Mention }
+import ./symbols { Security, Symbol }
+
+// Offsets count Unicode code points, and `end` is exclusive. A cashtag sign is outside its tag.
+pub data Tag { start: Size, end: Size, security: Security }
+pub Tag is Json
+
+pub data Headline { text: Text, tags: List<Tag> }
+
+// A symbol list, compiled for searching.
+pub type Tagger { pub readonly symbols: List<Symbol>, searcher: multi_search.Searcher }
+
+pub fn Tagger.new(take symbols: List<Symbol>) -> Tagger {
+  claim result.symbols == old symbols
+
+  // The kind :longest would prefer the leftmost name to a longer one that starts later, and would
+  // let a name that ends inside a word hide a shorter one. So this asks for every occurrence.
+  names = symbols.map(symbol => symbol.name.bytes)
+  searcher = multi_search.compile(names, :overlapping, ignore_case: false)
+    else panic("no name is empty, and the list's limits keep its tables under 4 GB")
+  Tagger { symbols, searcher }
+}
+
+// Whether the tag covers this symbol's name, after a cashtag sign if it needs one.
+spec fn is_tag_for(headline: [Char], tag: Tag, symbol: Symbol) -> Bool {
+  tag.start < tag.end <= headline.size
+    and headline[tag.start..tag.end] == symbol.name.char_list()
+    and tag.security == symbol.security
+    and (not symbol.common_word or spans.has_cashtag(headline, tag.start))
+}
+
+pub fn Tagger.tag(self, text: Str) -> Headline {
+  spec chars = text.char_list()
+  claim result.text == text
+  claim every tag in result.tags { tag.start < tag.end <= chars.size }
+  claim every tag in result.tags {
+    not spans.splits_word(chars, tag.start) and not spans.splits_word(chars, tag.end)
+  }
+
+  claim every tag in result.tags {
+    any symbol in @symbols { is_tag_for(chars, tag, symbol) }
+  }
+
+  claim every j in 0..result.tags.size {
+    every i in 0..j { result.tags[i].end <= result.tags[j].start }
+  }
+
+  headline = text.char_list()
+  var tags = List<Tag>()
+  for Mention { start, end, symbol, .. } in spans.choose(headline, @mentions(text)) {
+    // The search for overlapping names isn't proved, so its answers are checked.
+    if headline[start..end] != @symbols[symbol].name.char_list() {
+      panic("the search found another name")
+    }
+
+    tags.push(Tag { start, end, security: @symbols[symbol].security })
+  }
+
+  Headline { text, tags }
+}
+
+// Returns every occurrence of every name, found in one pass.
+fn Tagger.mentions(self, text: Str) -> List<Mention> {
+  claim every mention in result {
+    mention.symbol < @symbols.size and mention.common_word == @symbols[mention.symbol].common_word
+  }
+
+  offsets = char_offsets(text)
+  var mentions = List<Mention>()
+  @searcher.each_end(text.bytes, (end, index) => {
+    symbol = @symbols[index]
+    mentions.push(Mention {
+      start: offsets[end - symbol.name.size],
+      end: offsets[end],
+      symbol: index,
+      common_word: symbol.common_word,
+    })
+  })
+
+  mentions
+}
+
+// Returns the code point that each byte belongs to, and then the number of code points.
+fn char_offsets(text: Str) -> List<Size> {
+  var offsets = List<Size>(), count: Size = 0
+  for c in text.chars {
+    offsets.grow_by(c.utf8_size(), count)
+    count += 1
+  }
+
+  offsets.push(count)
+  offsets
+}

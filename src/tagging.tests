@@ -1,0 +1,100 @@
+import ./symbols { Name }
+
+fn listed(name: Name, security: Security, common_word: Bool = false) -> Symbol {
+  Symbol { name, security, common_word }
+}
+
+fn desk_list() -> List<Symbol> {
+  [
+    listed("ALL", "ALL", common_word: true),
+    listed("Allstate", "ALL"),
+    listed("Apple", "AAPL"),
+    listed("Apple Hospitality", "APLE"),
+    listed("Bank of America", "BAC"),
+    listed("America Movil SAB", "AMX"),
+    listed("Nestlé", "NESN"),
+    listed("Yahoo!", "YHOO"),
+  ]
+}
+
+fn tags_in(text: Str) -> Text {
+  Tagger(desk_list()).tag(text).tags.map(tag => "{tag.security} {tag.start}-{tag.end}").join(", ")
+}
+
+expect tags_in("Apple's day: Apple Hospitality and Yahoo! rise")
+  == "AAPL 0-5, APLE 13-30, YHOO 35-41"
+
+expect tags_in("Apple Hospitalityx") == "AAPL 0-5"
+expect tags_in("Bank of America Movil SAB") == "AMX 8-25"
+expect tags_in("ALL eyes on $ALL as Allstate reports") == "ALL 13-16, ALL 20-28"
+expect tags_in("$Apple, $ALLY, Applebee, PineApple, apple") == "AAPL 1-6"
+expect tags_in("🚀 Nestlé — Apple") == "NESN 2-8, AAPL 11-16"
+expect tags_in("") == ""
+expect Tagger([]).tag("Apple").tags.is_empty()
+
+test "length is counted in characters, and not in bytes" {
+  tagger = Tagger([listed("éé a", "BYTES"), listed("a bcd", "CHARS")])
+  expect tagger.tag("éé a bcd").tags == [Tag { start: 3, end: 8, security: "CHARS" }]
+}
+
+// The model follows the spec's words, and calls nothing of the code's. It has so few characters
+// that generated names often occur, nest and overlap.
+table Glyph | char: Char | is_letter: Bool {
+  a         | 'a'        | true
+  accent    | 'é'        | true
+  space     | ' '        | false
+  dollar    | '$'        | false
+  rocket    | '🚀'       | false
+}
+
+fn spelled(glyphs: [Glyph]) -> Text { glyphs.map(glyph => "{glyph.char}").join("") }
+
+fn model_tags(list: [Symbol], line: [Glyph]) -> List<Tag> {
+  var tags = List<Tag>()
+  for length in reverse 1..line.size + 1 {
+    for start in 0..=line.size - length {
+      end = start + length
+      symbol =
+        list.first_where(each_one => each_one.name == spelled(line[start..end])) else continue
+      if start > 0 and line[start - 1].is_letter and line[start].is_letter { continue }
+      if end < line.size and line[end - 1].is_letter and line[end].is_letter { continue }
+      if symbol.common_word and line[..start].last() != :dollar { continue }
+      if tags.any(tag => tag.start < end and start < tag.end) { continue }
+      tags.push(Tag { start, end, security: symbol.security })
+    }
+  }
+
+  tags.sorted_by(tag => tag.start)
+}
+
+type Line = List<Glyph> where 1 <= it.size <= 24
+
+// Each name is a piece of the line.
+test "tags are the model's" (line: Line, picks: List<(u8, u8, Bool)>) {
+  var list = List<Symbol>()
+  for (from, length, common_word) in picks {
+    name = spelled(line[Int(from) % line.size..].first_items(1 + Int(length) % 6))
+    if list.any(symbol => symbol.name == name) { continue }
+    list.push(listed(name, "S{list.size}", common_word))
+  }
+
+  text = spelled(line)
+  expect Tagger(list).tag(text) == Headline { text, tags: model_tags(list, line) }
+}
+
+// The searcher builds other tables for more than 64 names.
+test "tags are the model's for a long list" (line: Line) {
+  var list = List<Symbol>()
+  for a in Glyph.all {
+    for b in Glyph.all {
+      list.push(listed(spelled([a, b]), "S{list.size}", list.size % 4 == 0))
+      for c in Glyph.all {
+        if c != a {
+          list.push(listed(spelled([a, b, c]), "S{list.size}", list.size % 4 == 0))
+        }
+      }
+    }
+  }
+
+  expect Tagger(list).tag(spelled(line)).tags == model_tags(list, line)
+}
