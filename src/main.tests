@@ -17,6 +17,8 @@ fn symbol(name: Str, security: Str, common_word: Bool = false) -> Text {
   json.object().put("name", name).put("security", security).put("common_word", common_word).finish()
 }
 
+fn list_of(symbols: [Text]) -> Text { "\{\"symbols\":[{symbols.join(",")}]}" }
+
 test "a symbol replaces the one that has its name, and survives a crash" {
   with_server(() => {
     desk = log_in("desk")
@@ -27,5 +29,41 @@ test "a symbol replaces the one that has its name, and survives a crash" {
     start([])
     expect desk.get("/symbols").json_at("symbols") == "[{symbol("ALL", "ALL", common_word: true)}]"
     expect anonymous().get("/symbols").status() == 401
+  })
+}
+
+test "the desk replaces the whole list, or removes one symbol" {
+  with_server(() => {
+    desk = log_in("desk")
+    (apple, berkshire) = (symbol("Apple", "AAPL"), symbol("BRK/B", "BRK.B"))
+    expect desk.post("/symbols", symbol("Enron", "ENE")).status() == 200
+    expect desk.put("/symbols", list_of([berkshire, apple])).status() == 204
+    expect desk.get("/symbols").body == list_of([apple, berkshire])
+
+    expect desk.delete("/symbols/BRK%2FB").status() == 204
+    expect desk.delete("/symbols/BRK%2FB").status() == 404
+    expect desk.get("/symbols").body == list_of([apple])
+  })
+}
+
+test "a list with a bad or repeated symbol changes nothing" {
+  with_server(() => {
+    desk = log_in("desk")
+    expect desk.post("/symbols", symbol("Apple", "AAPL")).status() == 200
+    for bad in [
+      symbol("", "X"),
+      symbol("CAT ", "X"),
+      symbol("a\nb", "X"),
+      symbol("..", "X"),
+      symbol("x".repeat(101), "X"),
+      symbol("CAT", ""),
+      symbol("CAT", "X".repeat(33)),
+      symbol("IBM", "X"),
+      `{"name":"ALL","security":"ALL"}`,
+    ] {
+      expect desk.put("/symbols", list_of([symbol("IBM", "IBM"), bad])).status() == 400
+    }
+
+    expect desk.get("/symbols").body == list_of([symbol("Apple", "AAPL")])
   })
 }

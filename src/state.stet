@@ -2,7 +2,7 @@
 // is sent.
 import server/saved_state { Tx }
 import server/store
-import ./symbols { Name, Security, Symbol }
+import ./symbols { Name, Security, Symbol, max_name_bytes, max_symbols }
 
 pub const desk_role = 1
 
@@ -31,6 +31,10 @@ pub fn State.symbol_list(self) -> List<Symbol> {
   list
 }
 
+fn State.has_other_symbols_than(self, before: State) -> Bool {
+  not @symbols.all_changes(before.symbols, (_, _, _) => false)
+}
+
 pub State is saved_state.Stored {
   keeps_members = true
 
@@ -38,7 +42,14 @@ pub State is saved_state.Stored {
   fn rules(before: State, after: State, edit tx: Tx) {
     State { symbols } = after  // A new table won't compile until it's listed here.
 
-    by_desk = symbols.all_changes(before.symbols, (_, _, _) => tx.role >= desk_role)
-    tx.guard_rule("only the desk changes the symbol list", by_desk)
+    if after.has_other_symbols_than(before) {
+      tx.guard_rule("only the desk changes the symbol list", tx.role >= desk_role)
+      tx.guard_rule(
+        "the symbol list is small enough to search",
+        symbols.size() <= max_symbols
+          and symbols.all().keys().sum(name => name.size) <= max_name_bytes,
+        message: "The list may have 50,000 symbols, whose names have 500,000 bytes in all.",
+      )
+    }
   }
 }

@@ -20,3 +20,21 @@ test "only the desk changes the symbol list" {
   expect is_allowed(before, role, state => add_symbol(edit state, "IBM")) == (role == desk_role)
   expect is_allowed(before, role, state => state.symbols.remove("Apple")) == (role == desk_role)
 }
+
+test "the list has at most 50,000 symbols" {
+  var full = State {}
+  for i in 1..50_000 { add_symbol(edit full, "{i}") }
+  expect is_allowed(full, desk_role, state => add_symbol(edit state, "A"))
+  add_symbol(edit full, "A")
+  expect not is_allowed(full, desk_role, state => add_symbol(edit state, "B"))
+}
+
+test "the names have at most 500,000 bytes in all" {
+  var full = State {}
+  for i in 0..5_000 {
+    add_symbol(edit full, i.zero_pad(if i == 0 { 99 } else { 100 }))
+  }
+
+  expect is_allowed(full, desk_role, state => add_symbol(edit state, "A"))
+  expect not is_allowed(full, desk_role, state => add_symbol(edit state, "AB"))
+}

@@ -73,7 +73,8 @@ type Line = List<Glyph> where 1 <= it.size <= 24
 test "tags are the model's" (line: Line, picks: List<(u8, u8, Bool)>) {
   var list = List<Symbol>()
   for (from, length, common_word) in picks {
-    name = spelled(line[Int(from) % line.size..].first_items(1 + Int(length) % 6))
+    name =
+      Name.of(spelled(line[Int(from) % line.size..].first_items(1 + Int(length) % 6))) else continue
     if list.any(symbol => symbol.name == name) { continue }
     list.push(listed(name, "S{list.size}", common_word))
   }
@@ -87,14 +88,13 @@ test "tags are the model's for a long list" (line: Line) {
   var list = List<Symbol>()
   for a in Glyph.all {
     for b in Glyph.all {
-      list.push(listed(spelled([a, b]), "S{list.size}", list.size % 4 == 0))
-      for c in Glyph.all {
-        if c != a {
-          list.push(listed(spelled([a, b, c]), "S{list.size}", list.size % 4 == 0))
-        }
+      for text in Glyph.all.map(c => spelled([a, b, c])) + [spelled([a, b])] {
+        name = Name.of(text) else continue
+        list.push(listed(name, "S{list.size}", common_word: list.size % 4 == 0))
       }
     }
   }
 
+  expect list.size > 64
   expect Tagger(list).tag(spelled(line)).tags == model_tags(list, line)
 }
