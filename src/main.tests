@@ -1,6 +1,6 @@
 // These tests run the real server on a simulated network, disk and clock.
 import json
-import server/scenarios { TestClient, anonymous, as_user, kill, start }
+import server/scenarios { TestClient, anonymous, as_user, kill, start, wait }
 
 with scenarios
 
@@ -11,6 +11,17 @@ fn with_server(scene: fn()) {
 fn log_in(name: Str) -> TestClient {
   as_user(name)
     .with_login(anonymous().post("/login", "name={name}&password={name}+password", :form))
+}
+
+fn add_analyst(desk: TestClient, name: Str) -> TestClient {
+  login = json.object().put("name", name).put("password", "{name} password").finish()
+  expect desk.post("/people", login).status() == 201
+  log_in(name)
+}
+
+fn add_feed(desk: TestClient, name: Str) -> TestClient {
+  key = desk.post("/feed-keys", json.object().put("label", name).finish()).text_at("key")
+  as_user(name).with_header("authorization", "Bearer {key}")
 }
 
 fn symbol(name: Str, security: Str, common_word: Bool = false) -> Text {
@@ -65,5 +76,47 @@ test "a list with a bad or repeated symbol changes nothing" {
     }
 
     expect desk.get("/symbols").body == list_of([symbol("Apple", "AAPL")])
+  })
+}
+
+test "an analyst reads until the desk removes them, and changes only their password" {
+  with_server(() => {
+    desk = log_in("desk")
+    first_login = add_analyst(desk, "ann")
+    changed =
+      first_login.post("/password", `{"old_password":"ann password","password":"ann's own secret"}`)
+    (ann, id) = (as_user("ann").with_login(changed), changed.text_at("id"))
+    expect first_login.get("/symbols").status() == 401
+    expect ann.get("/symbols").status() == 200
+
+    for call in [
+      ann.post("/symbols", symbol("IBM", "IBM")),
+      ann.put("/symbols", list_of([])),
+      ann.delete("/symbols/IBM"),
+      ann.get("/people"),
+      ann.post("/people", `{"name":"bo","password":"bo password"}`),
+      ann.delete("/people/{id}"),
+      ann.get("/feed-keys"),
+      ann.post("/feed-keys", `{"label":"mine"}`),
+      ann.delete("/feed-keys/1"),
+    ] {
+      expect call.status() == 403
+    }
+
+    expect desk.get("/people").int_at("people.size") == 2
+    expect desk.delete("/people/{id}").status() == 204
+    expect ann.get("/symbols").status() == 401
+  })
+}
+
+test "a feed's key reads nothing, and an old session needs the password to make one" {
+  with_server(() => {
+    desk = log_in("desk")
+    expect add_feed(desk, "wire").get("/symbols").status() == 401
+
+    wait(11m, jumps: 2)
+    expect desk.post("/feed-keys", `{"label":"late"}`).status() == 403
+    expect desk.post("/feed-keys", `{"label":"late","password":"desk password"}`).status() == 201
+    expect desk.get("/feed-keys").int_at("keys.size") == 2
   })
 }
