@@ -9,13 +9,16 @@ import server/config
 import server/http
 import server/members
 import server/saved_state
+import server/saved_state_disk
 import ./accounts
+import ./batches
 import ./state { database, desk_role }
 import ./symbol_list
 
 fn add_routes(edit router: http.Router<Text>) {
   accounts.add_routes(edit router)
   symbol_list.add_routes(edit router)
+  batches.add_routes(edit router)
   router.health("/healthz", () => true)
 }
 
@@ -34,7 +37,7 @@ fn main() {
 
   // Sessions are cookies, because a browser can't send a token with a page's event stream.
   options = saved_state.Options { members: members.Options { token_transport: :cookie } }
-  with saved_state.Store = database.open(options) {
+  with saved_state.Store = saved_state_disk.open(database, options) {
     members.add_admin_from_env("DESK_NAME", "DESK_PASSWORD", database, role: desk_role)
     cores.each(config.core_count(port), _ => {
       http.serve(

@@ -1,6 +1,8 @@
 // These tests run the real server on a simulated network, disk and clock.
 import json
-import server/scenarios { TestClient, anonymous, as_user, kill, start, wait }
+import multipart
+import tasks
+import server/scenarios { Reply, TestClient, anonymous, as_user, kill, start, wait }
 
 with scenarios
 
@@ -29,6 +31,24 @@ fn symbol(name: Str, security: Str, common_word: Bool = false) -> Text {
 }
 
 fn list_of(symbols: [Text]) -> Text { "\{\"symbols\":[{symbols.join(",")}]}" }
+
+fn upload(feed: TestClient, headlines: Str, source: Str = "wire") -> Reply {
+  form = multipart.encode([
+    :field("source", source),
+    :field("time", "2027-01-07T09:30:00-05:00"),
+    :file("file", "batch.txt", "text/plain", headlines),
+  ])
+  feed.with_header("content-type", form.content_type).call_with_bytes("POST", "/batches", form.body)
+}
+
+// Uploads one headline, and returns the securities that it was stored with.
+fn securities_in(desk: TestClient, feed: TestClient, headline: Str) -> List<Text> {
+  stored = desk.get("/batches/{upload(feed, headline).text_at("id")}")
+  List.filled_by(
+    stored.int_at("headlines.0.tags.size"),
+    i => stored.text_at("headlines.0.tags.{i}.security"),
+  )
+}
 
 test "a symbol replaces the one that has its name, and survives a crash" {
   with_server(() => {
@@ -118,5 +138,108 @@ test "a feed's key reads nothing, and an old session needs the password to make 
     expect desk.post("/feed-keys", `{"label":"late"}`).status() == 403
     expect desk.post("/feed-keys", `{"label":"late","password":"desk password"}`).status() == 201
     expect desk.get("/feed-keys").int_at("keys.size") == 2
+  })
+}
+
+test "an upload is tagged and stored, and keeps its tags when the list changes" {
+  with_server(() => {
+    desk = log_in("desk")
+    (ann, feed) = (add_analyst(desk, "ann"), add_feed(desk, "wire"))
+    list = list_of([symbol("Nestlé", "NESN"), symbol("ALL", "ALL", common_word: true)])
+    expect desk.put("/symbols", list).status() == 204
+    created = upload(feed, "Nestlé and $ALL rise\n\nALL quiet\n")
+    expect created.status() == 201 and created.int_at("headline_count") == 2
+    expect created.text_at("source") == "wire"
+      and created.text_at("time") == "2027-01-07T14:30:00.000Z"
+
+    expect desk.put("/symbols", list_of([])).status() == 204
+    stored = ann.get("/batches/{created.text_at("id")}")
+    expect stored.json_at("batch") == created.body
+    expect stored.json_at("headlines")
+      == `[{"line":1,"text":"Nestlé and $ALL rise","tags":[`
+        + `{"start":0,"end":6,"security":"NESN"},{"start":12,"end":15,"security":"ALL"}]},`
+        + `{"line":3,"text":"ALL quiet","tags":[]}]`
+    expect ann.get("/batches/unknown").status() == 404
+  })
+}
+
+test "batches are listed newest first, and both lists come in pages" {
+  with_server(() => {
+    desk = log_in("desk")
+    feed = add_feed(desk, "wire")
+    (older, newer) = (upload(feed, "a\nb\nc").text_at("id"), upload(feed, "d").text_at("id"))
+
+    first = desk.get("/batches?limit=1")
+    second = desk.get("/batches?limit=1&from={first.text_at("next")}")
+    expect first.text_at("batches.0.id") == newer and second.text_at("batches.0.id") == older
+    expect second.json_at("next") == "null"
+
+    rest = desk.get("/batches/{older}?from={desk.get("/batches/{older}?limit=2").text_at("next")}")
+    expect rest.json_at("headlines") == `[{"line":3,"text":"c","tags":[]}]`
+  })
+}
+
+test "only a live key uploads, only people read, and a bad upload stores nothing" {
+  with_server(() => {
+    desk = log_in("desk")
+    feed = add_feed(desk, "wire")
+    id = upload(feed, "IBM up").text_at("id")
+    expect upload(feed, "fine\n" + "x".repeat(1_001)).status() == 400
+    for client in [anonymous(), feed] {
+      expect client.get("/batches").status() == 401 and client.get("/batches/{id}").status() == 401
+    }
+
+    expect desk.delete("/feed-keys/{desk.get("/feed-keys").text_at("keys.0.id")}").status() == 204
+    for client in [anonymous(), desk, add_analyst(desk, "ann"), feed] {
+      expect upload(client, "IBM down").status() == 401
+    }
+
+    expect desk.get("/batches").int_at("batches.size") == 1
+  })
+}
+
+test "each change to the list applies to the next upload" {
+  with_server(() => {
+    desk = log_in("desk")
+    feed = add_feed(desk, "wire")
+    expect securities_in(desk, feed, "CAT up").is_empty()
+    expect desk.post("/symbols", symbol("CAT", "CAT")).status() == 200
+    expect securities_in(desk, feed, "CAT up") == ["CAT"]
+    expect desk.post("/symbols", symbol("CAT", "CAT", common_word: true)).status() == 200
+    expect securities_in(desk, feed, "CAT up").is_empty()
+    expect desk.put("/symbols", list_of([symbol("CAT", "CAT.N")])).status() == 204
+    expect securities_in(desk, feed, "CAT up") == ["CAT.N"]
+    expect desk.delete("/symbols/CAT").status() == 204
+    expect securities_in(desk, feed, "CAT up").is_empty()
+  })
+}
+
+// This runs many times, with a crash, a power loss, a full disk or a failed sync at each step.
+test "whatever fails, an acknowledged batch is kept whole, and a retry doesn't store it twice" {
+  set_time_limit(5m)
+  with_server(() => {
+    desk = log_in("desk")
+    feed = add_feed(desk, "wire")
+    feeds = List.filled_by(2, i => feed.with_header("idempotency-key", "batch-{i}"))
+    replies = simulate(() => tasks.map_index(2, i => upload(feeds[i], "one\ntwo", "source {i}")))
+
+    stored = desk.get("/batches")
+    for i, reply in replies {
+      if reply.end is :status(201) { expect stored.contains(reply.text_at("id")) }
+
+      // The library doesn't keep its response to a multipart form, so it can't send that again.
+      retry = upload(feeds[i], "one\ntwo", "source {i}")
+      if stored.contains("source {i}") {
+        expect retry.status() == 409 and retry.text_at("error") == "already_done"
+      } else {
+        expect retry.status() == 201
+      }
+    }
+
+    batches = desk.get("/batches")
+    expect batches.int_at("batches.size") == 2
+    for i in 0..2 {
+      expect desk.get("/batches/{batches.text_at("batches.{i}.id")}").int_at("headlines.size") == 2
+    }
   })
 }

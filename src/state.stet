@@ -3,13 +3,26 @@
 import server/saved_state { Tx }
 import server/store
 import ./symbols { Name, Security, Symbol, max_name_bytes, max_symbols }
+import ./tagging { Headline }
 
 pub const desk_role = 1
 
 // What the symbol list says about a name.
 pub data Listing { security: Security, common_word: Bool }
 
-pub type State { pub symbols: store.Table<Text, Listing> = store.Table() }
+// `time` is the feed's, and `received_at` is the server's.
+pub data Batch { source: Text, time: Moment, received_at: Moment, headline_count: Int }
+
+// A batch's id and a line of its file. Later batches have greater ids.
+pub type HeadlineKey = (Text, Int)
+
+// The batches keep growing, so they're on disk.
+pub type State {
+  pub symbols: store.Table<Text, Listing> = store.Table(),
+  pub batches: store.Table<Text, Batch, store.OnDisk> = store.Table(),
+  pub headlines: store.Table<HeadlineKey, Headline, store.OnDisk> = store.Table(),
+}
+
 pub State is store.Tables
 
 pub const database = saved_state.Database<State>.new()
@@ -40,7 +53,8 @@ pub State is saved_state.Stored {
 
   // This runs after every change, whichever route made it. If a rule is broken, nothing is saved.
   fn rules(before: State, after: State, edit tx: Tx) {
-    State { symbols } = after  // A new table won't compile until it's listed here.
+    // A new table won't compile until it's listed here.
+    State { symbols, batches, headlines } = after
 
     if after.has_other_symbols_than(before) {
       tx.guard_rule("only the desk changes the symbol list", tx.role >= desk_role)
@@ -51,5 +65,19 @@ pub State is saved_state.Stored {
         message: "The list may have 50,000 symbols, whose names have 500,000 bytes in all.",
       )
     }
+
+    only_added = batches.all_old_rows(before.batches, _ => false)
+      and headlines.all_old_rows(before.headlines, _ => false)
+    tx.guard_rule("a stored batch never changes", only_added)
+
+    is_whole = batches.all_changes(
+      before.batches,
+      (id, _, batch) => batch?.headline_count == headlines.count_under(id),
+    )
+      and headlines.all_changes(
+        before.headlines,
+        ((id, _), _, _) => batches.has(id) and not before.batches.has(id),
+      )
+    tx.guard_rule("a batch is stored whole, in one change", is_whole)
   }
 }

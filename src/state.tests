@@ -38,3 +38,38 @@ test "the names have at most 500,000 bytes in all" {
   expect is_allowed(full, desk_role, state => add_symbol(edit state, "A"))
   expect not is_allowed(full, desk_role, state => add_symbol(edit state, "AB"))
 }
+
+fn add_batch(edit state: State, id: Str, headline_count: Int, lines: [Int]) {
+  now = Moment.epoch()
+  state.batches.put(id, Batch { source: "wire", time: now, received_at: now, headline_count })
+  for line in lines {
+    state.headlines.put((id, line), Headline { text: "IBM up", tags: [] })
+  }
+}
+
+test "a stored batch never changes" {
+  var before = State {}
+  add_batch(edit before, "a", 1, [1])
+  expect not is_allowed(
+    before,
+    0,
+    state => _ = state.batches.update("a", batch => batch.source = "x"),
+  )
+  expect not is_allowed(
+    before,
+    0,
+    state => _ = state.headlines.update(("a", 1), row => row.text = "x"),
+  )
+  expect not is_allowed(before, 0, state => state.headlines.remove(("a", 1)))
+  expect not is_allowed(before, 0, state => state.batches.remove("a"))
+}
+
+test "a batch is stored whole, in one change" {
+  var before = State {}
+  add_batch(edit before, "a", 1, [1])
+  headline = Headline { text: "late", tags: [] }
+  expect is_allowed(before, 0, state => add_batch(edit state, "b", 2, [1, 3]))
+  expect not is_allowed(before, 0, state => add_batch(edit state, "b", 2, [1]))
+  expect not is_allowed(before, 0, state => state.headlines.put(("a", 2), headline))
+  expect not is_allowed(before, 0, state => state.headlines.put(("b", 1), headline))
+}

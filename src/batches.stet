@@ -1,0 +1,94 @@
+// The routes by which feeds upload batches, and the desk's people read them.
+import error
+import json { Json }
+import multipart
+import server/http { Created, Reply, Request, Response, SignedIn }
+import server/verbs { Verbs }
+import ./state { Batch, database }
+import ./tagging { Tag, Tagger }
+import ./upload
+
+// Only a feed's key is accepted. The memory is for compiling the largest symbol list.
+const uploads = http.Options {
+  caller_kinds: ["team_key"],
+  max_body: 2_000_000,
+  memory: 1 << 30,
+  cpu: 10s,
+}
+
+pub fn add_routes(edit router: http.Router<Text>) {
+  router.with(uploads, group => group.write("POST /batches", create))
+  router.read("GET /batches", list)
+  router.read("GET /batches/:id", show)
+}
+
+data Summary is Json {
+  id: Text,
+  source: Text,
+  time: Moment,
+  received_at: Moment,
+  headline_count: Int,
+}
+
+fn summary(id: Str, batch: Batch) -> Summary {
+  Batch { source, time, received_at, headline_count } = batch
+  Summary { id, source, time, received_at, headline_count }
+}
+
+fn create(feed: SignedIn<Text>, request: Request, form: multipart.Form) -> Response {
+  sent = upload.read(form)
+
+  // Other writers wait for a change, so the tagging comes before it.
+  symbols = database.read(request, state => state.symbol_list())
+  headlines = request.compute(() => {
+    tagger = Tagger(symbols)
+    sent.lines.map(line => (line.number, tagger.tag(line.text)))
+  })
+
+  database.write(request, feed, (state, tx) => {
+    id = tx.new_id()
+    batch = Batch {
+      source: sent.source,
+      time: sent.time,
+      received_at: tx.now,
+      headline_count: headlines.size,
+    }
+
+    state.batches.insert(id, batch)
+    for (line, headline) in headlines { state.headlines.insert((id, line), headline) }
+    Created(summary(id, batch)).respond()
+  })
+}
+
+type PageSize = Int where 1 <= it <= 1_000
+data Wanted is http.Query { from: Text = "", limit: PageSize = 100 }
+
+data Batches { batches: List<Summary>, next: Text? }
+Batches is Json { writes_null = true }
+
+fn list(_: SignedIn<Text>, request: Request, wanted: Wanted) -> Batches {
+  database.read(request, state => {
+    page = state.batches.all()
+      .reversed()
+      .page(wanted.from, wanted.limit, (id, batch) => summary(id, batch))
+    Batches { batches: page.items, next: page.next }
+  })
+}
+
+data TaggedLine is Json { line: Int, text: Text, tags: List<Tag> }
+
+data Contents { batch: Summary, headlines: List<TaggedLine>, next: Text? }
+Contents is Json { writes_null = true }
+
+fn show(_: SignedIn<Text>, request: Request, id: Str, wanted: Wanted) -> Contents {
+  database.read(request, state => {
+    batch = error.found(state.batches.get(id))
+    page = state.headlines.all()
+      .under(id)
+      .page(wanted.from, wanted.limit, ((_, line), headline) => {
+        TaggedLine { line, text: headline.text, tags: headline.tags }
+      })
+
+    Contents { batch: summary(id, batch), headlines: page.items, next: page.next }
+  })
+}
