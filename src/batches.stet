@@ -5,7 +5,8 @@ import multipart
 import server/http { Created, Reply, Request, Response, SignedIn }
 import server/verbs { Verbs }
 import ./state { Batch, database }
-import ./tagging { Tag, Tagger }
+import ./tagger_cache
+import ./tagging { Tag }
 import ./upload
 
 // Only a feed's key is accepted. The memory is for compiling the largest symbol list.
@@ -39,11 +40,8 @@ fn create(feed: SignedIn<Text>, request: Request, form: multipart.Form) -> Respo
   sent = upload.read(form)
 
   // Other writers wait for a change, so the tagging comes before it.
-  symbols = database.read(request, state => state.symbol_list())
-  headlines = request.compute(() => {
-    tagger = Tagger(symbols)
-    sent.lines.map(line => (line.number, tagger.tag(line.text)))
-  })
+  tagger = tagger_cache.current(request)
+  headlines = request.compute(() => sent.lines.map(line => (line.number, tagger.tag(line.text))))
 
   database.write(request, feed, (state, tx) => {
     id = tx.new_id()

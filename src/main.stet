@@ -14,6 +14,7 @@ import ./accounts
 import ./batches
 import ./state { database, desk_role }
 import ./symbol_list
+import ./tagger_cache { Taggers }
 
 fn add_routes(edit router: http.Router<Text>) {
   accounts.add_routes(edit router)
@@ -37,7 +38,8 @@ fn main() {
 
   // Sessions are cookies, because a browser can't send a token with a page's event stream.
   options = saved_state.Options { members: members.Options { token_transport: :cookie } }
-  with saved_state.Store = saved_state_disk.open(database, options) {
+  with saved_state.Store = saved_state_disk.open(database, options),
+      Taggers = tagger_cache.Cache() {
     members.add_admin_from_env("DESK_NAME", "DESK_PASSWORD", database, role: desk_role)
     cores.each(config.core_count(port), _ => {
       http.serve(

@@ -243,3 +243,27 @@ test "whatever fails, an acknowledged batch is kept whole, and a retry doesn't s
     }
   })
 }
+
+// With `only: []` there are no faults, and just the order of the server's tasks changes.
+test "uploads that race with a change to the list don't leave the old list in use" {
+  with_server(() => {
+    desk = log_in("desk")
+    feed = add_feed(desk, "wire")
+    expect desk.post("/symbols", symbol("CAT", "OLD")).status() == 200
+    simulate(only: [], () => {
+      _ = tasks.map_index(3, i => {
+        if i == 0 {
+          expect desk.post("/symbols", symbol("CAT", "NEW")).status() == 200
+          expect securities_in(desk, feed, "CAT") == ["NEW"]
+        } else {
+          expect securities_in(desk, feed, "CAT CAT").join(" ") is "OLD OLD" | "NEW NEW"
+        }
+      })
+    })
+
+    expect securities_in(desk, feed, "CAT") == ["NEW"]
+    kill()
+    start([])
+    expect securities_in(desk, feed, "CAT") == ["NEW"]
+  })
+}

@@ -19,6 +19,7 @@ pub type HeadlineKey = (Text, Int)
 // The batches keep growing, so they're on disk.
 pub type State {
   pub symbols: store.Table<Text, Listing> = store.Table(),
+  pub readonly symbols_version: Int = 0,  // rises with each change to `symbols`
   pub batches: store.Table<Text, Batch, store.OnDisk> = store.Table(),
   pub headlines: store.Table<HeadlineKey, Headline, store.OnDisk> = store.Table(),
 }
@@ -51,10 +52,14 @@ fn State.has_other_symbols_than(self, before: State) -> Bool {
 pub State is saved_state.Stored {
   keeps_members = true
 
+  fn add_to_change(before: State, edit after: State, edit _tx: Tx) {
+    if after.has_other_symbols_than(before) { after.symbols_version += 1 }
+  }
+
   // This runs after every change, whichever route made it. If a rule is broken, nothing is saved.
   fn rules(before: State, after: State, edit tx: Tx) {
     // A new table won't compile until it's listed here.
-    State { symbols, batches, headlines } = after
+    State { symbols, symbols_version: _, batches, headlines } = after
 
     if after.has_other_symbols_than(before) {
       tx.guard_rule("only the desk changes the symbol list", tx.role >= desk_role)

@@ -1,0 +1,41 @@
+// Keeps the compiled symbol list between uploads, since a large one takes tenths of a second and
+// hundreds of megabytes to compile.
+import error
+import server/http { Request }
+import server/slots
+import ./state { database }
+import ./tagging { Tagger }
+
+pub type Cache { version: Int = 0, tagger: Frozen<Tagger>? = none }
+
+pub fn Cache.new() -> Cache { Cache {} }
+
+fn Cache.at_least(self, version: Int) -> Frozen<Tagger>? {
+  if @version >= version { @tagger } else { none }
+}
+
+fn Cache.keep(edit self, version: Int, take tagger: Frozen<Tagger>) {
+  @version = version
+  @tagger = tagger
+}
+
+pub locked port Taggers = Cache { at_least, keep }
+
+// Returns a tagger for the symbol list, with every change that was saved before this call.
+pub fn current(request: Request) -> Frozen<Tagger> {
+  if Taggers.at_least(database.state().symbols_version) is some(tagger) { return tagger }
+
+  // One upload compiles the list, and the others wait for it.
+  slots.run_when_free("compile symbols", () => 1, 20s, () => refresh(request))
+    else fail error.unavailable("the symbol list is being compiled")
+}
+
+fn refresh(request: Request) -> Frozen<Tagger> {
+  saved = database.state()
+  version = saved.symbols_version
+  if Taggers.at_least(version) is some(tagger) { return tagger }
+
+  tagger = request.compute(() => Frozen.of(Tagger(saved.symbol_list())))
+  Taggers.keep(version, tagger)
+  tagger
+}
