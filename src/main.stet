@@ -12,6 +12,7 @@ import server/saved_state
 import server/saved_state_disk
 import ./accounts
 import ./batches
+import ./desk_page
 import ./state { database, desk_role }
 import ./symbol_list
 import ./tagger_cache { Taggers }
@@ -20,6 +21,7 @@ fn add_routes(edit router: http.Router<Text>) {
   accounts.add_routes(edit router)
   symbol_list.add_routes(edit router)
   batches.add_routes(edit router)
+  desk_page.add_routes(edit router)
   router.health("/healthz", () => true)
 }
 

@@ -267,3 +267,50 @@ test "uploads that race with a change to the list don't leave the old list in us
     expect securities_in(desk, feed, "CAT") == ["NEW"]
   })
 }
+
+// Returns what stands between the first `start` and the next `end`.
+fn between(text: Str, start: Str, end: Str) -> Text {
+  rest = text.cut_text(start).1 else panic("the page doesn't have that")
+  rest.cut_text(end).0
+}
+
+test "the page shows headlines only while someone is signed in" {
+  with_server(() => {
+    desk = log_in("desk")
+    feed = add_feed(desk, "wire")
+    _ = add_analyst(desk, "ann")
+    expect desk.post("/symbols", symbol("Apple", "AAPL")).status() == 200
+    expect upload(feed, "Apple sues Apple", source: "<i>wire").status() == 201
+    expect not feed.get("/").contains("sues")
+
+    var browser = anonymous().with_cookies()
+    expect browser.get("/").contains("Sign in") and not browser.get("/").contains("sues")
+    wrong = browser.post("/sign-in", "name=ann&password=a+guess")
+    expect wrong.status() == 401 and wrong.contains("That name or password is wrong.")
+
+    shown = browser.post("/sign-in", "name=ann&password=ann+password").body
+    expect shown.contains(`2027-01-07 14:30:00</td><td>&lt;i&gt;wire</td>`)
+    expect shown.contains(`</mark> sues <mark title="AAPL">Apple</mark>`)
+    expect between(shown, `class="securities">`, "<") == "AAPL"
+
+    expect browser.post("/sign-out", "").contains("Sign in")
+    expect not browser.get("/").contains("sues")
+  })
+}
+
+test "the page has the newest 200 headlines, and a link to the older ones" {
+  with_server(() => {
+    desk = log_in("desk")
+    expect upload(add_feed(desk, "wire"), List.filled_by(201, i => "story {i}").join("\n")).status()
+      == 201
+
+    newest = desk.get("/").body
+    expect newest.count("story") == 200 and between(newest, `class="headline">`, "<") == "story 200"
+    expect not between(newest, `id="older"`, ">").contains("hidden")
+
+    older = desk.get(between(newest, `id="older" href="`, `"`)).body
+    expect older.count("story") == 1 and between(older, `class="headline">`, "<") == "story 0"
+    expect between(older, `id="older"`, ">").contains("hidden")
+    expect desk.get("/?before=nonsense").status() == 400
+  })
+}

@@ -1,0 +1,46 @@
+// A stored headline as a row of the desk's page.
+import markup
+import time
+import ./state { HeadlineKey, State }
+import ./tagging { Headline }
+
+// A headline's key as text, which is its row's id and its place in a link.
+pub fn position(key: HeadlineKey) -> Text { "{key.0}-{key.1}" }
+
+pub fn parse_position(text: Str) -> HeadlineKey? {
+  (batch_id, line) = text.cut('-')
+  if batch_id.size != 32 { return none }
+  (batch_id, try (try line).to_int())
+}
+
+pub fn render(state: State, key: HeadlineKey, headline: Headline) -> Html {
+  batch = state.batches.get(key.0) else panic("a headline is stored with its batch")
+  securities = Set.of(headline.tags.map(tag => tag.security)).keys().join(" ")
+  """
+    <tr id="{position(key)}"><td class="time">{clock_text(batch.time)}</td><td>{batch.source}</td>
+    <td class="headline">{marked(headline)}</td><td class="securities">{securities}</td></tr>
+    """
+}
+
+// Returns a time such as "2027-01-07 14:30:00", in UTC.
+fn clock_text(moment: Moment) -> Text { time.format(moment).first_bytes(19).replace("T", " ") }
+
+// Returns the headline's text, with each tag highlighted.
+fn marked(headline: Headline) -> Html {
+  chars = headline.text.char_list()
+  var html: Html = "", done: Size = 0
+  for tag in headline.tags {
+    (plain, name) = (text_of(chars[done..tag.start]), text_of(chars[tag.start..tag.end]))
+    html.add("{plain}<mark title=\"{tag.security}\">{name}</mark>")
+    done = tag.end
+  }
+
+  html.add("{text_of(chars[done..])}")
+  html
+}
+
+fn text_of(chars: [Char]) -> Text {
+  var text = ""
+  for c in chars { text.push_char(c) }
+  text
+}
