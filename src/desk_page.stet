@@ -60,19 +60,19 @@ fn show(visitor: IfSignedIn<Text>, request: Request, wanted: Wanted) -> Response
 
 fn headlines(state: State, before: Str?) -> Html {
   var walk = state.headlines.all()
-  if before is some(position) {
-    walk =
-      walk.before(error.check_field("before", rows.parse_position(position), "isn't a position"))
-  }
+  if before is some(position) { walk = walk.before(rows.read_position(position)) }
 
   found = walk.reversed().limit(rows_per_page + 1).to_list()
   shown = found.first_items(rows_per_page)
   oldest = shown.last().map(((key, _)) => rows.position(key)) else ""
+
+  // Only the page of the newest headlines follows the feeds.
+  live: Html = if before is none { `<script type="module" src="/live.js"></script>` } else { "" }
   layout("""
-    <header><h1><a href="/">Headlines</a></h1>
+    <header><h1><a href="/">Headlines</a></h1><span id="connection" role="status"></span>
     <form method="post" action="/sign-out"><button>Sign out</button></form></header>
     <table><thead><tr><th>Time (UTC)</th><th>Source</th><th>Headline</th><th>Securities</th></tr></thead>
     <tbody id="rows">{shown.map(((key, headline)) => rows.render(state, key, headline))}</tbody></table>
-    <a id="older" href="/?before={oldest}" hidden={found.size <= rows_per_page}>Older headlines</a>
+    <a id="older" href="/?before={oldest}" hidden={found.size <= rows_per_page}>Older headlines</a>{live}
     """)
 }

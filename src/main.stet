@@ -13,6 +13,7 @@ import server/saved_state_disk
 import ./accounts
 import ./batches
 import ./desk_page
+import ./live
 import ./state { database, desk_role }
 import ./symbol_list
 import ./tagger_cache { Taggers }
@@ -22,6 +23,7 @@ fn add_routes(edit router: http.Router<Text>) {
   symbol_list.add_routes(edit router)
   batches.add_routes(edit router)
   desk_page.add_routes(edit router)
+  live.add_routes(edit router)
   router.health("/healthz", () => true)
 }
 

@@ -2,7 +2,7 @@
 import json
 import multipart
 import tasks
-import server/scenarios { Reply, TestClient, anonymous, as_user, kill, start, wait }
+import server/scenarios { OpenStream, Reply, TestClient, anonymous, as_user, kill, start, wait }
 
 with scenarios
 
@@ -312,5 +312,66 @@ test "the page has the newest 200 headlines, and a link to the older ones" {
     expect older.count("story") == 1 and between(older, `class="headline">`, "<") == "story 0"
     expect between(older, `id="older"`, ">").contains("hidden")
     expect desk.get("/?before=nonsense").status() == 400
+  })
+}
+
+// Returns the headlines that arrive in the next second, as HTML.
+fn arriving(stream: OpenStream) -> List<Text> {
+  stream.read_for(1s).map(event => between(event.body, `class="headline">`, "</td>"))
+}
+
+test "an open page gets what came after its newest row, and resumes after a crash" {
+  with_server(() => {
+    desk = log_in("desk")
+    (ann, feed) = (add_analyst(desk, "ann"), add_feed(desk, "wire"))
+    expect desk.post("/symbols", symbol("IBM", "IBM")).status() == 200
+    _ = upload(feed, "on the page")
+    shown = ann.get("/")
+    expect shown.contains("/live.js") and ann.get("/live.js").contains("EventSource")
+    events = "/events?after={between(shown.body, `<tr id="`, `"`)}"
+
+    _ = upload(feed, "while connecting")
+    stream = ann.stream(events)
+    expect arriving(stream) == ["while connecting"]
+    _ = upload(feed, "IBM up\nunread")
+    last_read = stream.next(1s)
+    expect last_read.contains(`<mark title="IBM">IBM</mark> up`)
+      and last_read.header("event") == "headline"
+    stream.abort()
+
+    kill()
+    start([])
+    _ = upload(feed, "after the crash")
+    resumed = ann.with_header("last-event-id", last_read.header("id")).stream(events)
+    expect arriving(resumed) == ["unread", "after the crash"]
+  })
+}
+
+test "feeds that upload together reach every page once, in the order that they were stored" {
+  set_time_limit(5m)
+  with_server(() => {
+    desk = log_in("desk")
+    feeds = [add_feed(desk, "one"), add_feed(desk, "two")]
+    streams = [desk.stream("/events?after="), add_analyst(desk, "ann").stream("/events?after=")]
+    stories = List.filled_by(2, feed => List.filled_by(60, line => "story {feed}.{line}"))
+    ids = simulate(
+      only: [],
+      () => tasks.map_index(2, i => upload(feeds[i], stories[i].join("\n")).text_at("id")),
+    )
+
+    in_order = if ids[0] < ids[1] { stories[0] + stories[1] } else { stories[1] + stories[0] }
+    for stream in streams { expect arriving(stream) == in_order }
+  })
+}
+
+test "a removed analyst's open page gets nothing more" {
+  with_server(() => {
+    desk = log_in("desk")
+    feed = add_feed(desk, "wire")
+    stream = add_analyst(desk, "ann").stream("/events")
+    expect desk.delete("/people/{desk.get("/people").text_at("people.1.id")}").status() == 204
+    _ = upload(feed, "news")
+    expect stream.next(1s).end is :truncated
+    for outsider in [anonymous(), feed] { expect outsider.get("/events").status() == 401 }
   })
 }

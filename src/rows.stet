@@ -1,4 +1,5 @@
 // A stored headline as a row of the desk's page.
+import error
 import markup
 import time
 import ./state { HeadlineKey, State }
@@ -7,10 +8,10 @@ import ./tagging { Headline }
 // A headline's key as text, which is its row's id and its place in a link.
 pub fn position(key: HeadlineKey) -> Text { "{key.0}-{key.1}" }
 
-pub fn parse_position(text: Str) -> HeadlineKey? {
-  (batch_id, line) = text.cut('-')
-  if batch_id.size != 32 { return none }
-  (batch_id, try (try line).to_int())
+pub fn read_position(text: Str) -> HeadlineKey {
+  (batch_id, digits) = text.cut('-')
+  if batch_id.size == 32 and digits?.to_int() is some(line) { return (batch_id, line) }
+  fail error.bad_request("that isn't a headline's position", code: "bad_position")
 }
 
 pub fn render(state: State, key: HeadlineKey, headline: Headline) -> Html {

@@ -26,8 +26,8 @@ test "highlighting changes none of the text" (pieces: List<Text>) {
 
 test "a position reads back" (line: Int) {
   key: HeadlineKey = ("0123456789abcdef".repeat(2), line)
-  expect parse_position(position(key)) == key
+  expect read_position(position(key)) == key
 }
 
-expect parse_position("7-1") is none
-expect parse_position("0".repeat(32)) is none
+expect read_position("7-1") fails error.Error { status: 400, .. }
+expect read_position("0".repeat(32)) fails error.Error { status: 400, .. }
