@@ -2,6 +2,8 @@
 import json
 import multipart
 import tasks
+import server/access_test { Customer }
+import server/request_search
 import server/scenarios { OpenStream, Reply, TestClient, anonymous, as_user, kill, start, wait }
 
 with scenarios
@@ -22,8 +24,8 @@ fn add_analyst(desk: TestClient, name: Str) -> TestClient {
 }
 
 fn add_feed(desk: TestClient, name: Str) -> TestClient {
-  key = desk.post("/feed-keys", json.object().put("label", name).finish()).text_at("key")
-  as_user(name).with_header("authorization", "Bearer {key}")
+  key = desk.post("/feed-keys", json.object().put("label", name).finish())
+  as_user(name).with_login(key, token_at: "key")
 }
 
 fn symbol(name: Str, security: Str, common_word: Bool = false) -> Text {
@@ -37,7 +39,10 @@ fn upload(feed: TestClient, headlines: Str, source: Str = "wire") -> Reply {
     :field("source", source),
     :field("time", "2027-01-07T09:30:00-05:00"),
     :file("file", "batch.txt", "text/plain", headlines),
-  ])
+  ]) catch _ {
+    panic("these parts make a form")
+  }
+
   feed.with_header("content-type", form.content_type).call_with_bytes("POST", "/batches", form.body)
 }
 
@@ -374,4 +379,33 @@ test "a removed analyst's open page gets nothing more" {
     expect stream.next(1s).end is :truncated
     for outsider in [anonymous(), feed] { expect outsider.get("/events").status() == 401 }
   })
+}
+
+// The next two tests find each route by themselves, including any that's added later. There's one
+// desk, so its people share everything.
+fn set_up_desk(name: Str) -> Customer {
+  desk = log_in("desk")
+  (analyst, feed) = (add_analyst(desk, name), add_feed(desk, "{name}-feed"))
+  expect desk.post("/symbols", symbol(name, "X")).status() == 200
+  position = "{upload(feed, "{name} up").text_at("id")}-1"
+  expect analyst.get("/?before={position}").status() == 200
+
+  passwords = json.object().put("old_password", "{name}2 password").put("password", "a new secret")
+  expect add_analyst(desk, "{name}2").post("/password", passwords.finish()).status() == 200
+  Customer {
+    people: [desk, analyst, feed],
+    refused: [
+      (analyst, "POST PUT DELETE /* except /login /logout /sign-in /sign-out /password"),
+      (feed, "/* except /batches /login /sign-in /live.js /healthz /"),
+    ],
+  }
+}
+
+test "each route refuses guests, and the roles that may not use it" {
+  set_time_limit(5m)
+  access_test.run(with_server, set_up_desk, [:shared("/*")])
+}
+
+test "no sequence of requests breaks a rule or gets a 500" (seed: request_search.Seed) {
+  request_search.run(with_server, seed, set_up_desk)
 }
