@@ -14,7 +14,7 @@ const uploads = http.Options {
   caller_kinds: ["team_key"],
   max_body: 2_000_000,
   memory: 1 << 30,
-  cpu: 10s,
+  cpu: 30s,
 }
 
 pub fn add_routes(edit router: http.Router<Text>) {

@@ -6,14 +6,18 @@ It runs in an empty folder, with the program's path in PROGRAM, and a free port 
 import http.cookiejar
 import json
 import os
+import random
+import string
 import subprocess
+import time
 import urllib.request
+from concurrent.futures import ThreadPoolExecutor
 
 URL = os.environ["URL"]
 DESK = {"name": "desk", "password": "a long password"}
-browser = urllib.request.build_opener(
-    urllib.request.ProxyHandler({}), urllib.request.HTTPCookieProcessor(http.cookiejar.CookieJar())
-)
+direct = urllib.request.ProxyHandler({})
+desk = urllib.request.build_opener(direct, urllib.request.HTTPCookieProcessor(http.cookiejar.CookieJar()))
+feed = urllib.request.build_opener(direct)
 
 
 def start():
@@ -24,24 +28,104 @@ def start():
     return server
 
 
+def send(client, method, path, data=None, headers={}):
+    began = time.monotonic()
+    reply = client.open(urllib.request.Request(URL + path, data, headers, method=method), timeout=60)
+    if (seconds := time.monotonic() - began) > 0.05:
+        print(f"{seconds:5.2f} s  {method} {path[:60]}")
+    return reply
+
+
 def call(method, path, body=None):
     """Calls a JSON route as the desk."""
     data = None if body is None else json.dumps(body, ensure_ascii=False).encode()
-    headers = {"content-type": "application/json"}
-    reply = browser.open(urllib.request.Request(URL + path, data, headers, method=method), timeout=60)
-    return json.loads(reply.read() or "null")
+    return json.loads(send(desk, method, path, data, {"content-type": "application/json"}).read() or "null")
+
+
+def upload(key, headlines):
+    """Uploads a batch, and returns its id."""
+    parts = [
+        ('name="source"', "wire"),
+        ('name="time"', "2027-01-07T09:30:00Z"),
+        ('name="file"; filename="batch.txt"', "\n".join(headlines)),
+    ]
+    form = "".join(f"--==\r\ncontent-disposition: form-data; {head}\r\n\r\n{body}\r\n" for head, body in parts)
+    headers = {"authorization": f"Bearer {key}", "content-type": 'multipart/form-data; boundary="=="'}
+    return json.load(send(feed, "POST", "/batches", f"{form}--==--\r\n".encode(), headers))["id"]
+
+
+def stored(batch_id):
+    """Returns all of a batch's headlines."""
+    headlines, cursor = [], ""
+    while cursor is not None:
+        page = call("GET", f"/batches/{batch_id}?limit=1000&from={cursor}")
+        headlines += page["headlines"]
+        cursor = page["next"]
+    return headlines
+
+
+def set_symbols(securities):
+    symbols = [{"name": name, "security": security, "common_word": False} for name, security in securities.items()]
+    call("PUT", "/symbols", {"symbols": symbols})
+
+
+def count_events(stream, wanted):
+    with stream:
+        while wanted:
+            line = stream.readline()
+            assert line, "the stream ended early"
+            wanted -= line.startswith(b"id:")
+
+
+def longest_list_and_batch(key):
+    """Four feeds at once each send 10,000 headlines, against 50,000 names of 500,000 bytes."""
+    rng = random.Random(1)
+    names = ["".join(rng.choices(string.ascii_letters + string.digits, k=10)) for _ in range(49_000)]
+
+    # Each byte value that a name has makes the search tables wider.
+    letters = [c for c in map(chr, range(0xC0, 0x800)) if c.isalpha()]
+    names += ["".join(rng.choices(letters, k=5)) for _ in range(1_000)]
+    set_symbols({name: str(i).rjust(32, "X") for i, name in enumerate(names)})
+    assert len(call("GET", "/symbols")["symbols"]) == 50_000
+
+    headlines = [" ".join(rng.choices(names, k=18)) for _ in range(10_000)]
+    stream = send(desk, "GET", "/events")
+    with ThreadPoolExecutor(4) as feeds:
+        ids = list(feeds.map(lambda _: upload(key, headlines), range(4)))
+    count_events(stream, 40_000)
+
+    found = stored(ids[0])
+    assert [row["text"] for row in found] == headlines
+    for row in found:
+        assert [row["text"][tag["start"] : tag["end"]] for tag in row["tags"]] == row["text"].split()
+    return max(ids)
+
+
+def most_tags(key, previous_id):
+    """A file of 2 MB with a tag in every other byte, and then with 50 names that nest at each."""
+    headlines = ["A " * 500] * 1_997
+    set_symbols({"A": "X" * 32})
+    stream = send(desk, "GET", f"/events?after={previous_id}-10000")
+    dense_id = upload(key, headlines)
+    count_events(stream, 1_997)
+    assert send(desk, "GET", "/").read().count(b"<mark") == 200 * 500
+
+    set_symbols({" ".join("A" * words): "X" for words in range(1, 51)})
+    assert [len(row["tags"]) for row in stored(upload(key, headlines))] == [10] * 1_997
+    return dense_id
 
 
 server = start()
 try:
     call("POST", "/login", DESK)
-    symbol = {"name": "Apple", "security": "AAPL", "common_word": False}
-    call("POST", "/symbols", symbol)
+    key = call("POST", "/feed-keys", {"label": "wire"})["key"]
+    dense_id = most_tags(key, longest_list_and_batch(key))
 
     server.kill()
     server.wait()
     server = start()
-    assert call("GET", "/symbols")["symbols"] == [symbol], "the symbol is lost"
+    assert len(call("GET", "/batches")["batches"]) == 6, "a batch is lost"
+    assert [len(row["tags"]) for row in stored(dense_id)] == [500] * 1_997
 
     server.terminate()
     assert server.wait(30) == 0, "the server didn't stop cleanly"
