@@ -48,6 +48,11 @@ pub fn Tagger.tag(self, text: Str) -> Headline {
     every i in 0..j { result.tags[i].end <= result.tags[j].start }
   }
 
+  // Every mention that's chosen becomes a tag, so what `choose` claims of its winners holds here.
+  spec chosen = spans.choose(chars, @mentions(text))
+  claim result.tags.size == chosen.size
+  claim every i, tag in result.tags { tag.start == chosen[i].start and tag.end == chosen[i].end }
+
   headline = text.char_list()
   var tags = List<Tag>()
   for Mention { start, end, symbol, .. } in spans.choose(headline, @mentions(text)) {
