@@ -19,3 +19,24 @@
 5. A batch is stored whole or not at all, and once it's acknowledged it's never lost or changed.
 6. An analyst's open page gets every new headline once, in order, even if it has to reconnect.
 7. Only the desk changes the symbol list, only its feeds upload, and only its people read.
+
+## Other rules
+- A word is a run of letters, digits, combining marks, underscores, soft hyphens and joiners, in any
+  script. Every other offset is a boundary. So "Apple's" has Apple, and "S&P" has S and P unless a
+  longer name or the common-word mark stops them. Text with no spaces, as in Chinese, isn't split.
+- "Longest" counts code points, without the cashtag sign. Text isn't normalized before it's matched.
+- A name is on the list once, so it stands for one security. `common_word` has no default.
+- A name, or a security of up to 32 bytes, needs a letter or a digit, and can't have a control
+  character or a space at either end.
+- Lines end with LF or CR LF. Blank lines and a byte order mark are skipped, and nothing is trimmed.
+  A headline keeps its line's number, and is stored even if it has no tags.
+- One bad line refuses the whole upload. So does a file with no headlines, or a second file.
+- A source is the feed's own word, of up to 100 bytes, and isn't checked against its key.
+- Batches are listed in the order that they were stored, whatever their `time`, and are kept for good.
+- An upload that repeats an `idempotency-key` within a day isn't stored again, and gets 409
+  `already_done`, even if its file differs. Without that header, the same file makes another batch.
+- The page opens with the newest 200 headlines, grows to 10,000, and links to the older ones.
+  `/events` with no position starts from the first headline that was ever stored.
+- The desk chooses an analyst's first password. Starting the server with a new `DESK_NAME` adds
+  another desk account, and one desk account can't remove another.
+- Ten minutes after logging in, the desk has to send its `password` to make a feed's key.
