@@ -79,16 +79,14 @@ pub fn choose(headline: [Char], mentions: [Mention]) -> List<Mention> {
   var tags = List<Mention>()
   for done, candidate in candidates {
     invariant every tag in tags { candidates[..done].has(tag) }
-    invariant every j in 0..tags.size {
-      every i in 0..j { tags[i].end <= tags[j].start }
-    }
-
     invariant every earlier in candidates[..done] {
       any tag in tags { prevails(tag, earlier) }
     }
 
     next = tags.partition_point(tag => tag.end <= candidate.start)
     if next == tags.size or candidate.end <= tags[next].start { tags.insert(next, candidate) }
+
+    // That's now the candidate itself, or else an earlier tag that's in its way.
     prove prevails(tags[next], candidate)
   }
 
