@@ -36,7 +36,6 @@
 - An upload that repeats an `idempotency-key` within a day isn't stored again, and gets 409
   `already_done`, even if its file differs. Without that header, the same file makes another batch.
 - The page opens with the newest 200 headlines, grows to 10,000, and links to the older ones.
-  `/events` with no position starts from the first headline that was ever stored.
 - The desk chooses an analyst's first password. Starting the server with a new `DESK_NAME` adds
   another desk account, and one desk account can't remove another.
 - Ten minutes after logging in, the desk has to send its `password` to make a feed's key.

@@ -36,7 +36,7 @@ Offsets count Unicode code points, `end` is exclusive, and a cashtag sign is out
 |-|-|-|
 | A feed | `POST /batches` | Tags and stores a UTF-8 `file` with a headline on each line, from `source` at `time` (RFC 3339) |
 | Analysts and the desk | `GET /` | The page, with the newest headline first |
-| | `GET /events?after=` | The page's server-sent events: a row of HTML for each headline |
+| | `GET /events`, `GET /rows?after=` | A server-sent `changed` event when batches are stored, and the rows of HTML that the page then adds |
 | | `GET /batches`, `GET /batches/:id` | The batches, newest first, and one batch's headlines. Pass `limit`, and a reply's `next` as `from` |
 | | `GET /symbols` | The symbol list |
 | | `POST /login`, `/logout`, `/password` | Sessions are cookies. `/password` takes `old_password` and `password` |
@@ -63,5 +63,8 @@ whose names have 100 bytes each and 500,000 in all. At those sizes, allow about 
 list, and that a batch is stored whole and never changed.
 
 **Only tested:** reading uploads, tagging with the current list, who may use each route, surviving
-crashes and a failing disk, the page's HTML, and that its stream sends each headline once and in
-order. **Not tested:** src/page/live.js, the page's short script, which has never run in a browser.
+crashes and a failing disk, the page's HTML, and that an open page is sent each headline once and in
+order.
+
+**Not tested:** src/page/live.js, the page's short script, has never been run. The tests make the
+same calls in its place.

@@ -1,55 +1,47 @@
-// Pushes each new headline to the desk's open pages.
-import sse
-import server/http { Request, SignedIn }
-import server/rules
+// Keeps the desk's open pages up to date. A page is told when a batch has been stored, and then
+// asks for the rows after its newest.
+import markup
+import server/http { Anyone, Request, Response, SignedIn }
+import server/page
+import server/store
 import server/updates
 import server/verbs { Verbs }
 import ./rows
-import ./state { HeadlineKey, State, database }
+import ./state { database }
 
 const script: Literal = embed "page/live.js"
-const events_at_once = 100
+const rows_at_once = 200
 
 pub fn add_routes(edit router: http.Router<Text>) {
-  router.read("GET /live.js", (_: http.Anyone) => http.asset("text/javascript", script))
-  router.stream("GET /events", follow)
+  router.read("GET /live.js", (_: Anyone) => http.asset("text/javascript", script))
+  router.stream("GET /events", watch)
+  router.read("GET /rows", next_rows)
+}
+
+// Batches are never removed, so their count rises with each one.
+fn watch(caller: SignedIn<Text>, edit out: http.Stream, request: Request) {
+  updates.notify_on_change(
+    request,
+    caller.id,
+    edit out,
+    () => some(store.read_state(database.state(), state => state.batches.size())),
+  )
 }
 
 // `after` is the newest row that the page has, and is empty if it has none.
 data Wanted is http.Query { after: Text? }
 
-fn follow(caller: SignedIn<Text>, edit out: http.Stream, request: Request, wanted: Wanted) {
-  // A browser that reconnects repeats the first query, and says in a header how far it got.
-  last_seen = request.header("last-event-id") else wanted.after
-  updates.stream(
-    request,
-    rules.caller(caller),
-    updates.Options {},
-    edit out,
-    if last_seen is some(position) { some(rows.read_position(position)) } else { none },
-    () => (database.state(), database.members()),
-    next_events,
-  )
-}
-
-// Keys rise in the order that batches are saved, so nothing is ever added behind `last_sent`.
-fn next_events(
-  state: State,
-  edit last_sent: HeadlineKey?,
-  edit events: List<sse.Event>,
-) -> updates.Next {
-  var walk = state.headlines.all()
-  if last_sent is some(key) { walk = walk.after(key) }
-  found = walk.limit(events_at_once).to_list()
-  for (key, headline) in found {
-    events.push(sse.Event {
-      id: rows.position(key),
-      name: "headline",
-      data: rows.render(state, key, headline).into_text(),
-    })
-
-    last_sent = key
-  }
-
-  if found.size == events_at_once { :more } else { :wait }
+// Sends the rows that go directly above the page's, or 204 if it has them all. Keys rise in the
+// order that batches are saved, so nothing is ever added behind `after`.
+fn next_rows(_: SignedIn<Text>, request: Request, wanted: Wanted) -> Response {
+  database.read(request, state => {
+    var walk = state.headlines.all()
+    if wanted.after is some(position) { walk = walk.after(rows.read_position(position)) }
+    found = walk.limit(rows_at_once).to_list()
+    if found.is_empty() { return http.empty(204) }
+    page.html(
+      200,
+      Html.join(found.reversed().map(((key, headline)) => rows.render(state, key, headline))),
+    )
+  })
 }

@@ -320,9 +320,25 @@ test "the page has the newest 200 headlines, and a link to the older ones" {
   })
 }
 
-// Returns the headlines that arrive in the next second, as HTML.
-fn arriving(stream: OpenStream) -> List<Text> {
-  stream.read_for(1s).map(event => between(event.body, `class="headline">`, "</td>"))
+// An open page, which does what page/live.js does. `newest` is the id of its top row.
+type OpenPage { client: TestClient, stream: OpenStream, newest: Text }
+
+fn OpenPage.new(client: TestClient, newest: Str) -> OpenPage {
+  OpenPage { client, stream: client.stream("/events"), newest }
+}
+
+// Waits to be told of a change, and returns the headlines that are then added, oldest first.
+fn OpenPage.arriving(edit self) -> List<Text> {
+  expect @stream.next(2s).header("event") == "changed"
+  var added = List<Text>()
+  loop {
+    reply = @client.get("/rows?after={@newest}")
+    if reply.status() == 204 { return added }
+    @newest = between(reply.body, `<tr id="`, `"`)
+    for row in reverse reply.body.split_text("<tr ").list()[1..] {
+      added.push(between(row, `class="headline">`, "</td>"))
+    }
+  }
 }
 
 test "an open page gets what came after its newest row, and resumes after a crash" {
@@ -333,22 +349,21 @@ test "an open page gets what came after its newest row, and resumes after a cras
     _ = upload(feed, "on the page")
     shown = ann.get("/")
     expect shown.contains("/live.js") and ann.get("/live.js").contains("EventSource")
-    events = "/events?after={between(shown.body, `<tr id="`, `"`)}"
 
     _ = upload(feed, "while connecting")
-    stream = ann.stream(events)
-    expect arriving(stream) == ["while connecting"]
-    _ = upload(feed, "IBM up\nunread")
-    last_read = stream.next(1s)
-    expect last_read.contains(`<mark title="IBM">IBM</mark> up`)
-      and last_read.header("event") == "headline"
-    stream.abort()
+    var open = OpenPage(ann, between(shown.body, `<tr id="`, `"`))
+    expect open.arriving() == ["while connecting"]
+    expect open.stream.read_for(5s).is_empty()
+    _ = upload(feed, "IBM up")
+    expect open.arriving() == [`<mark title="IBM">IBM</mark> up`]
+    open.stream.abort()
 
+    _ = upload(feed, "unread")
     kill()
     start([])
     _ = upload(feed, "after the crash")
-    resumed = ann.with_header("last-event-id", last_read.header("id")).stream(events)
-    expect arriving(resumed) == ["unread", "after the crash"]
+    open = OpenPage(ann, open.newest)
+    expect open.arriving() == ["unread", "after the crash"]
   })
 }
 
@@ -357,27 +372,34 @@ test "feeds that upload together reach every page once, in the order that they w
   with_server(() => {
     desk = log_in("desk")
     feeds = [add_feed(desk, "one"), add_feed(desk, "two")]
-    streams = [desk.stream("/events?after="), add_analyst(desk, "ann").stream("/events?after=")]
-    stories = List.filled_by(2, feed => List.filled_by(60, line => "story {feed}.{line}"))
+    var pages = [OpenPage(desk, ""), OpenPage(add_analyst(desk, "ann"), "")]
+    for edit open in pages { expect open.arriving().is_empty() }
+
+    // Together they take more than one reply.
+    stories = List.filled_by(2, feed => List.filled_by(110, line => "story {feed}.{line}"))
     ids = simulate(
       only: [],
       () => tasks.map_index(2, i => upload(feeds[i], stories[i].join("\n")).text_at("id")),
     )
 
     in_order = if ids[0] < ids[1] { stories[0] + stories[1] } else { stories[1] + stories[0] }
-    for stream in streams { expect arriving(stream) == in_order }
+    for edit open in pages { expect open.arriving() == in_order }
   })
 }
 
 test "a removed analyst's open page gets nothing more" {
   with_server(() => {
     desk = log_in("desk")
-    feed = add_feed(desk, "wire")
-    stream = add_analyst(desk, "ann").stream("/events")
+    (ann, feed) = (add_analyst(desk, "ann"), add_feed(desk, "wire"))
+    var open = OpenPage(ann, "")
+    expect open.arriving().is_empty()
     expect desk.delete("/people/{desk.get("/people").text_at("people.1.id")}").status() == 204
+    expect open.stream.next(35s).end is :truncated
+
     _ = upload(feed, "news")
-    expect stream.next(1s).end is :truncated
-    for outsider in [anonymous(), feed] { expect outsider.get("/events").status() == 401 }
+    for outsider in [ann, anonymous(), feed] {
+      expect outsider.get("/events").status() == 401 and outsider.get("/rows").status() == 401
+    }
   })
 }
 
@@ -389,6 +411,7 @@ fn set_up_desk(name: Str) -> Customer {
   expect desk.post("/symbols", symbol(name, "X")).status() == 200
   position = "{upload(feed, "{name} up").text_at("id")}-1"
   expect analyst.get("/?before={position}").status() == 200
+  expect analyst.get("/rows?after={position}").status() == 204
 
   passwords = json.object().put("old_password", "{name}2 password").put("password", "a new secret")
   expect add_analyst(desk, "{name}2").post("/password", passwords.finish()).status() == 200

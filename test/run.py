@@ -69,12 +69,17 @@ def set_symbols(securities):
     call("PUT", "/symbols", {"symbols": symbols})
 
 
-def count_events(stream, wanted):
-    with stream:
-        while wanted:
-            line = stream.readline()
-            assert line, "the stream ended early"
-            wanted -= line.startswith(b"id:")
+def wait_for_change(stream):
+    assert any(line.strip() == b"event: changed" for line in stream), "the stream ended"
+
+
+def rows_after(position):
+    """Catches up as an open page does, and returns how many rows that adds."""
+    count = 0
+    while html := send(desk, "GET", f"/rows?after={position}").read().decode():
+        count += html.count("<tr ")
+        position = html.split('"', 2)[1]
+    return count
 
 
 def longest_list_and_batch(key):
@@ -89,10 +94,11 @@ def longest_list_and_batch(key):
     assert len(call("GET", "/symbols")["symbols"]) == 50_000
 
     headlines = [" ".join(rng.choices(names, k=18)) for _ in range(10_000)]
-    stream = send(desk, "GET", "/events")
-    with ThreadPoolExecutor(4) as feeds:
+    with send(desk, "GET", "/events") as stream, ThreadPoolExecutor(4) as feeds:
+        wait_for_change(stream)
         ids = list(feeds.map(lambda _: upload(key, headlines), range(4)))
-    count_events(stream, 40_000)
+        wait_for_change(stream)
+    assert rows_after("") == 40_000
 
     found = stored(ids[0])
     assert [row["text"] for row in found] == headlines
@@ -105,9 +111,8 @@ def most_tags(key, previous_id):
     """A file of 2 MB with a tag in every other byte, and then with 50 names that nest at each."""
     headlines = ["A " * 500] * 1_997
     set_symbols({"A": "X" * 32})
-    stream = send(desk, "GET", f"/events?after={previous_id}-10000")
     dense_id = upload(key, headlines)
-    count_events(stream, 1_997)
+    assert rows_after(f"{previous_id}-10000") == 1_997
     assert send(desk, "GET", "/").read().count(b"<mark") == 200 * 500
 
     set_symbols({" ".join("A" * words): "X" for words in range(1, 51)})

@@ -1,28 +1,47 @@
-// Adds each new headline to the top of the table. The server sends it as a row of escaped HTML.
+// Adds new headlines to the top of the table. The server sends them as rows of escaped HTML.
 const rows = document.getElementById("rows");
 const older = document.getElementById("older");
 const connection = document.getElementById("connection");
 const maxRows = 10000; // The largest batch fits.
+const trouble = "Reconnecting. If this lasts, reload the page.";
 
-function addRow(event) {
-  rows.insertAdjacentHTML("afterbegin", event.data);
-  if (rows.childElementCount > maxRows) {
-    rows.lastElementChild.remove();
-    older.href = "/?before=" + rows.lastElementChild.id;
-    older.hidden = false;
+function addRows(html) {
+  rows.insertAdjacentHTML("afterbegin", html);
+  const excess = rows.childElementCount - maxRows;
+  if (excess <= 0) return;
+  for (let i = 0; i < excess; i++) rows.lastElementChild.remove();
+  older.href = "/?before=" + rows.lastElementChild.id;
+  older.hidden = false;
+}
+
+async function catchUp() {
+  for (;;) {
+    const reply = await fetch("/rows?after=" + (rows.firstElementChild?.id ?? ""));
+    if (reply.status === 204) return;
+    if (!reply.ok) throw new Error("the server answered " + reply.status);
+    addRows(await reply.text());
   }
 }
 
-function listen() {
-  const events = new EventSource("/events?after=" + (rows.firstElementChild?.id ?? ""));
-  events.addEventListener("headline", addRow);
-  events.onopen = () => (connection.textContent = "Live");
-  events.onerror = () => {
-    connection.textContent = "Reconnecting. If this lasts, reload the page.";
+// Each catch-up waits for the one before it, or both would add the same rows.
+let queue = Promise.resolve();
 
-    // The browser retries a broken connection by itself, but not one that was refused.
-    if (events.readyState === EventSource.CLOSED) setTimeout(listen, 5000);
-  };
+// The server sends "changed" on connecting too, so starting again makes up for anything missed.
+function listen() {
+  const events = new EventSource("/events");
+  let hasFailed = false;
+
+  function startAgain() {
+    if (hasFailed) return;
+    hasFailed = true;
+    events.close();
+    connection.textContent = trouble;
+    setTimeout(listen, 3000);
+  }
+
+  events.onopen = () => (connection.textContent = "Live");
+  events.onerror = startAgain;
+  events.addEventListener("changed", () => (queue = queue.then(catchUp).catch(startAgain)));
 }
 
 listen();
