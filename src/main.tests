@@ -4,7 +4,10 @@ import multipart
 import tasks
 import server/access_test { Customer }
 import server/request_search
-import server/scenarios { OpenStream, Reply, TestClient, anonymous, as_user, kill, start, wait }
+import server/scenarios {
+  OpenStream, Reply, TestClient, anonymous, as_user, kill, move_clock, power_loss, send_sigterm,
+  start, wait,
+}
 
 with scenarios
 
@@ -364,6 +367,40 @@ test "an open page gets what came after its newest row, and resumes after a cras
     _ = upload(feed, "after the crash")
     open = OpenPage(ann, open.newest)
     expect open.arriving() == ["unread", "after the crash"]
+  })
+}
+
+type Stop = keeps_running | killed | power_lost | shut_down
+
+test "a batch comes after the stored ones, even if the clock has been set back" {
+  (stop, step_back) = (each(Stop.all), each(30s, 2h))
+  with_server(() => {
+    desk = log_in("desk")
+    feed = add_feed(desk, "wire")
+    move_clock(3h)
+    first = upload(feed, "first")
+    newest = between(desk.get("/").body, `<tr id="`, `"`)
+
+    match stop {
+      :keeps_running => {}
+      :killed => kill()
+      :power_lost => power_loss()
+      :shut_down => _ = send_sigterm()
+    }
+
+    move_clock(-step_back)
+    if stop is not :keeps_running { start([]) }
+    second = upload(feed, "second")
+    expect second.status() == 201
+
+    // The store's clock stands still through a small step, and follows a large one.
+    if step_back > 1m {
+      expect second.text_at("received_at") < first.text_at("received_at")
+    }
+
+    var open = OpenPage(desk, newest)
+    expect open.arriving() == ["second"]
+    expect desk.get("/batches").text_at("batches.0.id") == second.text_at("id")
   })
 }
 

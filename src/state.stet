@@ -84,5 +84,12 @@ pub State is saved_state.Stored {
         ((id, _), _, _) => batches.has(id) and not before.batches.has(id),
       )
     tx.guard_rule("a batch is stored whole, in one change", is_whole)
+
+    // An open page only asks for what follows its newest row, so it would miss any other batch.
+    comes_last = batches.all_changes(before.batches, (id, _, _) => {
+      before.batches.all().after(id).limit(1).keys().is_empty()
+    })
+
+    tx.guard_rule("a new batch's id is greater than every stored one", comes_last)
   }
 }

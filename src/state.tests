@@ -73,3 +73,11 @@ test "a batch is stored whole, in one change" {
   expect not is_allowed(before, 0, state => state.headlines.put(("a", 2), headline))
   expect not is_allowed(before, 0, state => state.headlines.put(("b", 1), headline))
 }
+
+test "a new batch's id is greater than every stored one" {
+  var before = State {}
+  add_batch(edit before, "b", 1, [1])
+  add_batch(edit before, "d", 1, [1])
+  id = each("", "a", "c", "d0", "e")
+  expect is_allowed(before, 0, state => add_batch(edit state, id, 1, [1])) == (id is "d0" | "e")
+}
