@@ -49,6 +49,17 @@ fn State.has_other_symbols_than(self, before: State) -> Bool {
   not @symbols.all_changes(before.symbols, (_, _, _) => false)
 }
 
+// Only a team's key has such an id, and the feeds are the only team.
+fn is_feed(user_id: Str) -> Bool { user_id.starts_with("key:") }
+
+// Whether each tag covers some of the text, and begins no earlier than the one before it ends.
+fn tags_fit(headline: Headline) -> Bool {
+  Headline { text, tags } = headline
+  length = text.char_count()
+  tags.all(tag => tag.start < tag.end <= length)
+    and every i in 1..tags.size { tags[i - 1].end <= tags[i].start }
+}
+
 pub State is saved_state.Stored {
   keeps_members = true
 
@@ -71,6 +82,9 @@ pub State is saved_state.Stored {
       )
     }
 
+    by_feed = batches.all_changes(before.batches, (_, _, _) => is_feed(tx.user_id))
+    tx.guard_rule("only a feed adds a batch", by_feed)
+
     only_added = batches.all_old_rows(before.batches, _ => false)
       and headlines.all_old_rows(before.headlines, _ => false)
     tx.guard_rule("a stored batch never changes", only_added)
@@ -84,6 +98,12 @@ pub State is saved_state.Stored {
         ((id, _), _, _) => batches.has(id) and not before.batches.has(id),
       )
     tx.guard_rule("a batch is stored whole, in one change", is_whole)
+
+    all_tags_fit = headlines.all_changes(
+      before.headlines,
+      (_, _, row) => row is not some(headline) or tags_fit(headline),
+    )
+    tx.guard_rule("a headline's tags lie within its text, and don't overlap", all_tags_fit)
 
     // An open page only asks for what follows its newest row, so it would miss any other batch.
     comes_last = batches.all_changes(before.batches, (id, _, _) => {
