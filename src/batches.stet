@@ -4,7 +4,8 @@ import json { Json }
 import multipart
 import server/http { Created, Reply, Request, Response, SignedIn }
 import server/verbs { Verbs }
-import ./state { Batch, database }
+import ./state { Batch, database, is_feed }
+import ./tagged_upload { TaggedUpload }
 import ./tagger_cache
 import ./tagging { Tag }
 import ./upload
@@ -41,20 +42,13 @@ fn create(feed: SignedIn<Text>, request: Request, form: multipart.Form) -> Respo
 
   // Other writers wait for a change, so the tagging comes before it.
   tagger = tagger_cache.current(request)
-  headlines = request.compute(() => sent.lines.map(line => (line.number, tagger.tag(line.text))))
+  tagged = request.compute(() => TaggedUpload(sent, tagger))
 
   database.write(request, feed, (state, tx) => {
+    // The route already asks for a feed's key, but the proof of the store's rule can't see that.
+    if not is_feed(tx.user_id) { fail error.forbidden("only a feed may upload") }
     id = tx.new_id()
-    batch = Batch {
-      source: sent.source,
-      time: sent.time,
-      received_at: tx.now,
-      headline_count: headlines.size,
-    }
-
-    state.batches.insert(id, batch)
-    for (line, headline) in headlines { state.headlines.insert((id, line), headline) }
-    Created(summary(id, batch)).respond()
+    Created(summary(id, state.add_batch(id, tagged, tx.now))).respond()
   })
 }
 

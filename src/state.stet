@@ -3,6 +3,7 @@
 import server/saved_state { Tx }
 import server/store
 import ./symbols { Name, Security, Symbol, max_name_bytes, max_symbols }
+import ./tagged_upload { TaggedUpload }
 import ./tagging { Headline }
 
 pub const desk_role = 1
@@ -45,12 +46,35 @@ pub fn State.symbol_list(self) -> List<Symbol> {
   list
 }
 
+// Stores the upload under an id that's new.
+pub fn State.add_batch(edit self, id: Str, upload: TaggedUpload, received_at: Moment) -> Batch {
+  claim @batches.row(id) == result and result.source == upload.source and result.time == upload.time
+  claim every row in upload.headlines { @headlines.row((id, row.0)) == row.1 }
+
+  if @headlines.count_under(id) != 0 { panic("a headline is stored with its batch") }
+  batch = Batch {
+    source: upload.source,
+    time: upload.time,
+    received_at,
+    headline_count: upload.headlines.size,
+  }
+
+  @batches.insert(id, batch)
+  for done, (line, headline) in upload.headlines {
+    invariant @headlines.count_in(:under(id)) == done
+
+    @headlines.insert((id, line), headline)
+  }
+
+  batch
+}
+
 fn State.has_other_symbols_than(self, before: State) -> Bool {
   not @symbols.all_changes(before.symbols, (_, _, _) => false)
 }
 
 // Only a team's key has such an id, and the feeds are the only team.
-fn is_feed(user_id: Str) -> Bool { user_id.starts_with("key:") }
+pub fn is_feed(user_id: Str) -> Bool { user_id.starts_with("key:") }
 
 // Whether each tag covers some of the text, and begins no earlier than the one before it ends.
 fn tags_fit(headline: Headline) -> Bool {
@@ -68,12 +92,14 @@ pub State is saved_state.Stored {
   }
 
   // This runs after every change, whichever route made it. If a rule is broken, nothing is saved.
+  // Those with a `proved require` are also proved, for every route.
   fn rules(before: State, after: State, edit tx: Tx) {
     // A new table won't compile until it's listed here.
     State { symbols, symbols_version: _, batches, headlines } = after
 
     if after.has_other_symbols_than(before) {
-      tx.guard_rule("only the desk changes the symbol list", tx.role >= desk_role)
+      kept_by_desk = tx.keeps_rule("only the desk changes the symbol list", tx.role >= desk_role)
+      proved require kept_by_desk
       tx.guard_rule(
         "the symbol list is small enough to search",
         symbols.size() <= max_symbols
@@ -83,11 +109,13 @@ pub State is saved_state.Stored {
     }
 
     by_feed = batches.all_changes(before.batches, (_, _, _) => is_feed(tx.user_id))
-    tx.guard_rule("only a feed adds a batch", by_feed)
+    kept_by_feed = tx.keeps_rule("only a feed adds a batch", by_feed)
+    proved require kept_by_feed
 
     only_added = batches.all_old_rows(before.batches, _ => false)
       and headlines.all_old_rows(before.headlines, _ => false)
-    tx.guard_rule("a stored batch never changes", only_added)
+    kept_only_added = tx.keeps_rule("a stored batch never changes", only_added)
+    proved require kept_only_added
 
     is_whole = batches.all_changes(
       before.batches,
@@ -97,15 +125,19 @@ pub State is saved_state.Stored {
         before.headlines,
         ((id, _), _, _) => batches.has(id) and not before.batches.has(id),
       )
-    tx.guard_rule("a batch is stored whole, in one change", is_whole)
+    kept_whole = tx.keeps_rule("a batch is stored whole, in one change", is_whole)
+    proved require kept_whole
 
     all_tags_fit = headlines.all_changes(
       before.headlines,
       (_, _, row) => row is not some(headline) or tags_fit(headline),
     )
-    tx.guard_rule("a headline's tags lie within its text, and don't overlap", all_tags_fit)
+    kept_tags_fit =
+      tx.keeps_rule("a headline's tags lie within its text, and don't overlap", all_tags_fit)
+    proved require kept_tags_fit
 
     // An open page only asks for what follows its newest row, so it would miss any other batch.
+    // This isn't proved, since no claim says that `tx.new_id` rises.
     comes_last = batches.all_changes(before.batches, (id, _, _) => {
       before.batches.all().after(id).limit(1).keys().is_empty()
     })

@@ -49,7 +49,7 @@ test "the names have at most 500,000 bytes in all" {
   expect not is_allowed(full, :desk, state => add_symbol(edit state, "AB"))
 }
 
-fn add_batch(edit state: State, id: Str, headline_count: Int, lines: [Int]) {
+fn put_batch(edit state: State, id: Str, headline_count: Int, lines: [Int]) {
   now = Moment.epoch()
   state.batches.put(id, Batch { source: "wire", time: now, received_at: now, headline_count })
   for line in lines {
@@ -59,13 +59,13 @@ fn add_batch(edit state: State, id: Str, headline_count: Int, lines: [Int]) {
 
 test "only a feed adds a batch" {
   author = each(Author.all)
-  expect is_allowed(State {}, author, state => add_batch(edit state, "a", 1, [1]))
+  expect is_allowed(State {}, author, state => put_batch(edit state, "a", 1, [1]))
     == (author is :feed)
 }
 
 test "a stored batch never changes" {
   var before = State {}
-  add_batch(edit before, "a", 1, [1])
+  put_batch(edit before, "a", 1, [1])
   expect not is_allowed(
     before,
     :feed,
@@ -82,27 +82,27 @@ test "a stored batch never changes" {
 
 test "a batch is stored whole, in one change" {
   var before = State {}
-  add_batch(edit before, "a", 1, [1])
+  put_batch(edit before, "a", 1, [1])
   headline = Headline { text: "late", tags: [] }
-  expect is_allowed(before, :feed, state => add_batch(edit state, "b", 2, [1, 3]))
-  expect not is_allowed(before, :feed, state => add_batch(edit state, "b", 2, [1]))
+  expect is_allowed(before, :feed, state => put_batch(edit state, "b", 2, [1, 3]))
+  expect not is_allowed(before, :feed, state => put_batch(edit state, "b", 2, [1]))
   expect not is_allowed(before, :feed, state => state.headlines.put(("a", 2), headline))
   expect not is_allowed(before, :feed, state => state.headlines.put(("b", 1), headline))
 }
 
 test "a new batch's id is greater than every stored one" {
   var before = State {}
-  add_batch(edit before, "b", 1, [1])
-  add_batch(edit before, "d", 1, [1])
+  put_batch(edit before, "b", 1, [1])
+  put_batch(edit before, "d", 1, [1])
   id = each("", "a", "c", "d0", "e")
-  expect is_allowed(before, :feed, state => add_batch(edit state, id, 1, [1])) == (id is "d0" | "e")
+  expect is_allowed(before, :feed, state => put_batch(edit state, id, 1, [1])) == (id is "d0" | "e")
 }
 
 // Returns whether a feed may store this headline, with tags from each start to its end.
 fn may_store(text: Str, spans: [(Size, Size)]) -> Bool {
   tags = spans.map(((start, end)) => Tag { start, end, security: "X" })
   is_allowed(State {}, :feed, state => {
-    add_batch(edit state, "a", 2, [1])
+    put_batch(edit state, "a", 2, [1])
     state.headlines.put(("a", 2), Headline { text, tags })
   })
 }
