@@ -1,6 +1,6 @@
 // Tags a headline with the securities that it mentions.
 import json { Json }
-import extra/multi_search
+import ./name_search { NameSearch }
 import ./spans { Mention }
 import ./symbols { Security, Symbol }
 
@@ -11,17 +11,16 @@ pub Tag is Json
 pub data Headline { text: Text, tags: List<Tag> }
 
 // A symbol list, compiled for searching.
-pub type Tagger { pub readonly symbols: List<Symbol>, searcher: multi_search.Searcher }
+pub type Tagger { pub readonly symbols: List<Symbol>, search: NameSearch }
+  claim @search.names.size == @symbols.size
+  claim every i, symbol in @symbols { @search.names[i] == symbol.name }
 
 pub fn Tagger.new(take symbols: List<Symbol>) -> Tagger {
   claim result.symbols == old symbols
 
-  // The kind :longest would prefer the leftmost name to a longer one that starts later, and would
-  // let a name that ends inside a word hide a shorter one. So this asks for every occurrence.
-  names = symbols.map(symbol => symbol.name.bytes)
-  searcher = multi_search.compile(names, :overlapping, ignore_case: false)
+  search = NameSearch.of(symbols.map(symbol => symbol.name))
     else panic("no name is empty, and the list's limits keep its tables under 4 GB")
-  Tagger { symbols, searcher }
+  Tagger { symbols, search }
 }
 
 // Whether the tag covers this symbol's name, after a cashtag sign if it needs one.
@@ -56,7 +55,7 @@ pub fn Tagger.tag(self, text: Str) -> Headline {
   headline = text.char_list()
   var tags = List<Tag>()
   for Mention { start, end, symbol, .. } in spans.choose(headline, @mentions(text)) {
-    // The search for overlapping names isn't proved, so its answers are checked.
+    // Turning the search's offsets into code points isn't proved, so the answers are checked.
     if headline[start..end] != @symbols[symbol].name.char_list() {
       panic("the search found another name")
     }
@@ -67,25 +66,23 @@ pub fn Tagger.tag(self, text: Str) -> Headline {
   Headline { text, tags }
 }
 
-// Returns every occurrence of every name, found in one pass.
+// Returns every occurrence of every name. The longest at each start wouldn't do, since it may end
+// inside a word, or lose to a name that a shorter one doesn't reach.
 fn Tagger.mentions(self, text: Str) -> List<Mention> {
   claim every mention in result {
     mention.symbol < @symbols.size and mention.common_word == @symbols[mention.symbol].common_word
   }
 
   offsets = char_offsets(text)
-  var mentions = List<Mention>()
-  @searcher.each_end(text.bytes, (end, index) => {
-    symbol = @symbols[index]
-    mentions.push(Mention {
-      start: offsets[end - symbol.name.size],
-      end: offsets[end],
-      symbol: index,
+  @search.find_all(text).map(found => {
+    symbol = @symbols[found.index]
+    Mention {
+      start: offsets[found.start],
+      end: offsets[found.start + symbol.name.size],
+      symbol: found.index,
       common_word: symbol.common_word,
-    })
+    }
   })
-
-  mentions
 }
 
 // Returns the code point that each byte belongs to, and then the number of code points.

@@ -1,0 +1,39 @@
+fn found_in(text: Str, names: List<Text>) -> List<(Size, Text)> {
+  search = NameSearch.of(names) else panic("no name is empty")
+  search.find_all(text).map(found => (found.start, names[found.index])).sorted()
+}
+
+test "names that nest, overlap or share a start are all found" {
+  expect found_in("abcab", ["abc", "a", "bca", "ab", "x"])
+    == [(0, "a"), (0, "ab"), (0, "abc"), (1, "bca"), (3, "a"), (3, "ab")]
+}
+
+expect found_in("aaa", ["aa"]) == [(0, "aa"), (1, "aa")]
+expect found_in("éé", ["é", "é"]) == [(0, "é"), (0, "é"), (2, "é"), (2, "é")]
+expect found_in("", ["a"]).is_empty()
+expect found_in("a", []).is_empty()
+expect NameSearch.of(["a", ""]) is none
+
+// The proof takes multi_search at its word, and doesn't show that the names compile. Each name is a
+// piece of the text, and there may be over 64 of them, for which the searcher builds other tables.
+test "any text's pieces are found wherever a plain search finds them" (
+  text: Text,
+  picks: List<(u8, u8)>,
+  has_many: Bool,
+) {
+  chars = (text + "x" + text).char_list().map(c => "{c}")
+  var names = picks.map(
+    ((from, length)) => chars[Int(from) % chars.size..].first_items(1 + Int(length) % 9).join("")
+  )
+  if has_many { names += List.filled_by(70, i => "{i}") }
+
+  whole = chars.join("")
+  var expected = List<(Size, Text)>()
+  for start in 0..whole.size {
+    for name in names {
+      if whole.bytes[start..].starts_with(name) { expected.push((start, name)) }
+    }
+  }
+
+  expect found_in(whole, names) == expected.sorted()
+}
