@@ -1,6 +1,7 @@
 // Tags a headline with the securities that it mentions.
 import json { Json }
-import ./name_search { NameSearch }
+import ./code_points { spells }
+import ./name_search { NameSearch, Occurrence }
 import ./spans { Mention }
 import ./symbols { Security, Symbol }
 
@@ -25,10 +26,25 @@ pub fn Tagger.new(take symbols: List<Symbol>) -> Tagger {
 
 // Whether the tag covers this symbol's name, after a cashtag sign if it needs one.
 spec fn is_tag_for(headline: [Char], tag: Tag, symbol: Symbol) -> Bool {
-  tag.start < tag.end <= headline.size
-    and headline[tag.start..tag.end] == symbol.name.char_list()
+  spells(headline, tag.start, tag.end, symbol.name.char_list())
     and tag.security == symbol.security
     and (not symbol.common_word or spans.has_cashtag(headline, tag.start))
+}
+
+// Whether the symbol's name is there, at word boundaries, and after a cashtag sign if it needs one.
+spec fn is_candidate(headline: [Char], start: Int, end: Int, symbol: Symbol) -> Bool {
+  spells(headline, start, end, symbol.name.char_list())
+    and not spans.splits_word(headline, start)
+    and not spans.splits_word(headline, end)
+    and (not symbol.common_word or spans.has_cashtag(headline, start))
+}
+
+// Whether the tag overlaps that span, and is longer, or is as long and starts no later.
+spec fn prevails(tag: Tag, start: Int, end: Int) -> Bool {
+  (length, other_length) = (tag.end - tag.start, end - start)
+  tag.start < end
+    and start < tag.end
+    and (length > other_length or (length == other_length and tag.start <= start))
 }
 
 pub fn Tagger.tag(self, text: Str) -> Headline {
@@ -47,21 +63,20 @@ pub fn Tagger.tag(self, text: Str) -> Headline {
     every i in 0..j { result.tags[i].end <= result.tags[j].start }
   }
 
-  // Every mention that's chosen becomes a tag, so what `choose` claims of its winners holds here.
-  spec chosen = spans.choose(chars, @mentions(text))
-  claim result.tags.size == chosen.size
-  claim every i, tag in result.tags { tag.start == chosen[i].start and tag.end == chosen[i].end }
-
-  headline = text.char_list()
-  var tags = List<Tag>()
-  for Mention { start, end, symbol, .. } in spans.choose(headline, @mentions(text)) {
-    // Turning the search's offsets into code points isn't proved, so the answers are checked.
-    if headline[start..end] != @symbols[symbol].name.char_list() {
-      panic("the search found another name")
+  // No name is missed: wherever one could be tagged, it is, or else it lost to a tag.
+  claim every symbol in @symbols {
+    every end in 0..=chars.size {
+      every start in 0..end {
+        if is_candidate(chars, start, end, symbol) {
+          any tag in result.tags { prevails(tag, start, end) }
+        }
+      }
     }
-
-    tags.push(Tag { start, end, security: @symbols[symbol].security })
   }
+
+  tags = spans.choose(text.char_list(), @mentions(text)).map(chosen => {
+    Tag { start: chosen.start, end: chosen.end, security: @symbols[chosen.symbol].security }
+  })
 
   Headline { text, tags }
 }
@@ -69,30 +84,62 @@ pub fn Tagger.tag(self, text: Str) -> Headline {
 // Returns every occurrence of every name. The longest at each start wouldn't do, since it may end
 // inside a word, or lose to a name that a shorter one doesn't reach.
 fn Tagger.mentions(self, text: Str) -> List<Mention> {
+  spec chars = text.char_list()
   claim every mention in result {
-    mention.symbol < @symbols.size and mention.common_word == @symbols[mention.symbol].common_word
+    mention.symbol < @symbols.size
+      and mention.common_word == @symbols[mention.symbol].common_word
+      and spells(chars, mention.start, mention.end, @symbols[mention.symbol].name.char_list())
   }
 
-  offsets = char_offsets(text)
-  @search.find_all(text).map(found => {
+  claim every index, symbol in @symbols {
+    every end in 0..=chars.size {
+      every start in 0..end {
+        if spells(chars, start, end, symbol.name.char_list()) {
+          any mention in result {
+            mention.symbol == index and mention.start == start and mention.end == end
+          }
+        }
+      }
+    }
+  }
+
+  counts = code_points.counts_before(text)
+  occurrences = @search.find_all(text)
+  prove every found in occurrences {
+    spells(
+      chars,
+      counts[found.start],
+      counts[found.start + @symbols[found.index].name.size],
+      @symbols[found.index].name.char_list(),
+    )
+  } by {
+    code_points.found_in_bytes(text, @symbols[found.index].name, found.start)
+  }
+
+  mentions = occurrences.map(found => {
     symbol = @symbols[found.index]
     Mention {
-      start: offsets[found.start],
-      end: offsets[found.start + symbol.name.size],
+      start: counts[found.start],
+      end: counts[found.start + symbol.name.size],
       symbol: found.index,
       common_word: symbol.common_word,
     }
   })
-}
 
-// Returns the code point that each byte belongs to, and then the number of code points.
-fn char_offsets(text: Str) -> List<Size> {
-  var offsets = List<Size>(), count: Size = 0
-  for c in text.chars {
-    offsets.grow_by(c.utf8_size(), count)
-    count += 1
+  prove every index, symbol in @symbols {
+    every end in 0..=chars.size {
+      every start in 0..end {
+        if spells(chars, start, end, symbol.name.char_list()) {
+          any mention in mentions {
+            mention.symbol == index and mention.start == start and mention.end == end
+          }
+        }
+      }
+    }
+  } by {
+    code_points.found_in_code_points(text, symbol.name, start, end)
+    prove occurrences.has(Occurrence { start: code_points.byte_offset(text, start), index })
   }
 
-  offsets.push(count)
-  offsets
+  mentions
 }

@@ -1,0 +1,74 @@
+// The search counts bytes, and tags count code points. This converts one to the other, and proves
+// that a name is at the same places by either count.
+
+// Returns how many code points begin before each byte offset, up to the text's size.
+pub fn counts_before(text: Str) -> List<Size> {
+  claim result.size == text.size + 1
+  claim every at, count in result { count == text.bytes[..at].char_count() }
+
+  var counts: List<Size> = [0], count: Size = 0
+  for at, byte in text.bytes {
+    invariant counts.size == at + 1 and count == text.bytes[..at].char_count()
+    invariant every i, earlier in counts { earlier == text.bytes[..i].char_count() }
+
+    if (byte & 0xc0) != 0x80 { count += 1 }
+    counts.push(count)
+  }
+
+  counts
+}
+
+pub spec fn spells(chars: [Char], start: Int, end: Int, name: [Char]) -> Bool {
+  0 <= start < end <= chars.size and chars[start..end] == name
+}
+
+// Returns the byte offset that has `count` code points before it.
+pub spec fn byte_offset(text: [u8], count: Int) -> Int {
+  decreases text.size
+  claim text.is_boundary(result) or result == 0
+  claim 0 <= result <= text.size
+  claim if 0 <= count <= text.char_count() { text[..result].char_count() == count }
+
+  if text.size == 0 or text.char_count() <= count { return text.size }
+  byte_offset(text[..text.size - 1], count)
+}
+
+// Where a name's bytes are, its code points are too.
+pub proof fn found_in_bytes(text: Str, name: Str, at: Int) {
+  require name.size > 0, appears_at(text, name, at)
+  claim spells(
+    text.char_list(),
+    text.bytes[..at].char_count(),
+    text.bytes[..at + name.size].char_count(),
+    name.char_list(),
+  )
+
+  end = at + name.size
+  utf8_match(text, name, at)
+  utf8_chars_cut(text, end)
+  utf8_chars_cut(text.bytes[..end], at)
+  prove text.bytes[..end][at..] == name.bytes
+  prove text.bytes[..end][..at] == text.bytes[..at]
+  utf8_chars_size(text.bytes[..at])
+  utf8_chars_size(text.bytes[..end])
+  utf8_rest(name)
+}
+
+// Where a name's code points are, its bytes are too.
+pub proof fn found_in_code_points(text: Str, name: Str, start: Int, end: Int) {
+  require spells(text.char_list(), start, end, name.char_list())
+  claim appears_at(text, name, byte_offset(text, start))
+  claim text.bytes[..byte_offset(text, start)].char_count() == start
+
+  at = byte_offset(text, start)
+  utf8_chars_size(text)
+  utf8_chars_cut(text, at)
+  utf8_chars_size(text.bytes[..at])
+  rest = text.bytes[at..]
+  utf8_chars_size(rest)
+  size = byte_offset(rest, end - start)
+  utf8_chars_cut(rest, size)
+  utf8_chars_size(rest[..size])
+  prove utf8_chars(rest[..size]) == utf8_chars(name)
+  utf8_back(rest[..size], name)
+}
