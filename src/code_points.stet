@@ -72,3 +72,12 @@ pub proof fn found_in_code_points(text: Str, name: Str, start: Int, end: Int) {
   prove utf8_chars(rest[..size]) == utf8_chars(name)
   utf8_back(rest[..size], name)
 }
+
+// An ASCII byte is a code point by itself.
+pub proof fn ascii_byte(text: Str, at: Int) {
+  require 0 <= at < text.size, text[at] < 128
+  claim text.char_list().get(text.bytes[..at].char_count()) == Char(text[at])
+
+  utf8_chars_cut(text, at)
+  utf8_chars_size(text.bytes[..at])
+}

@@ -1,5 +1,5 @@
-// Finds every occurrence of some names in a text, including those that overlap. Offsets count
-// bytes.
+// Finds every occurrence of some names in a text, including those that overlap, but not those that
+// start in the middle of an ASCII word. Offsets count bytes.
 import extra/multi_search
 
 // The name at `index` in the list occurs at `start`.
@@ -80,6 +80,14 @@ fn prefixes_of(name: Str, by_name: Map<List<u8>, List<Size>>, names: [Text]) -> 
   indexes
 }
 
+// Whether the offset is between two ASCII letters or digits. No tag starts there, and skipping
+// those saves searching each name again from its second byte.
+pub fn is_mid_word(text: Str, at: Int) -> Bool {
+  0 < at < text.size and is_letter_or_digit(text[at - 1]) and is_letter_or_digit(text[at])
+}
+
+fn is_letter_or_digit(byte: u8) -> Bool { byte.is_letter() or byte.is_digit() }
+
 pub fn NameSearch.find_all(self, text: Str) -> List<Occurrence> {
   claim every found in result {
     found.index < @names.size and appears_at(text, @names[found.index], found.start)
@@ -87,7 +95,9 @@ pub fn NameSearch.find_all(self, text: Str) -> List<Occurrence> {
 
   claim every index, name in @names {
     every start in 0..text.size {
-      if appears_at(text, name, start) { result.has(Occurrence { start, index }) }
+      if appears_at(text, name, start) and not is_mid_word(text, start) {
+        result.has(Occurrence { start, index })
+      }
     }
   }
 
@@ -99,13 +109,44 @@ pub fn NameSearch.find_all(self, text: Str) -> List<Occurrence> {
 
     invariant every index, name in @names {
       every start in 0..from {
-        if appears_at(text, name, start) { all.has(Occurrence { start, index }) }
+        if appears_at(text, name, start) and not is_mid_word(text, start) {
+          all.has(Occurrence { start, index })
+        }
       }
     }
 
-    for index in @prefixes[longest.index] { all.push(Occurrence { start: longest.start, index }) }
-    from = longest.start + 1
+    // The searcher passed over no name, and any that starts with the longest is one of its
+    // prefixes.
+    prove every name in @names {
+      every start in from..longest.start { not appears_at(text, name, start) }
+    }
+
+    prove every index, name in @names {
+      appears_at(text, name, longest.start) == @prefixes[longest.index].has(index)
+    }
+
+    if not is_mid_word(text, longest.start) {
+      add_each(edit all, longest.start, @prefixes[longest.index])
+    }
+
+    from = next_start(text, longest.start)
   }
 
   all
+}
+
+fn add_each(edit all: List<Occurrence>, start: Size, indexes: [Size]) {
+  claim every found: Occurrence {
+    all.has(found) == ((old all).has(found) or (found.start == start and indexes.has(found.index)))
+  }
+
+  for index in indexes { all.push(Occurrence { start, index }) }
+}
+
+fn next_start(text: Str, after: Size) -> Size {
+  claim result > after and every at in after + 1..result { is_mid_word(text, at) }
+
+  var at = after + 1
+  while is_mid_word(text, at) { at += 1 }
+  at
 }

@@ -4,11 +4,12 @@ fn found_in(text: Str, names: List<Text>) -> List<(Size, Text)> {
 }
 
 test "names that nest, overlap or share a start are all found" {
-  expect found_in("abcab", ["abc", "a", "bca", "ab", "x"])
-    == [(0, "a"), (0, "ab"), (0, "abc"), (1, "bca"), (3, "a"), (3, "ab")]
+  expect found_in("a-b-a-", ["a-b", "a", "-b-a", "a-", "x"])
+    == [(0, "a"), (0, "a-"), (0, "a-b"), (1, "-b-a"), (4, "a"), (4, "a-")]
 }
 
-expect found_in("aaa", ["aa"]) == [(0, "aa"), (1, "aa")]
+expect found_in("a a a", ["a a"]) == [(0, "a a"), (2, "a a")]
+expect found_in("aaa 2a éa", ["a"]) == [(0, "a"), (9, "a")]
 expect found_in("éé", ["é", "é"]) == [(0, "é"), (0, "é"), (2, "é"), (2, "é")]
 expect found_in("", ["a"]).is_empty()
 expect found_in("a", []).is_empty()
@@ -30,6 +31,7 @@ test "any text's pieces are found wherever a plain search finds them" (
   whole = chars.join("")
   var expected = List<(Size, Text)>()
   for start in 0..whole.size {
+    if is_mid_word(whole, start) { continue }
     for name in names {
       if whole.bytes[start..].starts_with(name) { expected.push((start, name)) }
     }

@@ -7,7 +7,13 @@ pub data Mention { start: Size, end: Size, symbol: Size, common_word: Bool } whe
 
 // Accents that are written as separate marks, soft hyphens and joiners are part of their word.
 pub fn is_word_char(c: Char) -> Bool {
-  c is '_' | '\u{ad}' | '\u{200c}' | '\u{200d}'
+  claim if Int(c) < 128 { result == (c is 'a'..='z' | 'A'..='Z' | '0'..='9' | '_') }
+
+  if Int(c) < 128 {
+    return c == '_' or u8(Int(c)).is_letter() or u8(Int(c)).is_digit()
+  }
+
+  c is '\u{ad}' | '\u{200c}' | '\u{200d}'
     or unicode.is_letter(c)
     or unicode.category(c) is :decimal_number | :nonspacing_mark | :spacing_mark | :enclosing_mark
 }

@@ -81,8 +81,8 @@ pub fn Tagger.tag(self, text: Str) -> Headline {
   Headline { text, tags }
 }
 
-// Returns every occurrence of every name. The longest at each start wouldn't do, since it may end
-// inside a word, or lose to a name that a shorter one doesn't reach.
+// Returns occurrences of the names, with every candidate among them. The longest at each start
+// wouldn't do, since it may end inside a word, or lose to a name that a shorter one doesn't reach.
 fn Tagger.mentions(self, text: Str) -> List<Mention> {
   spec chars = text.char_list()
   claim every mention in result {
@@ -94,7 +94,7 @@ fn Tagger.mentions(self, text: Str) -> List<Mention> {
   claim every index, symbol in @symbols {
     every end in 0..=chars.size {
       every start in 0..end {
-        if spells(chars, start, end, symbol.name.char_list()) {
+        if is_candidate(chars, start, end, symbol) {
           any mention in result {
             mention.symbol == index and mention.start == start and mention.end == end
           }
@@ -129,7 +129,7 @@ fn Tagger.mentions(self, text: Str) -> List<Mention> {
   prove every index, symbol in @symbols {
     every end in 0..=chars.size {
       every start in 0..end {
-        if spells(chars, start, end, symbol.name.char_list()) {
+        if is_candidate(chars, start, end, symbol) {
           any mention in mentions {
             mention.symbol == index and mention.start == start and mention.end == end
           }
@@ -138,7 +138,13 @@ fn Tagger.mentions(self, text: Str) -> List<Mention> {
     }
   } by {
     code_points.found_in_code_points(text, symbol.name, start, end)
-    prove occurrences.has(Occurrence { start: code_points.byte_offset(text, start), index })
+    at = code_points.byte_offset(text, start)
+    if name_search.is_mid_word(text, at) {
+      code_points.ascii_byte(text, at - 1)
+      code_points.ascii_byte(text, at)
+    }
+
+    prove occurrences.has(Occurrence { start: at, index })
   }
 
   mentions
