@@ -49,6 +49,7 @@ spec fn prevails(tag: Tag, start: Int, end: Int) -> Bool {
 
 pub fn Tagger.tag(self, text: Str) -> Headline {
   spec chars = text.char_list()
+  claim never panics
   claim result.text == text
   claim every tag in result.tags { tag.start < tag.end <= chars.size }
   claim every tag in result.tags {

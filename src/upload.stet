@@ -15,6 +15,12 @@ pub data Upload { source: Source, time: Moment, lines: List<Line> }
 
 // Fails with a 4xx if any part of the form is wrong.
 pub fn read(form: multipart.Form) -> Upload {
+  claim if succeeds {
+    form.files.size == 1
+      and form.files[0].content.utf8() is some(sent)
+      and result.lines == headlines_in(sent)
+  }
+
   source = error.check_field(
     "source",
     Source.of(form.fields.get("source") else ""),
@@ -37,6 +43,23 @@ pub fn read(form: multipart.Form) -> Upload {
 }
 
 fn headlines_in(text: Str) -> List<Line> {
+  spec all = text.lines()
+
+  // The file is accepted exactly when it's within README.md's limits.
+  claim succeeds
+    == (1 <= all.count(line => not line.is_blank()) <= 10_000
+      and every line in all { line.is_blank() or line.size <= 1_000 })
+
+  // Each line that isn't blank is a headline, once, in order, and just as it was sent.
+  claim if succeeds {
+    result.map(line => line.number - 1)
+      == range_list(0, all.size).filter(i => not all[i].is_blank())
+  }
+
+  claim if succeeds {
+    every line in result { all.get(line.number - 1) == line.text }
+  }
+
   var lines = List<Line>()
   for index, line in text.lines() {
     if line.is_blank() { continue }
