@@ -4,6 +4,7 @@ import json { Json }
 import multipart
 import server/http { Created, Reply, Request, Response, SignedIn }
 import server/verbs { Verbs }
+import ./readers { Reader }
 import ./state { Batch, database, is_feed }
 import ./tagged_upload { TaggedUpload }
 import ./tagger_cache
@@ -58,8 +59,8 @@ data Wanted is http.Query { from: Text = "", limit: PageSize = 100 }
 data Batches { batches: List<Summary>, next: Text? }
 Batches is Json { writes_null = true }
 
-fn list(_: SignedIn<Text>, request: Request, wanted: Wanted) -> Batches {
-  database.read(request, state => {
+fn list(caller: SignedIn<Text>, request: Request, wanted: Wanted) -> Batches {
+  Reader(caller).read(request, state => {
     page = state.batches.all()
       .reversed()
       .page(wanted.from, wanted.limit, (id, batch) => summary(id, batch))
@@ -72,8 +73,8 @@ data TaggedLine is Json { line: Int, text: Text, tags: List<Tag> }
 data Contents { batch: Summary, headlines: List<TaggedLine>, next: Text? }
 Contents is Json { writes_null = true }
 
-fn show(_: SignedIn<Text>, request: Request, id: Str, wanted: Wanted) -> Contents {
-  database.read(request, state => {
+fn show(caller: SignedIn<Text>, request: Request, id: Str, wanted: Wanted) -> Contents {
+  Reader(caller).read(request, state => {
     batch = error.found(state.batches.get(id))
     page = state.headlines.all()
       .under(id)

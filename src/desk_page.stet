@@ -6,6 +6,7 @@ import server/members
 import server/page
 import server/verbs { Verbs }
 import ./rows
+import ./readers { Reader }
 import ./state { State, database }
 
 const style: Html = embed "page/style.html"
@@ -54,8 +55,8 @@ fn sign_out(caller: SignedIn<Text>, request: Request) -> Response {
 data Wanted is http.Query { before: Text? }
 
 fn show(visitor: IfSignedIn<Text>, request: Request, wanted: Wanted) -> Response {
-  if visitor.caller is none { return page.html(200, sign_in_form("")) }
-  database.read(request, state => page.html(200, headlines(state, wanted.before)))
+  reader = Reader.of(visitor) else return page.html(200, sign_in_form(""))
+  reader.read(request, state => page.html(200, headlines(state, wanted.before)))
 }
 
 fn headlines(state: State, before: Str?) -> Html {

@@ -7,6 +7,7 @@ import server/store
 import server/updates
 import server/verbs { Verbs }
 import ./rows
+import ./readers { Reader }
 import ./state { database }
 
 const script: Literal = embed "page/live.js"
@@ -33,8 +34,8 @@ data Wanted is http.Query { after: Text? }
 
 // Sends the rows that go directly above the page's, or 204 if it has them all. Keys rise in the
 // order that batches are saved, so nothing is ever added behind `after`.
-fn next_rows(_: SignedIn<Text>, request: Request, wanted: Wanted) -> Response {
-  database.read(request, state => {
+fn next_rows(caller: SignedIn<Text>, request: Request, wanted: Wanted) -> Response {
+  Reader(caller).read(request, state => {
     var walk = state.headlines.all()
     if wanted.after is some(position) { walk = walk.after(rows.read_position(position)) }
     found = walk.limit(rows_at_once).to_list()

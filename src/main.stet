@@ -14,9 +14,18 @@ import ./accounts
 import ./batches
 import ./desk_page
 import ./live
+import ./readers
 import ./state { database, desk_role }
 import ./symbol_list
 import ./tagger_cache { Taggers }
+
+// Outside a change, only someone who's signed in reads the tables. The exceptions are the tagger,
+// which gets the symbol list, and the event stream, which gets the number of batches.
+claim never uses saved_state.Database.state except [
+  readers.Reader.read,
+  tagger_cache.current,
+  live.watch,
+]
 
 fn add_routes(edit router: http.Router<Text>) {
   accounts.add_routes(edit router)

@@ -4,6 +4,7 @@ import multipart
 import tasks
 import server/access_test { Customer }
 import server/request_search
+import server/two_worlds
 import server/scenarios {
   OpenStream, Reply, TestClient, anonymous, as_user, kill, move_clock, power_loss, send_sigterm,
   start, wait,
@@ -464,6 +465,24 @@ fn set_up_desk(name: Str) -> Customer {
 test "each route refuses guests, and the roles that may not use it" {
   set_time_limit(5m)
   access_test.run(with_server, set_up_desk, [:shared("/*")])
+}
+
+type Secret = symbol | batch
+
+test "a guest or another feed can't tell what's on the list, or that a batch was stored" {
+  set_time_limit(5m)
+  secret = each(Secret.all)
+  two_worlds.run(with_server, worlds => {
+    desk = log_in("desk")
+    (wire, rival) = (add_feed(desk, "wire"), add_feed(desk, "rival"))
+    _ = worlds.secretly(owner: desk, outsiders: [rival, anonymous()], () => match secret {
+      :symbol => desk.post("/symbols", symbol("Acme", "ACME"))
+      :batch => upload(wire, "Acme to merge")
+    })
+
+    expect upload(rival, "Acme up").status() == 201
+    worlds.also_get(["/rows", "/batches?limit=1"])
+  })
 }
 
 test "no sequence of requests breaks a rule or gets a 500" (seed: request_search.Seed) {

@@ -3,6 +3,7 @@ import error
 import json { Json }
 import server/http { Request, Response, SignedIn, Staff }
 import server/verbs { Verbs }
+import ./readers { Reader }
 import ./state { database }
 import ./symbols { Symbol }
 
@@ -18,8 +19,9 @@ pub fn add_routes(edit router: http.Router<Text>) {
 
 data SymbolList is Json { symbols: List<Symbol> }
 
-fn list(_: SignedIn<Text>, request: Request) -> Response {
-  database.read(request, state => http.json_of(200, SymbolList { symbols: state.symbol_list() }))
+fn list(caller: SignedIn<Text>, request: Request) -> Response {
+  Reader(caller)
+    .read(request, state => http.json_of(200, SymbolList { symbols: state.symbol_list() }))
 }
 
 fn put(caller: Staff<Text>, request: Request, symbol: Symbol) -> Response {
