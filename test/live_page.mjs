@@ -1,0 +1,160 @@
+// Checks that an open page gets every new headline once and in order, whatever its network does.
+// live_page.sh starts this in an empty folder, with the server's path in PROGRAM.
+import assert from "node:assert/strict";
+import { spawn } from "node:child_process";
+import { once } from "node:events";
+import { setTimeout as sleep } from "node:timers/promises";
+import { Tab, rowsIn } from "./tab.mjs";
+
+const desk = { name: "desk", password: "a long password" };
+let server, cookie, feedKey;
+
+// Every headline that has been uploaded, oldest first.
+const stored = [];
+
+async function startServer() {
+  const env = { ...process.env, DESK_NAME: desk.name, DESK_PASSWORD: desk.password };
+  server = spawn(process.env.PROGRAM, { env, stdio: ["ignore", "pipe", "inherit"] });
+  await once(server.stdout, "data", { signal: AbortSignal.timeout(60_000) });
+}
+
+function get(path, options) {
+  return fetch(process.env.URL + path, { ...options, headers: { cookie } });
+}
+
+async function post(path, headers, body) {
+  const reply = await fetch(process.env.URL + path, { method: "POST", headers, body });
+  assert.ok(reply.ok, `${path} answered ${reply.status}`);
+  return reply;
+}
+
+async function upload(count) {
+  const headlines = Array.from({ length: count }, (_, i) => `story ${stored.length + i}`);
+  const form = new FormData();
+  form.set("source", "wire");
+  form.set("time", "2027-01-07T09:30:00Z");
+  form.set("file", new Blob([headlines.join("\n")]), "batch.txt");
+  await (await post("/batches", { authorization: `Bearer ${feedKey}` }, form)).text();
+  stored.push(...headlines);
+}
+
+async function until(what, isSo) {
+  for (const deadline = Date.now() + 30_000; !isSo(); await sleep(5)) {
+    assert.ok(Date.now() < deadline, `gave up waiting until ${what}`);
+  }
+}
+
+// Waits for the tab to settle, and expects it to show what it opened with and all that came since.
+async function expectUpToDate(tab) {
+  await until("the page is live, and has the newest headline", () => {
+    const isIdle = tab.requestsOpen === 0 && tab.faults.length === 0;
+    const hasNewest = stored.length === 0 || tab.headlines().includes(stored.at(-1));
+    return isIdle && hasNewest && tab.connection.textContent === "Live";
+  });
+
+  assert.deepEqual(tab.headlines(), stored.slice(tab.firstShown).slice(-10_000));
+  assert.equal(tab.streams.size, 1);
+}
+
+// Keeps the next reply from the script, after the server has sent it. Returns what lets it go.
+async function holdNextReply(tab) {
+  let release;
+  tab.faults.push(() => new Promise((resolve) => (release = resolve)));
+  await upload(2);
+  await until("the script asks for rows", () => release);
+  return release;
+}
+
+async function uploadAndBeTold(tab, count) {
+  const before = tab.eventCount;
+  await upload(count);
+  await until("the page is told", () => tab.eventCount > before);
+}
+
+// Runs `steps` on a page that has just been opened. `whileLoading` comes before its script.
+async function scene(title, steps, whileLoading = () => {}) {
+  console.log(title);
+  const tab = new Tab(get, await (await get("/")).text());
+  tab.firstShown = Math.max(stored.length - 200, 0);
+  await whileLoading();
+  await tab.runScript();
+  await until("the page has been told to catch up", () => tab.eventCount > 0);
+  await expectUpToDate(tab);
+  await steps(tab);
+  await expectUpToDate(tab);
+
+  // Whatever happened, it goes on following the feeds.
+  await upload(1);
+  await expectUpToDate(tab);
+  tab.close();
+}
+
+process.on("exit", () => server.kill("SIGKILL"));
+await startServer();
+const json = { "content-type": "application/json" };
+cookie = (await post("/login", json, JSON.stringify(desk))).headers.get("set-cookie").split(";")[0];
+feedKey = (await (await post("/feed-keys", { ...json, cookie }, '{"label":"wire"}')).json()).key;
+
+await scene("an empty page gets a batch that takes three replies", () => upload(450));
+await scene("a batch is stored before the script starts", () => {}, () => upload(3));
+
+await scene("a batch is stored while rows are on their way", async (tab) => {
+  const release = await holdNextReply(tab);
+  await uploadAndBeTold(tab, 2);
+  release();
+});
+
+await scene("a batch is stored while a reply that says there's no more is on its way", async (tab) => {
+  tab.faults.push(() => {});
+  const release = await holdNextReply(tab);
+  await uploadAndBeTold(tab, 2);
+  release();
+});
+
+await scene("the stream reconnects while rows are on their way", async (tab) => {
+  const release = await holdNextReply(tab);
+  const before = tab.eventCount;
+  for (const stream of tab.streams) stream.cut();
+  await until("it has reconnected", () => tab.eventCount > before);
+  release();
+});
+
+const badReplies = {
+  "is lost": () => Promise.reject(new TypeError("the network is down")),
+  "is a gateway's error page": () => new Response('<tr id="x"><td class="headline">Sorry</td></tr>', { status: 502 }),
+  "is cut short": () => new Response(new ReadableStream({ start: (body) => body.error(new TypeError()) })),
+};
+
+for (const [what, fault] of Object.entries(badReplies)) {
+  await scene(`a reply in the middle of a batch ${what}, twice`, async (tab) => {
+    tab.faults.push(() => {}, fault, fault);
+    await upload(450);
+  });
+}
+
+await scene("the server is killed while rows are on their way", async (tab) => {
+  const release = await holdNextReply(tab);
+  server.kill("SIGKILL");
+  await once(server, "exit");
+  await until("the page says so", () => tab.connection.textContent.startsWith("Reconnecting"));
+  release();
+  await sleep(200);
+  assert.ok(tab.streams.size <= 1);
+  await startServer();
+  await upload(3);
+});
+
+await scene("a full page drops its oldest rows, and links to them", async (tab) => {
+  tab.older.hidden = true; // as on a page that opened with every headline
+  await upload(10_000 - tab.headlines().length);
+  await expectUpToDate(tab);
+  for (const count of [1, 250]) {
+    await upload(count);
+    await expectUpToDate(tab);
+    const older = rowsIn(await (await get(tab.older.href)).text());
+    assert.equal(older[0].headline, stored.at(-10_001));
+    assert.equal(tab.older.hidden, false);
+  }
+});
+
+process.exit(0);

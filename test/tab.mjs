@@ -1,0 +1,139 @@
+// Stands in for a browser's tab, with just what the page's script uses. The page, the script, the
+// rows and the events all come from the real server.
+import assert from "node:assert/strict";
+import vm from "node:vm";
+
+// Returns the rows in some HTML, from top to bottom.
+export function rowsIn(html) {
+  const rows = html.matchAll(/<tr id="([^"]+)">.*?<td class="headline">(.*?)<\/td>.*?<\/tr>/gs);
+  return [...rows].map(([, id, headline]) => ({ id, headline }));
+}
+
+class TableBody {
+  constructor(html) {
+    this.rows = rowsIn(html);
+  }
+
+  get childElementCount() {
+    return this.rows.length;
+  }
+
+  get firstElementChild() {
+    return this.#element(0);
+  }
+
+  get lastElementChild() {
+    return this.#element(this.rows.length - 1);
+  }
+
+  insertAdjacentHTML(where, html) {
+    assert.ok(["afterbegin", "beforeend"].includes(where));
+    this.rows.splice(where === "afterbegin" ? 0 : this.rows.length, 0, ...rowsIn(html));
+  }
+
+  #element(at) {
+    const row = this.rows[at];
+    return row ? { id: row.id, remove: () => this.rows.splice(this.rows.indexOf(row), 1) } : null;
+  }
+}
+
+// Unlike a browser's, this one never reconnects by itself, so it's open until it's closed.
+class EventStream extends EventTarget {
+  #connection = new AbortController();
+
+  constructor(tab, path) {
+    super();
+    this.tab = tab;
+    tab.streams.add(this);
+    this.#read(path).catch(() => {}).then(() => this.#emit("error"));
+  }
+
+  async #read(path) {
+    const reply = await this.tab.get(path, { signal: this.#connection.signal });
+    if (reply.status !== 200 || reply.headers.get("content-type") !== "text/event-stream") return;
+    this.#emit("open");
+
+    let unread = "";
+    for await (const text of reply.body.pipeThrough(new TextDecoderStream())) {
+      const events = (unread + text).split("\n\n");
+      unread = events.pop();
+      for (const event of events.filter((lines) => /^data:/m.test(lines))) {
+        this.tab.eventCount++;
+        this.#emit(/^event: (.*)$/m.exec(event)?.[1] ?? "message");
+      }
+    }
+  }
+
+  #emit(name) {
+    if (!this.tab.streams.has(this)) return;
+    const event = new Event(name);
+    this["on" + name]?.(event);
+    this.dispatchEvent(event);
+  }
+
+  // Drops the connection, as a bad network would.
+  cut() {
+    this.#connection.abort();
+  }
+
+  close() {
+    this.tab.streams.delete(this);
+    this.cut();
+  }
+}
+
+export class Tab {
+  streams = new Set();
+  eventCount = 0;
+  requestsOpen = 0;
+
+  // Each of these takes one of the script's next replies, and may hold it, fail or return another.
+  faults = [];
+
+  // `get` fetches a path with the cookie of whoever is signed in.
+  constructor(get, html) {
+    this.get = get;
+    this.html = html;
+    const [, href, rest] = /<a id="older" href="([^"]*)"([^>]*)>/.exec(html);
+    this.older = { href, hidden: rest.includes("hidden") };
+    this.body = new TableBody(/<tbody id="rows">(.*)<\/tbody>/s.exec(html)[1]);
+    this.connection = { textContent: "" };
+  }
+
+  // Returns the headlines that it shows, oldest first.
+  headlines() {
+    return this.body.rows.map((row) => row.headline).reverse();
+  }
+
+  async runScript() {
+    const tab = this;
+    const script = await this.get(/<script type="module" src="([^"]+)"/.exec(this.html)[1]);
+    const elements = { rows: this.body, older: this.older, connection: this.connection };
+    vm.runInNewContext(`"use strict";${await script.text()}`, {
+      document: { getElementById: (id) => (tab.html.includes(`id="${id}"`) ? elements[id] : null) },
+      fetch: (path, options) => tab.#fetch(path, options),
+      EventSource: function (path) {
+        return new EventStream(tab, path);
+      },
+      // The script's pauses are a hundredth as long.
+      setTimeout: (work, ms) => setTimeout(() => tab.isClosed || work(), ms / 100),
+    });
+  }
+
+  async #fetch(path, options) {
+    this.requestsOpen++;
+    try {
+      const real = await this.get(path, options);
+      assert.equal(real.headers.get("cache-control"), "no-store");
+      const reply = new Response((await real.text()) || null, real);
+      return (await this.faults.shift()?.(reply, options)) ?? reply;
+    } finally {
+      this.requestsOpen--;
+    }
+  }
+
+  close() {
+    this.isClosed = true;
+    for (const stream of this.streams) stream.close();
+  }
+}
