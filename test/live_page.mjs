@@ -132,6 +132,13 @@ for (const [what, fault] of Object.entries(badReplies)) {
   });
 }
 
+await scene("a reply never comes", async (tab) => {
+  tab.faults.push((_, options) => new Promise((_, reject) => options?.signal?.addEventListener("abort", reject)));
+  await upload(2);
+  await until("the script asks for rows", () => tab.faults.length === 0);
+  tab.runOutOfTime();
+});
+
 await scene("the server is killed while rows are on their way", async (tab) => {
   const release = await holdNextReply(tab);
   server.kill("SIGKILL");

@@ -86,6 +86,7 @@ export class Tab {
   streams = new Set();
   eventCount = 0;
   requestsOpen = 0;
+  #deadline = new AbortController();
 
   // Each of these takes one of the script's next replies, and may hold it, fail or return another.
   faults = [];
@@ -115,9 +116,16 @@ export class Tab {
       EventSource: function (path) {
         return new EventStream(tab, path);
       },
+      AbortSignal: { timeout: () => tab.#deadline.signal },
       // The script's pauses are a hundredth as long.
       setTimeout: (work, ms) => setTimeout(() => tab.isClosed || work(), ms / 100),
     });
+  }
+
+  // Ends the requests that the script has given a time limit.
+  runOutOfTime() {
+    this.#deadline.abort();
+    this.#deadline = new AbortController();
   }
 
   async #fetch(path, options) {

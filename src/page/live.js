@@ -16,7 +16,9 @@ function addRows(html) {
 
 async function catchUp() {
   for (;;) {
-    const reply = await fetch("/rows?after=" + (rows.firstElementChild?.id ?? ""));
+    // A reply that never came would hold up every later catch-up.
+    const signal = AbortSignal.timeout(60000);
+    const reply = await fetch("/rows?after=" + (rows.firstElementChild?.id ?? ""), { signal });
     if (reply.status === 204) return;
     if (!reply.ok) throw new Error("the server answered " + reply.status);
     addRows(await reply.text());
