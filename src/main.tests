@@ -425,6 +425,37 @@ test "feeds that upload together reach every page once, in the order that they w
   })
 }
 
+// Returns the ids of the rows after `position`, oldest first, or no ids if the request fails.
+fn row_ids_after(client: TestClient, position: Str) -> List<Text> {
+  reply = client.get("/rows?after={position}")
+  if reply.end is not :status(200) { return [] }
+  reply.body.split_text(`<tr id="`).list()[1..].reversed().map(row => copy row.cut('"').0)
+}
+
+// A page that saw a batch before an earlier one, or before it was safely on disk, would go on to
+// miss a row or show one that was lost.
+test "whatever fails, a page that reads during uploads ends up with just what's stored" {
+  set_time_limit(5m)
+  with_server(() => {
+    desk = log_in("desk")
+    feed = add_feed(desk, "wire")
+    seen = simulate(() => tasks.map_index(3, i => {
+      var ids = List<Text>()
+      if i < 2 {
+        _ = upload(feed, "one\ntwo")
+      } else {
+        for _ in 0..3 { ids += row_ids_after(desk, ids.last() else "") }
+      }
+
+      ids
+    }))[2]
+
+    expect upload(feed, "three").status() == 201
+    stored = row_ids_after(desk, "")
+    expect not stored.is_empty() and seen + row_ids_after(desk, seen.last() else "") == stored
+  })
+}
+
 test "a removed analyst's open page gets nothing more" {
   with_server(() => {
     desk = log_in("desk")

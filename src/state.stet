@@ -36,14 +36,18 @@ pub fn State.put_symbol(edit self, symbol: Symbol) {
 
 // Returns the symbols in the order of their names.
 pub fn State.symbol_list(self) -> List<Symbol> {
-  var list = List<Symbol>()
-  for row in @symbols.all() {
-    name = Name.of(row.key()) else panic("only a symbol's name is used as a key")
-    Listing { security, common_word } = row.value()
-    list.push(Symbol { name, security, common_word })
+  spec rows = @symbols.entries()
+  claim result.size == rows.size
+  claim every i, symbol in result {
+    symbol.name == rows[i].0
+      and symbol.security == rows[i].1.security
+      and symbol.common_word == rows[i].1.common_word
   }
 
-  list
+  @symbols.all().to_list().map(((key, Listing { security, common_word })) => {
+    name = Name.of(key) else panic("only a symbol's name is used as a key")
+    Symbol { name, security, common_word }
+  })
 }
 
 // Stores the upload under an id that's new.
