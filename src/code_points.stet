@@ -9,7 +9,6 @@ pub fn counts_before(text: Str) -> List<Size> {
   var counts: List<Size> = [0], count: Size = 0
   for at, byte in text.bytes {
     invariant counts.size == at + 1 and count == text.bytes[..at].char_count()
-    invariant every i, earlier in counts { earlier == text.bytes[..i].char_count() }
 
     if (byte & 0xc0) != 0x80 { count += 1 }
     counts.push(count)
@@ -47,11 +46,6 @@ pub proof fn found_in_bytes(text: Str, name: Str, at: Int) {
   utf8_match(text, name, at)
   utf8_chars_cut(text, end)
   utf8_chars_cut(text.bytes[..end], at)
-  prove text.bytes[..end][at..] == name.bytes
-  prove text.bytes[..end][..at] == text.bytes[..at]
-  utf8_chars_size(text.bytes[..at])
-  utf8_chars_size(text.bytes[..end])
-  utf8_rest(name)
 }
 
 // Where a name's code points are, its bytes are too.
@@ -60,16 +54,12 @@ pub proof fn found_in_code_points(text: Str, name: Str, start: Int, end: Int) {
   claim appears_at(text, name, byte_offset(text, start))
   claim text.bytes[..byte_offset(text, start)].char_count() == start
 
+  // Cut the text at the span's ends. The middle piece has the name's code points, so it's the name.
   at = byte_offset(text, start)
-  utf8_chars_size(text)
   utf8_chars_cut(text, at)
-  utf8_chars_size(text.bytes[..at])
   rest = text.bytes[at..]
-  utf8_chars_size(rest)
   size = byte_offset(rest, end - start)
   utf8_chars_cut(rest, size)
-  utf8_chars_size(rest[..size])
-  prove utf8_chars(rest[..size]) == utf8_chars(name)
   utf8_back(rest[..size], name)
 }
 
@@ -79,5 +69,4 @@ pub proof fn ascii_byte(text: Str, at: Int) {
   claim text.char_list().get(text.bytes[..at].char_count()) == Char(text[at])
 
   utf8_chars_cut(text, at)
-  utf8_chars_size(text.bytes[..at])
 }

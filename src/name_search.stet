@@ -16,6 +16,7 @@ pub type NameSearch {
   claim @prefixes.size == @names.size
   claim every i, name in @names { lists_prefixes(@prefixes[i], @names, name) }
 
+// Whether `indexes` picks out just those of the names that `name` starts with.
 spec fn lists_prefixes(indexes: [Size], names: [Text], name: Str) -> Bool {
   (every i in indexes { i < names.size and appears_at(name, names[i], 0) })
     and every i, other in names {
@@ -44,6 +45,7 @@ fn prefixes_of_each(names: [Text]) -> List<List<Size>> {
   names.map(name => prefixes_of(name, by_name, names))
 }
 
+// Whether each name is a key, which gives just the places in `names` that have it.
 spec fn is_index_of(by_name: Map<List<u8>, List<Size>>, names: [Text]) -> Bool {
   (every key, indexes in by_name {
     every i in indexes { i < names.size and names[i].bytes == key }
@@ -69,7 +71,6 @@ fn prefixes_of(name: Str, by_name: Map<List<u8>, List<Size>>, names: [Text]) -> 
 
   var indexes = List<Size>()
   for size in 0..name.size + 1 {
-    invariant every i in indexes { i < names.size and appears_at(name, names[i], 0) }
     invariant every i, other in names {
       if other.size < size and appears_at(name, other, 0) { indexes.has(i) }
     }
@@ -115,8 +116,7 @@ pub fn NameSearch.find_all(self, text: Str) -> List<Occurrence> {
       }
     }
 
-    // The searcher passed over no name, and any that starts with the longest is one of its
-    // prefixes.
+    // The searcher passed over no name, and those that start here are the longest one's prefixes.
     prove every name in @names {
       every start in from..longest.start { not appears_at(text, name, start) }
     }

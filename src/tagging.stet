@@ -140,6 +140,8 @@ fn Tagger.mentions(self, text: Str) -> List<Mention> {
   } by {
     code_points.found_in_code_points(text, symbol.name, start, end)
     at = code_points.byte_offset(text, start)
+
+    // A start that the search skips has a word's characters on both sides, so it's no candidate's.
     if name_search.is_mid_word(text, at) {
       code_points.ascii_byte(text, at - 1)
       code_points.ascii_byte(text, at)
