@@ -17,7 +17,8 @@
 3. A symbol marked as a common word is tagged only when `$` comes immediately before it.
 4. Tagging never changes a headline's text, and every tag's offsets lie within it.
 5. A batch is stored whole or not at all, and once it's acknowledged it's never lost or changed.
-6. An analyst's open page gets every new headline once, in order, even if it has to reconnect.
+6. An analyst's open page gets every new headline once, in order, even if it has to reconnect. So
+   each new batch's id is greater than every stored one, whatever the clock does.
 7. Only the desk changes the symbol list, only its feeds upload, and only its people read.
 
 ## Other rules
@@ -36,6 +37,8 @@
 - An upload that repeats an `idempotency-key` within a day isn't stored again, and gets 409
   `already_done`, even if its file differs. Without that header, the same file makes another batch.
 - The page opens with the newest 200 headlines, grows to 10,000, and links to the older ones.
+- If its stream breaks, or a request for rows fails or takes a minute, the page reconnects after 3
+  seconds and catches up.
 - The desk chooses an analyst's first password. Starting the server with a new `DESK_NAME` adds
   another desk account, and one desk account can't remove another.
 - Ten minutes after logging in, the desk has to send its `password` to make a feed's key.

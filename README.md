@@ -50,21 +50,53 @@ whose names have 100 bytes each and 500,000 in all. At those sizes, allow about 
 
 ## What's proved, and what isn't
 
-**Proved** of the tagger (src/tagging.stet and src/spans.stet), for every headline and list:
-- It returns the headline's text unchanged, and every tag lies within it.
-- No two tags overlap, and none begins or ends inside a word. Which characters make up a word is
-  only tested.
-- A symbol that's marked as a common word is tagged only straight after a `$`.
-- Of the names that were found at word boundaries, with a `$` if they need one, each is tagged or
-  else overlaps a tag that's longer, or as long and starts no later. Finding them is only tested,
-  against a slow model.
+The numbers are those of the rules in NOTES.md. The proofs rely on the claims of Stet's libraries,
+and take the store's word for how its tables behave.
 
-**Checked at run time:** that each tag covers its symbol's name, that only the desk changes the
-list, and that a batch is stored whole and never changed.
+**Proved of the tagger** (rules 1 to 4, src/tagging.stet), for every headline and compiled list:
+- It never panics, it returns the headline's text unchanged, and every tag lies within it.
+- Every tag covers a listed name and has its security. If the symbol is marked as a common word, the
+  tag comes straight after a `$`.
+- No two tags overlap, and none begins or ends inside a word.
+- No name is missed. Wherever a listed name occurs at word boundaries, with a `$` if it needs one,
+  it's tagged or else overlaps a tag that's longer, or as long and starts no later.
+- In ASCII, a word's characters are the letters, the digits and `_`. Which others count is only
+  tested, and so is that a list within the limits compiles.
 
-**Only tested:** reading uploads, tagging with the current list, who may use each route, surviving
-crashes and a failing disk, the page's HTML, and that an open page is sent each headline once and in
-order.
+**Proved of an upload** (rules 4 and 5):
+- A UTF-8 file's lines are accepted exactly when it has 1 to 10,000 headlines of up to 1,000 bytes.
+  Each line that isn't blank becomes a headline, once, in order and unchanged.
+- Each headline is tagged, and stored under its line's number. The list that's read from the store
+  for the tagger has every symbol, as the desk gave it.
+- The route that joins those steps is only tested. So are the form's other fields, and that the
+  cached tagger is for the current list.
 
-**Not tested:** src/page/live.js, the page's short script, has never been run. The tests make the
-same calls in its place.
+**Proved of every route,** including any that's added later (rules 5 and 7, src/state.stet). The
+store also checks each of these at every change.
+- Only the desk changes the symbol list, and only a feed adds a batch. The proof for a feed rests on
+  the route's own test of its caller, which runs on every call.
+- A batch is stored in one change with as many headlines as it says it has. None is added later, and
+  no stored batch or headline is edited or removed.
+- Each headline that's stored has tags that lie within its text and don't overlap.
+
+It's also proved that, outside a change, a route reads symbols and headlines only for a caller who's
+signed in and isn't a feed (src/main.stet, src/readers.stet). The tagger's cache and the event
+stream's count of batches are left out of that. All of these proofs believe the library's sign-in
+about who the caller is, and take a caller whose id begins with `key:` for a feed.
+
+**Checked at run time:** that a new batch's id is greater than every stored one, which rule 6 rests
+on, and that the symbol list is within its limits.
+
+**Only tested:**
+- That an acknowledged batch survives crashes, power cuts and a failing disk (rule 5).
+- That an open page gets each headline once and in order (rule 6), while uploads race or fail, and
+  when the clock has been set back.
+- The page's script. test/live_page.sh runs it against the built server, with replies that are late,
+  lost or wrong, and a server that's killed. It needs Node 20, as `nodejs` or in `NODE`, and is
+  skipped without it.
+- Who may use each route, and that a guest or a feed can't tell what's on the list or that another
+  feed has uploaded (rule 7).
+- The JSON and the HTML that are sent.
+
+**Not tested:** the page in a real browser. The script's test stands in for the document and the
+event stream with test/tab.mjs.

@@ -19,7 +19,7 @@ import ./state { database, desk_role }
 import ./symbol_list
 import ./tagger_cache { Taggers }
 
-// Outside a change, only someone who's signed in reads the tables. The exceptions are the tagger,
+// Outside a change, only the desk and its analysts read the tables. The exceptions are the tagger,
 // which gets the symbol list, and the event stream, which gets the number of batches.
 claim never uses saved_state.Database.state except [
   readers.Reader.read,
