@@ -67,7 +67,7 @@ and take the store's word for how its tables behave.
 - A UTF-8 file's lines are accepted exactly when it has 1 to 10,000 headlines of up to 1,000 bytes.
   Each line that isn't blank becomes a headline, once, in order and unchanged.
 - Each headline is tagged, and stored under its line's number. The list that's read from the store
-  for the tagger has every symbol, as the desk gave it.
+  for the tagger has every symbol, as it's stored.
 - The route that joins those steps is only tested. So are the form's other fields, and that the
   cached tagger is for the current list.
 
@@ -79,10 +79,10 @@ store also checks each of these at every change.
   no stored batch or headline is edited or removed.
 - Each headline that's stored has tags that lie within its text and don't overlap.
 
-It's also proved that, outside a change, a route reads symbols and headlines only for a caller who's
-signed in and isn't a feed (src/main.stet, src/readers.stet). The tagger's cache and the event
-stream's count of batches are left out of that. All of these proofs believe the library's sign-in
-about who the caller is, and take a caller whose id begins with `key:` for a feed.
+It's also proved that `database.read` and `database.state` are only used for a caller who's signed
+in and isn't a feed (src/main.stet, src/readers.stet). That leaves out the tagger's cache, the event
+stream's count of batches, and what a change reads. All of these proofs believe the library's
+sign-in about who the caller is, and take a caller whose id begins with `key:` for a feed.
 
 **Checked at run time:** that a new batch's id is greater than every stored one, which rule 6 rests
 on, and that the symbol list is within its limits.
