@@ -29,6 +29,10 @@ expect tags_in("Bank of America Movil SAB") == "AMX 8-25"
 expect tags_in("ALL eyes on $ALL as Allstate reports") == "ALL 13-16, ALL 20-28"
 expect tags_in("$Apple, $ALLY, Applebee, PineApple, apple") == "AAPL 1-6"
 expect tags_in("🚀 Nestlé — Apple") == "NESN 2-8, AAPL 11-16"
+expect tags_in("⚡\u{fe0f}Apple up") == "AAPL 2-7"
+expect tags_in("1\u{fe0f}\u{20e3}Apple up") == "AAPL 3-8"
+expect tags_in("Apple\u{200c} up") == "AAPL 0-5"
+expect tags_in("Apple\u{2060}bee") == ""
 expect tags_in("") == ""
 expect Tagger([]).tag("Apple").tags.is_empty()
 
