@@ -1,3 +1,4 @@
+import unicode
 import ./symbols { Name }
 
 fn listed(name: Name, security: Security, common_word: Bool = false) -> Symbol {
@@ -101,4 +102,57 @@ test "tags are the model's for a long list" (line: Line) {
 
   expect list.size > 64
   expect Tagger(list).tag(spelled(line)).tags == model_tags(list, line)
+}
+
+// The tests below say what a reader sees, without asking which characters the tagger counts as a
+// word's. The claims can't, since they take that from the code.
+test "no emoji hides a name that comes straight after it" {
+  ending = each("\u{fe0f}", "\u{fe0e}", "\u{fe0f}\u{20e3}", "\u{fe0f}\u{200d}♀\u{fe0f}")
+  tagger = Tagger(desk_list())
+  ranges = unicode.property_ranges("Emoji") else panic("Unicode has that property")
+  expect not ranges.is_empty()
+  for range in ranges.chunks(2) {
+    for code in range[0]..=range[1] {
+      emoji = Char.of(u32(code)) else panic("an emoji is a character")
+      expect tagger.tag("{emoji}{ending}Apple").tags.map(tag => tag.security) == ["AAPL"]
+    }
+  }
+}
+
+// Returns the text's words that are tagged, when each of these is a name.
+fn tagged_words(text: Str) -> List<Security> {
+  Tagger([listed("a", "a"), listed("é", "é")]).tag(text).tags.map(tag => tag.security)
+}
+
+table Joiner  | char: Char {
+  soft_hyphen | '\u{ad}'
+  non_joiner  | '\u{200c}'
+  joiner      | '\u{200d}'
+  word_joiner | '\u{2060}'
+}
+
+test "joiners, which can't be seen, neither hide a word nor split one" (
+  pieces: List<(List<Joiner>, Glyph, List<Joiner>)>,
+) {
+  text = pieces.map(((before, glyph, after)) => {
+    (before.map(it => "{it.char}") + ["{glyph.char}"] + after.map(it => "{it.char}")).join("")
+  })
+
+  expect tagged_words(text.join("")) == tagged_words(spelled(pieces.map(piece => piece.1)))
+}
+
+table Mark   | char: Char {
+  nonspacing | '\u{301}'
+  spacing    | '\u{93e}'
+  enclosing  | '\u{20dd}'
+}
+
+// A letter with a mark on it is some other letter, which no name has.
+test "a mark changes only the character that it's written on" (pieces: List<(Glyph, List<Mark>)>) {
+  marked = pieces.map(((glyph, marks)) => "{glyph.char}" + marks.map(it => "{it.char}").join(""))
+  plain = pieces.map(((glyph, marks)) => {
+    if glyph.is_letter and not marks.is_empty() { "x" } else { "{glyph.char}" }
+  })
+
+  expect tagged_words(marked.join("")) == tagged_words(plain.join(""))
 }
