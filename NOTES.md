@@ -22,9 +22,10 @@
 7. Only the desk changes the symbol list, only its feeds upload, and only its people read.
 
 ## Other rules
-- A word is a run of letters, digits, combining marks, underscores, soft hyphens and joiners, in any
-  script. Every other offset is a boundary. So "Apple's" has Apple, and "S&P" has S and P unless a
-  longer name or the common-word mark stops them. Text with no spaces, as in Chinese, isn't split.
+- A word is a run of letters, digits and underscores, in any script, with the combining marks on
+  them and any soft hyphens and joiners between them. An emoji is no part of the word after it.
+  Every other offset is a boundary. So "Apple's" has Apple, and "S&P" has S and P unless a longer
+  name or the common-word mark stops them. Text with no spaces, as in Chinese, isn't split.
 - "Longest" counts code points, without the cashtag sign. Text isn't normalized before it's matched.
 - A name is on the list once, so it stands for one security. `common_word` has no default.
 - A name, or a security of up to 32 bytes, needs a letter or a digit, and can't have a control

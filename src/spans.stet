@@ -5,23 +5,53 @@ import unicode
 // A place where a symbol's name occurs. `symbol` is its position in the symbol list.
 pub data Mention { start: Size, end: Size, symbol: Size, common_word: Bool } where start < end
 
-// Accents that are written as separate marks, soft hyphens and joiners are part of their word.
-pub fn is_word_char(c: Char) -> Bool {
-  claim if Int(c) < 128 { result == (c is 'a'..='z' | 'A'..='Z' | '0'..='9' | '_') }
+// A `letter` may also be a digit or an underscore. A `mark`, such as an accent, belongs to whatever
+// it's written on. A `joiner` can't be seen, so it's only part of a word that's on both sides of
+// it.
+pub type CharKind = letter | mark | joiner | other
 
-  if Int(c) < 128 {
-    return c == '_' or u8(Int(c)).is_letter() or u8(Int(c)).is_digit()
+pub fn kind_of(c: Char) -> CharKind {
+  claim if Int(c) < 128 {
+    result == if c is 'a'..='z' | 'A'..='Z' | '0'..='9' | '_' { :letter } else { :other }
   }
 
-  c is '\u{ad}' | '\u{200c}' | '\u{200d}'
-    or unicode.is_letter(c)
-    or unicode.category(c) is :decimal_number | :nonspacing_mark | :spacing_mark | :enclosing_mark
+  if Int(c) < 128 {
+    byte = u8(Int(c))
+    return if c == '_' or byte.is_letter() or byte.is_digit() { :letter } else { :other }
+  }
+
+  if c is '\u{ad}' | '\u{200c}' | '\u{200d}' | '\u{2060}' { return :joiner }
+
+  // Unicode calls these marks, but they end an emoji, even one that's made from a letter or a
+  // digit.
+  if c is '\u{fe0e}' | '\u{fe0f}' { return :other }
+  if unicode.is_letter(c) { return :letter }
+  match unicode.category(c) {
+    :decimal_number => :letter
+    :nonspacing_mark | :spacing_mark | :enclosing_mark => :mark
+    else => :other
+  }
 }
 
 // Whether the offset falls between two characters of one word. Any other offset is a word boundary,
 // so a name such as "Yahoo!" can end in punctuation.
 pub spec fn splits_word(headline: [Char], at: Int) -> Bool {
-  0 < at < headline.size and is_word_char(headline[at - 1]) and is_word_char(headline[at])
+  0 < at < headline.size and word_reaches(headline, at) and word_goes_on(headline, at)
+}
+
+// Whether a letter comes before the offset, with only marks and joiners between.
+spec fn word_reaches(headline: [Char], at: Int) -> Bool {
+  any i in 0..at {
+    kind_of(headline[i]) is :letter
+      and every j in i + 1..at { kind_of(headline[j]) is :mark | :joiner }
+  }
+}
+
+// Whether a letter or a mark comes after the offset, with only joiners between.
+spec fn word_goes_on(headline: [Char], at: Int) -> Bool {
+  any i in at..headline.size {
+    kind_of(headline[i]) is :letter | :mark and every j in at..i { kind_of(headline[j]) is :joiner }
+  }
 }
 
 pub spec fn has_cashtag(headline: [Char], start: Int) -> Bool {
@@ -45,11 +75,11 @@ spec fn prevails(tag: Mention, other: Mention) -> Bool {
 
 fn is_boundary(headline: [Char], at: Size) -> Bool {
   require at <= headline.size
+  claim result == not splits_word(headline, at)
 
-  at == 0
-    or at == headline.size
-    or not is_word_char(headline[at - 1])
-    or not is_word_char(headline[at])
+  before = headline[..at].find_last_where(c => kind_of(c) is :letter | :other) else return true
+  after = headline[at..].find_where(c => kind_of(c) is not :joiner) else return true
+  kind_of(headline[before]) is :other or kind_of(headline[at + after]) is :other
 }
 
 fn is_candidate(headline: [Char], mention: Mention) -> Bool {

@@ -35,25 +35,24 @@ test "a common word needs a cashtag sign immediately before it" {
   expect chosen("€ALL", [at(1, 4, common_word: true)]).is_empty()
 }
 
-test "letters, digits and marks of any script continue a word" {
-  c = each(
-    "s",
-    "Z",
-    "7",
-    "_",
-    "é",
-    "я",
-    "株",
-    "٣",
-    "\u{301}",
-    "\u{93e}",
-    "\u{20dd}",
-    "\u{ad}",
-    "\u{200c}",
-    "\u{200d}",
-  )
+test "letters and digits of any script continue a word" {
+  c = each("s", "Z", "7", "_", "é", "я", "株", "٣")
   expect chosen("CAT{c}", [at(0, 3)]).is_empty()
   expect chosen("{c}CAT", [at(1, 4)]).is_empty()
+}
+
+test "a mark continues the word that it's written on, and starts none" {
+  c = each("\u{301}", "\u{93e}", "\u{20dd}")
+  expect chosen("CAT{c}", [at(0, 3)]).is_empty()
+  expect chosen("x{c}CAT", [at(2, 5)]).is_empty()
+  expect chosen("{c}CAT", [at(1, 4)]) == [(1, 4)]
+}
+
+test "a joiner continues a word only if that goes on after it" {
+  c = each("\u{ad}", "\u{200c}", "\u{200d}", "\u{2060}")
+  expect chosen("CAT{c}s", [at(0, 3)]).is_empty()
+  expect chosen("x{c}CAT", [at(2, 5)]).is_empty()
+  expect chosen("{c}CAT{c}", [at(1, 4)]) == [(1, 4)]
 }
 
 test "spaces, punctuation and signs end a word" {
