@@ -20,9 +20,9 @@ desk = urllib.request.build_opener(direct, urllib.request.HTTPCookieProcessor(ht
 feed = urllib.request.build_opener(direct)
 
 
-def start():
+def start(**settings):
     """Starts the server, and waits until it says that it's ready."""
-    env = dict(os.environ, DESK_NAME=DESK["name"], DESK_PASSWORD=DESK["password"])
+    env = dict(os.environ, DESK_NAME=DESK["name"], DESK_PASSWORD=DESK["password"], **settings)
     server = subprocess.Popen([os.environ["PROGRAM"]], env=env, stdout=subprocess.PIPE)
     assert server.stdout.readline(), "the server didn't start"
     return server
@@ -120,6 +120,28 @@ def most_tags(key, previous_id):
     return dense_id
 
 
+def costliest_names():
+    """Returns 500,000 bytes of names that share almost no prefixes, and use almost every byte value."""
+    rng = random.Random(1)
+    printable = [chr(code) for code in range(0x20, 0x7F)]
+    others = [chr(code) for code in [*range(0xA1, 0x800), *range(0x800, 0xD000, 0x400), 0xFF21, 0x20000]]
+    middles = ["".join(others[at : at + 24]) for at in range(0, len(others), 24)]
+    middles += ["".join(rng.choices(printable, k=98)) for _ in range(5_000 - len(middles))]
+    return [f"a{middle}z" for middle in middles]
+
+
+def securities_in(key, headline):
+    return [tag["security"] for tag in stored(upload(key, [headline]))[0]["tags"]]
+
+
+def changing_the_costliest_list(key):
+    names = costliest_names()
+    set_symbols(dict.fromkeys(names, "OLD"))
+    assert securities_in(key, names[0]) == ["OLD"]
+    call("POST", "/symbols", {"name": names[0], "security": "NEW", "common_word": False})
+    assert securities_in(key, names[0]) == ["NEW"]
+
+
 server = start()
 try:
     call("POST", "/login", DESK)
@@ -128,9 +150,10 @@ try:
 
     server.kill()
     server.wait()
-    server = start()
+    server = start(STET_MEMORY="1G")  # as README.md advises
     assert len(call("GET", "/batches")["batches"]) == 6, "a batch is lost"
     assert [len(row["tags"]) for row in stored(dense_id)] == [500] * 1_997
+    changing_the_costliest_list(key)
 
     server.terminate()
     assert server.wait(30) == 0, "the server didn't stop cleanly"
