@@ -10,6 +10,7 @@ import random
 import string
 import subprocess
 import time
+import urllib.parse
 import urllib.request
 from concurrent.futures import ThreadPoolExecutor
 
@@ -20,9 +21,9 @@ desk = urllib.request.build_opener(direct, urllib.request.HTTPCookieProcessor(ht
 feed = urllib.request.build_opener(direct)
 
 
-def start(**settings):
-    """Starts the server, and waits until it says that it's ready."""
-    env = dict(os.environ, DESK_NAME=DESK["name"], DESK_PASSWORD=DESK["password"], **settings)
+def start():
+    """Starts the server with the memory that README.md advises, and waits until it says that it's ready."""
+    env = dict(os.environ, DESK_NAME=DESK["name"], DESK_PASSWORD=DESK["password"], STET_MEMORY="1G")
     server = subprocess.Popen([os.environ["PROGRAM"]], env=env, stdout=subprocess.PIPE)
     assert server.stdout.readline(), "the server didn't start"
     return server
@@ -135,11 +136,19 @@ def securities_in(key, headline):
 
 
 def changing_the_costliest_list(key):
+    """However the desk changes the list, four feeds that upload at once all get the new one."""
     names = costliest_names()
-    set_symbols(dict.fromkeys(names, "OLD"))
-    assert securities_in(key, names[0]) == ["OLD"]
-    call("POST", "/symbols", {"name": names[0], "security": "NEW", "common_word": False})
-    assert securities_in(key, names[0]) == ["NEW"]
+    symbol = {"name": names[0], "security": "POSTED", "common_word": False}
+    changes = [
+        (lambda: set_symbols(dict.fromkeys(names, "FIRST")), ["FIRST"]),
+        (lambda: call("POST", "/symbols", symbol), ["POSTED"]),
+        (lambda: call("DELETE", "/symbols/" + urllib.parse.quote(names[0], safe="")), []),
+        (lambda: set_symbols(dict.fromkeys(names, "PUT")), ["PUT"]),
+    ]
+    for change, securities in changes:
+        change()
+        with ThreadPoolExecutor(4) as feeds:
+            assert list(feeds.map(lambda _: securities_in(key, names[0]), range(4))) == [securities] * 4
 
 
 server = start()
@@ -150,7 +159,7 @@ try:
 
     server.kill()
     server.wait()
-    server = start(STET_MEMORY="1G")  # as README.md advises
+    server = start()
     assert len(call("GET", "/batches")["batches"]) == 6, "a batch is lost"
     assert [len(row["tags"]) for row in stored(dense_id)] == [500] * 1_997
     changing_the_costliest_list(key)
