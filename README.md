@@ -46,7 +46,9 @@ Offsets count Unicode code points, `end` is exclusive, and a cashtag sign is out
 | | `GET` and `POST /feed-keys`, `DELETE /feed-keys/:id` | Lists, makes and revokes the feeds' keys |
 
 An upload may have 2 MB and 10,000 headlines, of 1,000 bytes each. The list may have 50,000 symbols,
-whose names have 100 bytes each and 500,000 in all. At those sizes, allow about 1 GB of memory.
+whose names have 100 bytes each and 500,000 in all. At those sizes, allow at least 1 GB of memory.
+Allow 1.5 GB if such a list changes while feeds are sending such files, or an upload may get a 500
+and have to be sent again.
 
 ## What's proved, and what isn't
 

@@ -19,7 +19,9 @@ fn Cache.keep(edit self, version: Int, take tagger: Frozen<Tagger>) {
   @tagger = tagger
 }
 
-pub locked port Taggers = Cache { at_least, keep }
+fn Cache.clear(edit self) { @tagger = none }
+
+pub locked port Taggers = Cache { at_least, keep, clear }
 
 // Returns a tagger for the symbol list, with every change that was saved before this call.
 pub fn current(request: Request) -> Frozen<Tagger> {
@@ -35,6 +37,8 @@ fn refresh(request: Request) -> Frozen<Tagger> {
   version = saved.symbols_version
   if Taggers.at_least(version) is some(tagger) { return tagger }
 
+  // No new upload may use the old tagger, and there may not be memory for it and the new one.
+  Taggers.clear()
   tagger = request.compute(() => Frozen.of(Tagger(saved.symbol_list())))
   Taggers.keep(version, tagger)
   tagger
