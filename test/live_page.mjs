@@ -136,7 +136,13 @@ await scene("a reply never comes", async (tab) => {
   tab.faults.push((_, options) => new Promise((_, reject) => options?.signal?.addEventListener("abort", reject)));
   await upload(2);
   await until("the script asks for rows", () => tab.faults.length === 0);
-  tab.runOutOfTime();
+  tab.passMinute();
+});
+
+await scene("the stream goes silent without closing", async (tab) => {
+  for (const stream of tab.streams) stream.silence();
+  await upload(2);
+  tab.passMinute();
 });
 
 await scene("the server is killed while rows are on their way", async (tab) => {

@@ -40,6 +40,7 @@ class TableBody {
 // Unlike a browser's, this one never reconnects by itself, so it's open until it's closed.
 class EventStream extends EventTarget {
   #connection = new AbortController();
+  #isSilent = false;
 
   constructor(tab, path) {
     super();
@@ -55,6 +56,7 @@ class EventStream extends EventTarget {
 
     let unread = "";
     for await (const text of reply.body.pipeThrough(new TextDecoderStream())) {
+      if (this.#isSilent) continue;
       const events = (unread + text).split("\n\n");
       unread = events.pop();
       for (const event of events.filter((lines) => /^data:/m.test(lines))) {
@@ -76,6 +78,11 @@ class EventStream extends EventTarget {
     this.#connection.abort();
   }
 
+  // Carries nothing more but stays open, as when a router forgets the connection.
+  silence() {
+    this.#isSilent = true;
+  }
+
   close() {
     this.tab.streams.delete(this);
     this.cut();
@@ -87,6 +94,7 @@ export class Tab {
   eventCount = 0;
   requestsOpen = 0;
   #deadline = new AbortController();
+  #longTimers = new Set();
 
   // Each of these takes one of the script's next replies, and may hold it, fail or return another.
   faults = [];
@@ -117,15 +125,28 @@ export class Tab {
         return new EventStream(tab, path);
       },
       AbortSignal: { timeout: () => tab.#deadline.signal },
-      // The script's pauses are a hundredth as long.
-      setTimeout: (work, ms) => setTimeout(() => tab.isClosed || work(), ms / 100),
+      setTimeout: (work, ms) => tab.#setTimeout(work, ms),
+      clearTimeout: (timer) => tab.#longTimers.delete(timer) || clearTimeout(timer),
     });
   }
 
-  // Ends the requests that the script has given a time limit.
-  runOutOfTime() {
+  // A short pause takes a hundredth as long. A long one waits for `passMinute`, so that the script
+  // can't make up for a missed event just by waiting.
+  #setTimeout(work, ms) {
+    if (ms < 10_000) return setTimeout(() => this.isClosed || work(), ms / 100);
+    const timer = { work, ms };
+    this.#longTimers.add(timer);
+    return timer;
+  }
+
+  // Ends the script's time limits on requests, and its pauses of up to a minute.
+  passMinute() {
     this.#deadline.abort();
     this.#deadline = new AbortController();
+    for (const timer of [...this.#longTimers]) {
+      timer.ms -= 60_000;
+      if (timer.ms <= 0 && this.#longTimers.delete(timer)) timer.work();
+    }
   }
 
   async #fetch(path, options) {
