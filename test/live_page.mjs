@@ -132,8 +132,12 @@ for (const [what, fault] of Object.entries(badReplies)) {
   });
 }
 
+function neverReply(_, options) {
+  return new Promise((_, reject) => options?.signal?.addEventListener("abort", reject));
+}
+
 await scene("a reply never comes", async (tab) => {
-  tab.faults.push((_, options) => new Promise((_, reject) => options?.signal?.addEventListener("abort", reject)));
+  tab.faults.push(neverReply);
   await upload(2);
   await until("the script asks for rows", () => tab.faults.length === 0);
   tab.passMinute();
@@ -143,6 +147,38 @@ await scene("the stream goes silent without closing", async (tab) => {
   for (const stream of tab.streams) stream.silence();
   await upload(2);
   tab.passMinute();
+});
+
+// These are all the things that the script waits for. None may hold it up for over a minute.
+const stalls = {
+  "a stream that never opens": (tab) => (tab.nextStall = "before opening"),
+  "a stream that only opens": (tab) => (tab.nextStall = "after opening"),
+  "a reply that never comes": (tab) => tab.faults.push(neverReply),
+};
+
+for (const first of Object.keys(stalls)) {
+  for (const second of Object.keys(stalls)) {
+    await scene(`a silent stream is followed by ${first}, and then by ${second}`, async (tab) => {
+      for (const stream of tab.streams) stream.silence();
+      await upload(2);
+      for (const stall of [first, second]) {
+        stalls[stall](tab);
+        tab.passMinute();
+        await until(`the script meets ${stall}`, () => !tab.nextStall && tab.faults.length === 0);
+      }
+
+      tab.passMinute();
+    });
+  }
+}
+
+await scene("a page says that it's live while it's quiet, but not once it can't connect", async (tab) => {
+  tab.nextStall = "before opening";
+  tab.passMinute();
+  await until("the script tries the connection", () => !tab.nextStall);
+  assert.equal(tab.connection.textContent, "Live");
+  tab.passMinute();
+  assert.match(tab.connection.textContent, /^Reconnecting/);
 });
 
 await scene("the server is killed while rows are on their way", async (tab) => {

@@ -52,7 +52,9 @@ class EventStream extends EventTarget {
   async #read(path) {
     const reply = await this.tab.get(path, { signal: this.#connection.signal });
     if (reply.status !== 200 || reply.headers.get("content-type") !== "text/event-stream") return;
+    if (this.tab.takeStall("before opening")) return new Promise(() => {});
     this.#emit("open");
+    if (this.tab.takeStall("after opening")) this.silence();
 
     let unread = "";
     for await (const text of reply.body.pipeThrough(new TextDecoderStream())) {
@@ -99,6 +101,9 @@ export class Tab {
   // Each of these takes one of the script's next replies, and may hold it, fail or return another.
   faults = [];
 
+  // Where the next stream goes silent, if it does: "before opening" or "after opening".
+  nextStall = null;
+
   // `get` fetches a path with the cookie of whoever is signed in.
   constructor(get, html) {
     this.get = get;
@@ -107,6 +112,12 @@ export class Tab {
     this.older = { href, hidden: rest.includes("hidden") };
     this.body = new TableBody(/<tbody id="rows">(.*)<\/tbody>/s.exec(html)[1]);
     this.connection = { textContent: "" };
+  }
+
+  takeStall(place) {
+    if (this.nextStall !== place) return false;
+    this.nextStall = null;
+    return true;
   }
 
   // Returns the headlines that it shows, oldest first.
