@@ -39,7 +39,7 @@
   `already_done`, even if its file differs. Without that header, the same file makes another batch.
 - The page opens with the newest 200 headlines, grows to 10,000, and links to the older ones.
 - If its stream breaks, or a request for rows fails or takes a minute, the page reconnects after 3
-  seconds and catches up.
+  seconds and catches up. It also replaces its stream every 30 seconds, in case that has gone silent.
 - The desk chooses an analyst's first password. Starting the server with a new `DESK_NAME` adds
   another desk account, and one desk account can't remove another.
 - Ten minutes after logging in, the desk has to send its `password` to make a feed's key.

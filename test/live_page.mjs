@@ -181,6 +181,19 @@ await scene("a page says that it's live while it's quiet, but not once it can't 
   assert.match(tab.connection.textContent, /^Reconnecting/);
 });
 
+await scene("a page says so if a request fails after its stream was replaced", async (tab) => {
+  let fail;
+  tab.faults.push(() => new Promise((_, reject) => (fail = reject)));
+  await upload(2);
+  await until("the script asks for rows", () => fail);
+  const before = tab.eventCount;
+  tab.passMinute();
+  await until("it has a new stream", () => tab.eventCount > before);
+  fail(new TypeError("the network is down"));
+  await sleep(0);
+  assert.match(tab.connection.textContent, /^Reconnecting/);
+});
+
 await scene("the server is killed while rows are on their way", async (tab) => {
   const release = await holdNextReply(tab);
   server.kill("SIGKILL");

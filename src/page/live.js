@@ -28,22 +28,37 @@ async function catchUp() {
 // Each catch-up waits for the one before it, or both would add the same rows.
 let queue = Promise.resolve();
 
+// The latest stream, and the one timer that will replace it.
+let events, timer;
+
 // The server sends "changed" on connecting too, so starting again makes up for anything missed.
 function listen() {
-  const events = new EventSource("/events");
-  let hasFailed = false;
-
-  function startAgain() {
-    if (hasFailed) return;
-    hasFailed = true;
-    events.close();
-    connection.textContent = trouble;
-    setTimeout(listen, 3000);
-  }
-
-  events.onopen = () => (connection.textContent = "Live");
+  events = new EventSource("/events");
   events.onerror = startAgain;
   events.addEventListener("changed", () => (queue = queue.then(catchUp).catch(startAgain)));
+
+  // A script can't see the server's pings, so a dead stream looks like a quiet one. None is kept long.
+  schedule(startAgain, 30000);
+  events.onopen = () => {
+    connection.textContent = "Live";
+    schedule(renew, 30000);
+  };
+}
+
+function renew() {
+  events.close();
+  listen();
+}
+
+function startAgain() {
+  events.close();
+  connection.textContent = trouble;
+  schedule(listen, 3000);
+}
+
+function schedule(step, delay) {
+  clearTimeout(timer);
+  timer = setTimeout(step, delay);
 }
 
 listen();
