@@ -9,6 +9,17 @@
   to a still longer C that A doesn't touch, then A and C are both tagged.
 - **Should a change to the symbol list retag old batches?** We say no. A batch keeps the tags that
   analysts saw, from the list as it stood when the batch arrived.
+- **Does a dot or an apostrophe inside a word end it?** We say yes, so that "Apple's" has Apple. But
+  then "U.S." has the tickers U and S, and "DON'T" has T, unless the desk marks them as common words.
+- **Should a name be found in text that has no spaces?** We say no, so "苹果Apple发布" has no tag. A
+  change of script could count as a boundary instead.
+- **Should characters that look alike match?** We say no. "McDonald’s" doesn't match the name
+  "McDonald's", nor a no-break space a plain one. A name that's pasted with an invisible character,
+  such as a byte order mark, is accepted and then doesn't match the plain word.
+- **Should a file with control characters be refused?** We accept it. So English in UTF-16 with no
+  byte order mark is stored with its zero bytes and with its names untagged, and a short file whose
+  lines end in CR alone is one headline. Refusing would cost a whole batch for one stray character.
+- **Should a feed have a quota?** It has none, and batches are kept for good, so one can fill the disk.
 
 ## Rules that must always hold
 1. A tag begins and ends at a word boundary, and covers the name of a symbol on the desk's list.
@@ -29,17 +40,20 @@
 - "Longest" counts code points, without the cashtag sign. Text isn't normalized before it's matched.
 - A name is on the list once, so it stands for one security. `common_word` has no default.
 - A name, or a security of up to 32 bytes, needs a letter or a digit, and can't have a control
-  character or a space at either end.
+  character or a space at either end. A name with `.` or `..` as a part between slashes, such as
+  "../A", can only be removed by replacing the list.
 - Lines end with LF or CR LF. Blank lines and a byte order mark are skipped, and nothing is trimmed.
   A headline keeps its line's number, and is stored even if it has no tags.
 - One bad line refuses the whole upload. So does a file with no headlines, or a second file.
 - A source is the feed's own word, of up to 100 bytes, and isn't checked against its key.
 - Batches are listed in the order that they were stored, whatever their `time`, and are kept for good.
-- An upload that repeats an `idempotency-key` within a day isn't stored again, and gets 409
-  `already_done`, even if its file differs. Without that header, the same file makes another batch.
+- An upload that repeats an `idempotency-key` within a day, under the same feed key, isn't stored
+  again, and gets 409 `already_done`, even if its file differs. Without that header, the same file
+  makes another batch. One feed key may use 100,000 idempotency keys in a day.
 - The page opens with the newest 200 headlines, grows to 10,000, and links to the older ones.
 - If its stream breaks, or a request for rows fails or takes a minute, the page reconnects after 3
   seconds and catches up. It also replaces its stream every 30 seconds, in case that has gone silent.
 - The desk chooses an analyst's first password. Starting the server with a new `DESK_NAME` adds
   another desk account, and one desk account can't remove another.
-- Ten minutes after logging in, the desk has to send its `password` to make a feed's key.
+- Ten minutes after logging in, the desk has to send its `password` to make a feed's key. There
+  may be 100 keys at once.

@@ -62,16 +62,17 @@ and take the store's word for how its tables behave.
 - No two tags overlap, and none begins or ends inside a word.
 - No name is missed. Wherever a listed name occurs at word boundaries, with a `$` if it needs one,
   it's tagged or else overlaps a tag that's longer, or as long and starts no later.
-- In ASCII, a word's characters are the letters, the digits and `_`. Which others count is only
-  tested, and so is that a list within the limits compiles.
+- In ASCII, a word's characters are the letters, the digits and `_`. What counts as a word in other
+  text, with its accents, joiners and emoji, is only tested. So is that a list within the limits
+  compiles, and fits in memory.
 
 **Proved of an upload** (rules 4 and 5):
 - A UTF-8 file's lines are accepted exactly when it has 1 to 10,000 headlines of up to 1,000 bytes.
   Each line that isn't blank becomes a headline, once, in order and unchanged.
 - Each headline is tagged, and stored under its line's number. The list that's read from the store
   for the tagger has every symbol, as it's stored.
-- The route that joins those steps is only tested. So are the form's other fields, and that the
-  cached tagger is for the current list.
+- The route that joins those steps is only tested. So are the form's other fields, that a symbol
+  is stored as the desk sent it, and that the cached tagger is for the current list.
 
 **Proved of every route,** including any that's added later (rules 5 and 7, src/state.stet). The
 store also checks each of these at every change.
