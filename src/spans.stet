@@ -6,8 +6,7 @@ import unicode
 pub data Mention { start: Size, end: Size, symbol: Size, common_word: Bool } where start < end
 
 // A `letter` may also be a digit or an underscore. A `mark`, such as an accent, belongs to whatever
-// it's written on. A `joiner` can't be seen, so it's only part of a word that's on both sides of
-// it.
+// it's written on. A `joiner` can't be seen, so it only counts in the middle of a word.
 pub type CharKind = letter | mark | joiner | other
 
 pub fn kind_of(c: Char) -> CharKind {
@@ -22,8 +21,7 @@ pub fn kind_of(c: Char) -> CharKind {
 
   if c is '\u{ad}' | '\u{200c}' | '\u{200d}' | '\u{2060}' { return :joiner }
 
-  // Unicode calls these marks, but they end an emoji, even one that's made from a letter or a
-  // digit.
+  // Unicode calls these marks, but they end an emoji, even one made from a letter or a digit.
   if c is '\u{fe0e}' | '\u{fe0f}' { return :other }
   if unicode.is_letter(c) { return :letter }
   match unicode.category(c) {
