@@ -1,25 +1,12 @@
 # Notes
 
 ## Open questions
-- **Does case matter?** The spec doesn't say. A name matches only as it's spelled, so that the ticker
-  CAT doesn't tag "cat". For a wire that writes in capitals, the desk lists "APPLE" beside "Apple".
-- **Does the common-word mark cover a company's other names?** We take each entry on the list as a
-  symbol with a mark of its own. So "ALL" can need a cashtag sign while "Allstate" doesn't.
-- **Can a candidate that lost still beat another?** We say no. If A overlaps a longer B, which loses
-  to a still longer C that A doesn't touch, then A and C are both tagged.
-- **Should a change to the symbol list retag old batches?** We say no. A batch keeps the tags that
-  analysts saw, from the list as it stood when the batch arrived.
-- **Does a dot or an apostrophe inside a word end it?** We say yes, so that "Apple's" has Apple. But
-  then "U.S." has the tickers U and S, and "DON'T" has T, unless the desk marks them as common words.
-- **Should a name be found in text that has no spaces?** We say no, so "苹果Apple发布" has no tag. A
-  change of script could count as a boundary instead.
 - **Should characters that look alike match?** We say no. "McDonald’s" doesn't match the name
   "McDonald's", nor a no-break space a plain one. A name that's pasted with an invisible character,
   such as a byte order mark, is accepted and then doesn't match the plain word.
 - **Should a file with control characters be refused?** We accept it. So English in UTF-16 with no
   byte order mark is stored with its zero bytes and with its names untagged, and a short file whose
   lines end in CR alone is one headline. Refusing would cost a whole batch for one stray character.
-- **Should a feed have a quota?** It has none, and batches are kept for good, so one can fill the disk.
 
 ## Rules that must always hold
 1. A tag begins and ends at a word boundary, and covers the name of a symbol on the desk's list.
@@ -35,8 +22,15 @@
 ## Other rules
 - A word is a run of letters, digits and underscores, in any script, with the combining marks on
   them and any soft hyphens and joiners between them. An emoji is no part of the word after it.
-  Every other offset is a boundary. So "Apple's" has Apple, and "S&P" has S and P unless a longer
-  name or the common-word mark stops them. Text with no spaces, as in Chinese, isn't split.
+  Every other offset is a boundary, so a dot or an apostrophe ends a word. "Apple's" has Apple, and
+  "U.S." has U and S unless a longer name or the common-word mark stops them.
+- Text with no spaces isn't split, so "苹果Apple发布" has no tag.
+- Case matters, so the ticker CAT doesn't tag "cat". For a wire that writes in capitals, the desk
+  lists "APPLE" beside "Apple".
+- The common-word mark is per name, so "ALL" can need a cashtag sign while "Allstate" doesn't.
+- A candidate that lost beats nobody. If A overlaps a longer B, which loses to a still longer C that
+  A doesn't touch, then A and C are both tagged.
+- Old batches aren't retagged. A batch keeps the tags that it got when it arrived.
 - "Longest" counts code points, without the cashtag sign. Text isn't normalized before it's matched.
 - A name is on the list once, so it stands for one security. `common_word` has no default.
 - A name, or a security of up to 32 bytes, needs a letter or a digit, and can't have a control
@@ -47,6 +41,7 @@
 - One bad line refuses the whole upload. So does a file with no headlines, or a second file.
 - A source is the feed's own word, of up to 100 bytes, and isn't checked against its key.
 - Batches are listed in the order that they were stored, whatever their `time`, and are kept for good.
+  Feeds have no quota, so one can fill the disk.
 - An upload that repeats an `idempotency-key` within a day, under the same feed key, isn't stored
   again, and gets 409 `already_done`, even if its file differs. Without that header, the same file
   makes another batch. One feed key may use 100,000 idempotency keys in a day.

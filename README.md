@@ -30,6 +30,9 @@ Sign in as ann at http://127.0.0.1:8080. Then upload as a feed, with `KEY` set t
 Its tags are `{"start":12,"end":29,"security":"APLE"}` and `{"start":34,"end":37,"security":"ALL"}`.
 Offsets count Unicode code points, `end` is exclusive, and a cashtag sign is outside its tag.
 
+Mark one-letter tickers as common words. A dot or an apostrophe ends a word, so otherwise "U.S." is
+tagged with U and S, and "DON'T" with T.
+
 ## Routes
 
 | Who | Route | What it does |

@@ -42,6 +42,17 @@ test "length is counted in characters, and not in bytes" {
   expect tagger.tag("éé a bcd").tags == [Tag { start: 3, end: 8, security: "CHARS" }]
 }
 
+test "the common-word mark keeps one-letter tickers out of U.S. and DON'T" {
+  common_word = each(false, true)
+  list = [
+    listed("U", "U", common_word),
+    listed("S", "S", common_word),
+    listed("T", "T", common_word),
+  ]
+  found = Tagger(list).tag("DON'T sell U.S. stocks, or $T").tags.map(tag => tag.security)
+  expect found.join(" ") == if common_word { "T" } else { "T U S T" }
+}
+
 // The model follows the spec's words, and calls nothing of the code's. It has so few characters
 // that generated names often occur, nest and overlap.
 table Glyph | char: Char | is_letter: Bool {
