@@ -172,6 +172,56 @@ test "an upload is tagged and stored, and keeps its tags when the list changes" 
   })
 }
 
+// Uploads one headline, expects it to be stored as it was sent, and returns its tags.
+fn tags_in(desk: TestClient, feed: TestClient, headline: Str) -> Text {
+  stored = desk.get("/batches/{upload(feed, headline).text_at("id")}")
+  expect stored.text_at("headlines.0.text") == headline
+  List
+    .filled_by(stored.int_at("headlines.0.tags.size"), i => {
+      tag = "headlines.0.tags.{i}"
+      "{stored.text_at("{tag}.security")} {stored.int_at("{tag}.start")}-{stored.int_at("{tag}.end")}"
+    })
+    .join(", ")
+}
+
+test "look-alike apostrophes, spaces and hyphens match, and are stored as they were sent" {
+  with_server(() => {
+    desk = log_in("desk")
+    feed = add_feed(desk, "wire")
+    list = list_of([
+      symbol("Apple", "AAPL"),
+      symbol("Apple Hospitality", "APLE"),
+      symbol("Coca-Cola", "KO"),
+      symbol("Dick's", "DKS", common_word: true),
+      symbol("Macy\u{2019}s", "M"),
+      symbol("McDonald's", "MCD"),
+    ])
+    expect desk.put("/symbols", list).status() == 204
+    expect desk.get("/symbols").body == list
+
+    expect tags_in(desk, feed, "McDonald\u{2019}s and Macy's rise") == "MCD 0-10, M 15-21"
+    expect tags_in(desk, feed, "Apple\u{a0}Hospitality buys Coca\u{2011}Cola")
+      == "APLE 0-17, KO 23-32"
+    expect tags_in(desk, feed, "Coca\u{2013}Cola") == ""
+    expect tags_in(desk, feed, "Apple  Hospitality") == "AAPL 0-5"
+    expect tags_in(desk, feed, "Dick\u{2019}s up, $Dick\u{2019}s down") == "DKS 12-18"
+  })
+}
+
+test "of two spellings on the list, the headline's own wins, or else the first that's listed" {
+  with_server(() => {
+    desk = log_in("desk")
+    (plain, curly) = (symbol("Moody's", "MCO"), symbol("Moody\u{2019}s", "X"))
+    for added in each([plain, curly], [curly, plain]) {
+      expect desk.post("/symbols", added).status() == 200
+    }
+
+    expect desk.get("/symbols").body == list_of([plain, curly])
+    expect tags_in(desk, add_feed(desk, "wire"), "Moody's Moody\u{2019}s Moody\u{2018}s")
+      == "MCO 0-7, X 8-15, MCO 16-23"
+  })
+}
+
 test "batches are listed newest first, and both lists come in pages" {
   with_server(() => {
     desk = log_in("desk")
