@@ -1,3 +1,4 @@
+import random
 import unicode
 import ./symbols { Name }
 
@@ -65,18 +66,46 @@ table Glyph | char: Char | is_letter: Bool {
 
 fn spelled(glyphs: [Glyph]) -> Text { glyphs.map(glyph => "{glyph.char}").join("") }
 
-fn model_tags(list: [Symbol], line: [Glyph]) -> List<Tag> {
+// The apostrophes, the spaces and the hyphens.
+const look_alikes: List<List<Char>> = [
+  ['\u{27}', '\u{2018}', '\u{2019}'],
+  ['\u{20}', '\u{a0}', '\u{202f}'],
+  ['\u{2d}', '\u{2010}', '\u{2011}'],
+]
+
+fn are_alike(a: Char, b: Char) -> Bool {
+  a == b or look_alikes.any(group => group.has(a) and group.has(b))
+}
+
+fn model_matches(name: [Char], span: [Char]) -> Bool {
+  name.size == span.size and every i in 0..name.size { are_alike(name[i], span[i]) }
+}
+
+fn model_is_letter(c: Char) -> Bool { Glyph.all.any(glyph => glyph.char == c and glyph.is_letter) }
+
+fn model_tags(list: [Symbol], text: Str) -> List<Tag> {
+  line = text.char_list()
   var tags = List<Tag>()
   for length in reverse 1..line.size + 1 {
     for start in 0..=line.size - length {
       end = start + length
-      symbol =
-        list.first_where(each_one => each_one.name == spelled(line[start..end])) else continue
-      if start > 0 and line[start - 1].is_letter and line[start].is_letter { continue }
-      if end < line.size and line[end - 1].is_letter and line[end].is_letter { continue }
-      if symbol.common_word and line[..start].last() != :dollar { continue }
+      if start > 0 and model_is_letter(line[start - 1]) and model_is_letter(line[start]) {
+        continue
+      }
+
+      if end < line.size and model_is_letter(line[end - 1]) and model_is_letter(line[end]) {
+        continue
+      }
+
       if tags.any(tag => tag.start < end and start < tag.end) { continue }
-      tags.push(Tag { start, end, security: symbol.security })
+      allowed = list.filter(symbol => {
+        model_matches(symbol.name.char_list(), line[start..end])
+          and (not symbol.common_word or line[..start].last() == '$')
+      })
+
+      exact = allowed.filter(symbol => symbol.name.char_list() == line[start..end])
+      winner = exact.first() else allowed.first() else continue
+      tags.push(Tag { start, end, security: winner.security })
     }
   }
 
@@ -96,7 +125,7 @@ test "tags are the model's" (line: Line, picks: List<(u8, u8, Bool)>) {
   }
 
   text = spelled(line)
-  expect Tagger(list).tag(text) == Headline { text, tags: model_tags(list, line) }
+  expect Tagger(list).tag(text) == Headline { text, tags: model_tags(list, text) }
 }
 
 // The searcher builds other tables for more than 64 names.
@@ -112,7 +141,86 @@ test "tags are the model's for a long list" (line: Line) {
   }
 
   expect list.size > 64
-  expect Tagger(list).tag(spelled(line)).tags == model_tags(list, line)
+  expect Tagger(list).tag(spelled(line)).tags == model_tags(list, spelled(line))
+}
+
+// Writes each space as a member of the group. Which one depends on `seed` and the space's place.
+fn respelled(glyphs: [Glyph], group: [Char], seed: u8) -> Text {
+  var text = "", rng = random.new(seed)
+  for glyph in glyphs {
+    text.push_char(if glyph is :space { group[rng.below(group.size)] } else { glyph.char })
+  }
+
+  text
+}
+
+// Each piece of the line is listed in up to four spellings, and each of those has its own mark.
+type Spellings = List<(u8, Bool)> where it.size <= 4
+type Pieces = List<(u8, u8, Spellings)> where it.size <= 12
+
+// Makes sure that most pieces of the line have a space to respell.
+fn with_spaces(glyphs: [Glyph]) -> List<Glyph> { glyphs.flat_map(glyph => [glyph, Glyph.space]) }
+
+fn list_of_pieces(line: [Glyph], pieces: Pieces, group: [Char]) -> List<Symbol> {
+  var list = List<Symbol>()
+  for (from, length, spellings) in pieces {
+    piece = line[Int(from) % line.size..].first_items(1 + Int(length) % 6)
+    for (seed, common_word) in spellings {
+      name = Name.of(respelled(piece, group, seed)) else continue
+      if list.any(symbol => symbol.name == name) { continue }
+      list.push(listed(name, "S{list.size}", common_word))
+    }
+  }
+
+  list
+}
+
+test "tags are the model's, however the names and the line are spelled" (
+  glyphs: Line,
+  pieces: Pieces,
+  seed: u8,
+) {
+  line = with_spaces(glyphs)
+  for group in look_alikes {
+    (list, text) = (list_of_pieces(line, pieces, group), respelled(line, group, seed))
+    expect Tagger(list).tag(text) == Headline { text, tags: model_tags(list, text) }
+  }
+}
+
+test "each way to list and mark three spellings gives the model's tags" {
+  group = look_alikes[each(0..3)]
+  var list = List<Symbol>()
+  for c in group {
+    common_word = each(none, some(false), some(true)) else continue
+    list.push(listed(Name.of("a{c}a") else panic("that's a name"), "S{list.size}", common_word))
+  }
+
+  text = group.map(c => "a{c}a🚀$a{c}a").join("🚀")
+  expect Tagger(list).tag(text).tags == model_tags(list, text)
+}
+
+test "swapping look-alikes in a headline never changes which spans are tagged" (
+  glyphs: Line,
+  pieces: Pieces,
+  seed: u8,
+) {
+  line = with_spaces(glyphs)
+  for group in look_alikes {
+    tagger = Tagger(list_of_pieces(line, pieces, group))
+    sent = tagger.tag(respelled(line, group, seed)).tags.map(tag => (tag.start, tag.end))
+    for c in group {
+      expect tagger.tag(respelled(line, [c], 0)).tags.map(tag => (tag.start, tag.end)) == sent
+    }
+  }
+}
+
+test "no other dash, space, quote, accent or case is alike" {
+  own = each('\'', ' ', '-', 'e')
+  tagger = Tagger([listed(Name.of("a{own}z") else panic("that's a name"), "X")])
+  for code in 1..0x3100 {
+    c = Char.of(u32(code)) else panic("the surrogates come later")
+    expect tagger.tag("a{c}z").tags.size == if are_alike(c, own) { 1 } else { 0 }
+  }
 }
 
 // The tests below say what a reader sees, without asking which characters the tagger counts as a
