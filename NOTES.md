@@ -1,15 +1,15 @@
 # Notes
 
 ## Open questions
-- **Should characters that look alike match?** We say no. "McDonald’s" doesn't match the name
-  "McDonald's", nor a no-break space a plain one. A name that's pasted with an invisible character,
-  such as a byte order mark, is accepted and then doesn't match the plain word.
+- **Should a name with an invisible character be refused?** A name that's pasted with one, such as a
+  byte order mark, is accepted and then doesn't match the plain word.
 - **Should a file with control characters be refused?** We accept it. So English in UTF-16 with no
   byte order mark is stored with its zero bytes and with its names untagged, and a short file whose
   lines end in CR alone is one headline. Refusing would cost a whole batch for one stray character.
 
 ## Rules that must always hold
-1. A tag begins and ends at a word boundary, and covers the name of a symbol on the desk's list.
+1. A tag begins and ends at a word boundary, and covers the name of a symbol on the desk's list, or
+   a look-alike of it.
 2. No two tags in a headline overlap. Where candidates overlap, the longest wins, and a tie goes to
    the leftmost. A mention is left untagged only if it lost to a tag in that way.
 3. A symbol marked as a common word is tagged only when `$` comes immediately before it.
@@ -18,6 +18,7 @@
 6. An analyst's open page gets every new headline once, in order, even if it has to reconnect. So
    each new batch's id is greater than every stored one, whatever the clock does.
 7. Only the desk changes the symbol list, only its feeds upload, and only its people read.
+8. Swapping a character of a headline for a look-alike never changes which spans are tagged.
 
 ## Other rules
 - A word is a run of letters, digits and underscores, in any script, with the combining marks on
@@ -31,7 +32,13 @@
 - A candidate that lost beats nobody. If A overlaps a longer B, which loses to a still longer C that
   A doesn't touch, then A and C are both tagged.
 - Old batches aren't retagged. A batch keeps the tags that it got when it arrived.
-- "Longest" counts code points, without the cashtag sign. Text isn't normalized before it's matched.
+- "Longest" counts code points, without the cashtag sign.
+- For matching only, in names and headlines, these look-alikes count as the same: the apostrophes
+  U+0027, U+2018 and U+2019, the spaces U+0020, U+00A0 and U+202F, and the hyphens U+002D, U+2010
+  and U+2011. Nothing else does: not dashes, tabs, doubled spaces, accents or case.
+- Names are stored and listed as they were sent, so two spellings may both be on the list. Of the
+  names that may be tagged on the very same span, the one spelled as in the headline wins, and failing
+  that the first in `GET /symbols`. A common word with no `$` before it isn't among them.
 - A name is on the list once, so it stands for one security. `common_word` has no default.
 - A name, or a security of up to 32 bytes, needs a letter or a digit, and can't have a control
   character or a space at either end. A name with `.` or `..` as a part between slashes, such as

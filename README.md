@@ -30,6 +30,9 @@ Sign in as ann at http://127.0.0.1:8080. Then upload as a feed, with `KEY` set t
 Its tags are `{"start":12,"end":29,"security":"APLE"}` and `{"start":34,"end":37,"security":"ALL"}`.
 Offsets count Unicode code points, `end` is exclusive, and a cashtag sign is outside its tag.
 
+Curly and plain apostrophes match each other, and so do no-break and plain spaces and hyphens, so one
+spelling of "McDonald's" is enough.
+
 Mark one-letter tickers as common words. A dot or an apostrophe ends a word, so otherwise "U.S." is
 tagged with U and S, and "DON'T" with T.
 
@@ -58,13 +61,17 @@ and have to be sent again.
 The numbers are those of the rules in NOTES.md. The proofs rely on the claims of Stet's libraries,
 and take the store's word for how its tables behave.
 
-**Proved of the tagger** (rules 1 to 4, src/tagging.stet), for every headline and compiled list:
+**Proved of the tagger** (rules 1 to 4 and 8, src/tagging.stet), for every headline and compiled list:
 - It never panics, it returns the headline's text unchanged, and every tag lies within it.
-- Every tag covers a listed name and has its security. If the symbol is marked as a common word, the
-  tag comes straight after a `$`.
+- Every tag covers a listed name, or a look-alike of it, and has its security. If the symbol is marked
+  as a common word, the tag comes straight after a `$`.
+- Where several names may be tagged on one span, the headline's own spelling wins, or else the first
+  on the list.
+- The look-alikes are just the three groups in NOTES.md, and swapping them in a headline never
+  changes which spans are tagged.
 - No two tags overlap, and none begins or ends inside a word.
-- No name is missed. Wherever a listed name occurs at word boundaries, with a `$` if it needs one,
-  it's tagged or else overlaps a tag that's longer, or as long and starts no later.
+- No name is missed. Wherever a listed name or a look-alike of it occurs at word boundaries, with a
+  `$` if it needs one, it's tagged or else overlaps a tag that's longer, or as long and starts no later.
 - In ASCII, a word's characters are the letters, the digits and `_`. What counts as a word in other
   text, with its accents, joiners and emoji, is only tested. So is that a list within the limits
   compiles, and fits in memory.

@@ -17,6 +17,25 @@ pub fn counts_before(text: Str) -> List<Size> {
   counts
 }
 
+pub fn text_of(chars: [Char]) -> Text {
+  claim result.char_list() == chars
+  claim every other: Text {
+    if other.char_list() == chars { other == result }
+  } by {
+    utf8_back(other, result)
+  }
+
+  var text = ""
+  for done, c in chars {
+    invariant text.char_list() == chars[..done]
+
+    proof utf8_push(text, Int(c))
+    text.push_char(c)
+  }
+
+  text
+}
+
 pub spec fn spells(chars: [Char], start: Int, end: Int, name: [Char]) -> Bool {
   0 <= start < end <= chars.size and chars[start..end] == name
 }

@@ -2,6 +2,7 @@
 import error
 import markup
 import time
+import ./code_points { text_of }
 import ./state { HeadlineKey, State }
 import ./tagging { Headline }
 
@@ -38,10 +39,4 @@ fn marked(headline: Headline) -> Html {
 
   html.add("{text_of(chars[done..])}")
   html
-}
-
-fn text_of(chars: [Char]) -> Text {
-  var text = ""
-  for c in chars { text.push_char(c) }
-  text
 }

@@ -1,9 +1,10 @@
 // Decides which of the symbol names in a headline become tags. Offsets count Unicode code points,
 // and a span's end is exclusive.
 import unicode
+import ./look_alikes { plain }
 
-// A place where a symbol's name occurs. `symbol` is its position in the symbol list.
-pub data Mention { start: Size, end: Size, symbol: Size, common_word: Bool } where start < end
+// A place where a name occurs.
+pub data Mention { start: Size, end: Size, common_word: Bool } where start < end
 
 // A `letter` may also be a digit or an underscore. A `mark`, such as an accent, belongs to whatever
 // it's written on. A `joiner` can't be seen, so it only counts in the middle of a word.
@@ -56,6 +57,19 @@ pub spec fn has_cashtag(headline: [Char], start: Int) -> Bool {
   0 < start <= headline.size and headline[start - 1] == '$'
 }
 
+// No look-alike is part of a word, or is a cashtag sign.
+pub proof fn plain_has_same_boundaries(headline: [Char]) {
+  claim every at: Int {
+    splits_word(plain(headline), at) == splits_word(headline, at)
+  }
+
+  claim every at: Int {
+    has_cashtag(plain(headline), at) == has_cashtag(headline, at)
+  }
+
+  prove every c: Char { kind_of(look_alikes.plain_char(c)) == kind_of(c) }
+}
+
 pub spec fn may_be_tagged(headline: [Char], mention: Mention) -> Bool {
   mention.end <= headline.size
     and not splits_word(headline, mention.start)
@@ -63,12 +77,12 @@ pub spec fn may_be_tagged(headline: [Char], mention: Mention) -> Bool {
     and (not mention.common_word or has_cashtag(headline, mention.start))
 }
 
-// Whether `tag` overlaps `other`, and is longer, or is as long and starts no later.
-spec fn prevails(tag: Mention, other: Mention) -> Bool {
-  (length, other_length) = (tag.end - tag.start, other.end - other.start)
-  tag.start < other.end
-    and other.start < tag.end
-    and (length > other_length or (length == other_length and tag.start <= other.start))
+// Whether `tag` overlaps that span, and is longer, or is as long and starts no later.
+pub spec fn prevails(tag: Mention, start: Int, end: Int) -> Bool {
+  (length, other_length) = (tag.end - tag.start, end - start)
+  tag.start < end
+    and start < tag.end
+    and (length > other_length or (length == other_length and tag.start <= start))
 }
 
 fn is_boundary(headline: [Char], at: Size) -> Bool {
@@ -102,7 +116,7 @@ pub fn choose(headline: [Char], mentions: [Mention]) -> List<Mention> {
   // A candidate is tagged, or else it lost to a tag.
   claim every mention in mentions {
     if may_be_tagged(headline, mention) {
-      any tag in result { prevails(tag, mention) }
+      any tag in result { prevails(tag, mention.start, mention.end) }
     }
   }
 
@@ -114,14 +128,14 @@ pub fn choose(headline: [Char], mentions: [Mention]) -> List<Mention> {
   for done, candidate in candidates {
     invariant every tag in tags { candidates[..done].has(tag) }
     invariant every earlier in candidates[..done] {
-      any tag in tags { prevails(tag, earlier) }
+      any tag in tags { prevails(tag, earlier.start, earlier.end) }
     }
 
     next = tags.partition_point(tag => tag.end <= candidate.start)
     if next == tags.size or candidate.end <= tags[next].start { tags.insert(next, candidate) }
 
     // That's now the candidate itself, or else an earlier tag that's in its way.
-    prove prevails(tags[next], candidate)
+    prove prevails(tags[next], candidate.start, candidate.end)
   }
 
   tags

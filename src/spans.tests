@@ -1,5 +1,5 @@
 fn at(start: Size, end: Size, common_word: Bool = false) -> Mention {
-  Mention { start, end, symbol: 0, common_word }
+  Mention { start, end, common_word }
 }
 
 fn chosen(headline: Str, mentions: [Mention]) -> List<(Int, Int)> {

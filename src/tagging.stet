@@ -1,8 +1,9 @@
 // Tags a headline with the securities that it mentions.
 import json { Json }
-import ./code_points { spells }
-import ./name_search { NameSearch, Occurrence }
-import ./spans { Mention }
+import ./look_alikes { plain }
+import ./span_finder { SpanFinder }
+import ./spans
+import ./spellings { Spellings }
 import ./symbols { Security, Symbol }
 
 // Offsets count Unicode code points, and `end` is exclusive. A cashtag sign is outside its tag.
@@ -12,31 +13,37 @@ pub Tag is Json
 pub data Headline { text: Text, tags: List<Tag> }
 
 // A symbol list, compiled for searching.
-pub type Tagger { pub readonly symbols: List<Symbol>, search: NameSearch }
-  claim @search.names.size == @symbols.size
-  claim every i, symbol in @symbols { @search.names[i] == symbol.name }
+pub type Tagger { pub readonly list: Spellings, pub readonly finder: SpanFinder }
+  claim spellings.stand_for(@finder.names, @list.symbols)
 
 pub fn Tagger.new(take symbols: List<Symbol>) -> Tagger {
-  claim result.symbols == old symbols
+  claim result.list.symbols == old symbols
 
-  search = NameSearch.of(symbols.map(symbol => symbol.name))
-    else panic("no name is empty, and the list's limits keep its tables under 4 GB")
-  Tagger { symbols, search }
+  list = Spellings(symbols)
+  finder = SpanFinder(list.plain_names())
+  Tagger { list, finder }
 }
 
-// Whether the tag covers this symbol's name, after a cashtag sign if it needs one.
-spec fn is_tag_for(headline: [Char], tag: Tag, symbol: Symbol) -> Bool {
-  spells(headline, tag.start, tag.end, symbol.name.char_list())
-    and tag.security == symbol.security
-    and (not symbol.common_word or spans.has_cashtag(headline, tag.start))
-}
-
-// Whether the symbol's name is there, at word boundaries, and after a cashtag sign if it needs one.
+// Whether the symbol's name is there, or a look-alike of it, at word boundaries, and after a
+// cashtag sign if it needs one.
 spec fn is_candidate(headline: [Char], start: Int, end: Int, symbol: Symbol) -> Bool {
-  spells(headline, start, end, symbol.name.char_list())
+  0 <= start < end <= headline.size
+    and spellings.fits(symbol, headline[start..end], spans.has_cashtag(headline, start))
     and not spans.splits_word(headline, start)
     and not spans.splits_word(headline, end)
-    and (not symbol.common_word or spans.has_cashtag(headline, start))
+}
+
+// Whether the tag has the security of the symbol that wins its span.
+spec fn has_right_security(headline: [Char], tag: Tag, symbols: [Symbol]) -> Bool {
+  tag.start < tag.end <= headline.size and any i, symbol in symbols {
+    tag.security == symbol.security
+      and spellings.wins(
+        symbols,
+        i,
+        headline[tag.start..tag.end],
+        spans.has_cashtag(headline, tag.start),
+      )
+  }
 }
 
 // Whether the tag overlaps that span, and is longer, or is as long and starts no later.
@@ -56,16 +63,14 @@ pub fn Tagger.tag(self, text: Str) -> Headline {
     not spans.splits_word(chars, tag.start) and not spans.splits_word(chars, tag.end)
   }
 
-  claim every tag in result.tags {
-    any symbol in @symbols { is_tag_for(chars, tag, symbol) }
-  }
+  claim every tag in result.tags { has_right_security(chars, tag, @list.symbols) }
 
   claim every j in 0..result.tags.size {
     every i in 0..j { result.tags[i].end <= result.tags[j].start }
   }
 
   // No name is missed: wherever one could be tagged, it is, or else it lost to a tag.
-  claim every symbol in @symbols {
+  claim every symbol in @list.symbols {
     every end in 0..=chars.size {
       every start in 0..end {
         if is_candidate(chars, start, end, symbol) {
@@ -75,80 +80,39 @@ pub fn Tagger.tag(self, text: Str) -> Headline {
     }
   }
 
-  tags = spans.choose(text.char_list(), @mentions(text)).map(chosen => {
-    Tag { start: chosen.start, end: chosen.end, security: @symbols[chosen.symbol].security }
+  // The spans depend only on the plain headline.
+  claim result.tags.map(tag => (tag.start, tag.end))
+    == @finder.spans_in(plain(chars)).map(span => (span.start, span.end))
+
+  headline = text.char_list()
+  proof spans.plain_has_same_boundaries(headline)
+  found = @finder.spans_in(plain(headline))
+  prove every span in found { span.end <= headline.size }
+  prove every span in found {
+    any symbol in @list.symbols { is_candidate(headline, span.start, span.end, symbol) }
+  }
+
+  tags = found.map(span => {
+    has_cashtag = span.start > 0 and headline[span.start - 1] == '$'
+    index = @list.pick(headline[span.start..span.end], has_cashtag) else panic("a span is a name's")
+    Tag { start: span.start, end: span.end, security: @list.symbols[index].security }
   })
+
+  prove every symbol in @list.symbols {
+    every end in 0..=chars.size {
+      every start in 0..end {
+        if is_candidate(chars, start, end, symbol) {
+          any name in @finder.names { span_finder.is_candidate(plain(chars), start, end, name) }
+        }
+      }
+    }
+  }
 
   Headline { text, tags }
 }
 
-// Returns occurrences of the names, with every candidate among them. The longest at each start
-// wouldn't do, since it may end inside a word, or lose to a name that a shorter one doesn't reach.
-fn Tagger.mentions(self, text: Str) -> List<Mention> {
-  spec chars = text.char_list()
-  claim every mention in result {
-    mention.symbol < @symbols.size
-      and mention.common_word == @symbols[mention.symbol].common_word
-      and spells(chars, mention.start, mention.end, @symbols[mention.symbol].name.char_list())
-  }
-
-  claim every index, symbol in @symbols {
-    every end in 0..=chars.size {
-      every start in 0..end {
-        if is_candidate(chars, start, end, symbol) {
-          any mention in result {
-            mention.symbol == index and mention.start == start and mention.end == end
-          }
-        }
-      }
-    }
-  }
-
-  counts = code_points.counts_before(text)
-  occurrences = @search.find_all(text)
-  prove every found in occurrences {
-    spells(
-      chars,
-      counts[found.start],
-      counts[found.start + @symbols[found.index].name.size],
-      @symbols[found.index].name.char_list(),
-    )
-  } by {
-    code_points.found_in_bytes(text, @symbols[found.index].name, found.start)
-  }
-
-  mentions = occurrences.map(found => {
-    symbol = @symbols[found.index]
-    Mention {
-      start: counts[found.start],
-      end: counts[found.start + symbol.name.size],
-      symbol: found.index,
-      common_word: symbol.common_word,
-    }
-  })
-
-  prove every index, symbol in @symbols {
-    every end in 0..=chars.size {
-      every start in 0..end {
-        if is_candidate(chars, start, end, symbol) {
-          any mention in mentions {
-            mention.symbol == index and mention.start == start and mention.end == end
-          }
-        }
-      }
-    }
-  } by {
-    code_points.found_in_code_points(text, symbol.name, start, end)
-    at = code_points.byte_offset(text, start)
-
-    // A start that the search skips has a word's characters on both sides, so it's no candidate's.
-    if name_search.is_mid_word(text, at) {
-      code_points.ascii_byte(text, at - 1)
-      code_points.ascii_byte(text, at)
-    }
-
-    prove occurrences.has(Occurrence { start: at, index })
-  }
-
-  mentions
+pub proof fn look_alikes_get_the_same_spans(tagger: Tagger, one: Str, other: Str) {
+  require plain(one.char_list()) == plain(other.char_list())
+  claim tagger.tag(one).tags.map(tag => (tag.start, tag.end))
+    == tagger.tag(other).tags.map(tag => (tag.start, tag.end))
 }

@@ -67,14 +67,14 @@ table Glyph | char: Char | is_letter: Bool {
 fn spelled(glyphs: [Glyph]) -> Text { glyphs.map(glyph => "{glyph.char}").join("") }
 
 // The apostrophes, the spaces and the hyphens.
-const look_alikes: List<List<Char>> = [
+const groups: List<List<Char>> = [
   ['\u{27}', '\u{2018}', '\u{2019}'],
   ['\u{20}', '\u{a0}', '\u{202f}'],
   ['\u{2d}', '\u{2010}', '\u{2011}'],
 ]
 
 fn are_alike(a: Char, b: Char) -> Bool {
-  a == b or look_alikes.any(group => group.has(a) and group.has(b))
+  a == b or groups.any(group => group.has(a) and group.has(b))
 }
 
 fn model_matches(name: [Char], span: [Char]) -> Bool {
@@ -155,8 +155,8 @@ fn respelled(glyphs: [Glyph], group: [Char], seed: u8) -> Text {
 }
 
 // Each piece of the line is listed in up to four spellings, and each of those has its own mark.
-type Spellings = List<(u8, Bool)> where it.size <= 4
-type Pieces = List<(u8, u8, Spellings)> where it.size <= 12
+type Variants = List<(u8, Bool)> where it.size <= 4
+type Pieces = List<(u8, u8, Variants)> where it.size <= 12
 
 // Makes sure that most pieces of the line have a space to respell.
 fn with_spaces(glyphs: [Glyph]) -> List<Glyph> { glyphs.flat_map(glyph => [glyph, Glyph.space]) }
@@ -181,14 +181,14 @@ test "tags are the model's, however the names and the line are spelled" (
   seed: u8,
 ) {
   line = with_spaces(glyphs)
-  for group in look_alikes {
+  for group in groups {
     (list, text) = (list_of_pieces(line, pieces, group), respelled(line, group, seed))
     expect Tagger(list).tag(text) == Headline { text, tags: model_tags(list, text) }
   }
 }
 
 test "each way to list and mark three spellings gives the model's tags" {
-  group = look_alikes[each(0..3)]
+  group = groups[each(0..3)]
   var list = List<Symbol>()
   for c in group {
     common_word = each(none, some(false), some(true)) else continue
@@ -205,7 +205,7 @@ test "swapping look-alikes in a headline never changes which spans are tagged" (
   seed: u8,
 ) {
   line = with_spaces(glyphs)
-  for group in look_alikes {
+  for group in groups {
     tagger = Tagger(list_of_pieces(line, pieces, group))
     sent = tagger.tag(respelled(line, group, seed)).tags.map(tag => (tag.start, tag.end))
     for c in group {

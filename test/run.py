@@ -4,6 +4,7 @@
 It runs in an empty folder, with the program's path in PROGRAM, and a free port in PORT and URL.
 """
 import http.cookiejar
+import itertools
 import json
 import os
 import random
@@ -151,6 +152,16 @@ def changing_the_costliest_list(key):
             assert list(feeds.map(lambda _: securities_in(key, names[0]), range(4))) == [securities] * 4
 
 
+def most_spellings(key):
+    """A file of 2 MB that's full of one name, which the list has in 19,682 other spellings."""
+    names = sorted("A" + "".join(marks) for marks in itertools.product("'\u2018\u2019", repeat=9))[1:]
+    symbols = [{"name": name, "security": str(i), "common_word": name != names[-1]} for i, name in enumerate(names)]
+    call("PUT", "/symbols", {"symbols": symbols})
+    unlisted = "A" + "'" * 9
+    for row in stored(upload(key, [f"{unlisted}${unlisted}" * 47] * 1_997)):
+        assert [tag["security"] for tag in row["tags"]] == ["19681", "0"] * 47
+
+
 server = start()
 try:
     call("POST", "/login", DESK)
@@ -163,6 +174,7 @@ try:
     assert len(call("GET", "/batches")["batches"]) == 6, "a batch is lost"
     assert [len(row["tags"]) for row in stored(dense_id)] == [500] * 1_997
     changing_the_costliest_list(key)
+    most_spellings(key)
 
     server.terminate()
     assert server.wait(30) == 0, "the server didn't stop cleanly"
