@@ -4,7 +4,7 @@ import assert from "node:assert/strict";
 import { spawn } from "node:child_process";
 import { once } from "node:events";
 import { setTimeout as sleep } from "node:timers/promises";
-import { Tab, rowsIn } from "./tab.mjs";
+import { Browser, rowsIn } from "./tab.mjs";
 
 const desk = { name: "desk", password: "a long password" };
 let server, cookie, feedKey;
@@ -38,8 +38,8 @@ async function upload(count) {
   stored.push(...headlines);
 }
 
-async function until(what, isSo) {
-  for (const deadline = Date.now() + 30_000; !isSo(); await sleep(5)) {
+async function until(what, isSo, ms = 30_000) {
+  for (const deadline = Date.now() + ms; !isSo(); await sleep(5)) {
     assert.ok(Date.now() < deadline, `gave up waiting until ${what}`);
   }
 }
@@ -74,7 +74,7 @@ async function uploadAndBeTold(tab, count) {
 // Runs `steps` on a page that has just been opened. `whileLoading` comes before its script.
 async function scene(title, steps, whileLoading = () => {}) {
   console.log(title);
-  const tab = new Tab(get, await (await get("/")).text());
+  const tab = await new Browser(get, 100).load();
   tab.firstShown = Math.max(stored.length - 200, 0);
   await whileLoading();
   await tab.runScript();
@@ -218,5 +218,35 @@ await scene("a full page drops its oldest rows, and links to them", async (tab) 
     assert.equal(tab.older.hidden, false);
   }
 });
+
+// The scenes below have many tabs in one browser, whose time passes at its real speed.
+async function openTab(browser) {
+  let tab;
+  const firstShown = Math.max(stored.length - 200, 0);
+  browser.load().then((loaded) => loaded.runScript().then(() => (tab = loaded)));
+  await until("a new tab has loaded", () => tab, 3_000);
+  tab.firstShown = firstShown;
+  return tab;
+}
+
+// Expects each tab to show the newest headline in time, and all the others once and in order.
+async function expectShownWithin(ms, tabs) {
+  await until("each tab has the newest headline", () => tabs.every((tab) => tab.headlines().includes(stored.at(-1))), ms);
+  for (const tab of tabs) assert.deepEqual(tab.headlines(), stored.slice(tab.firstShown).slice(-10_000));
+}
+
+{
+  console.log("twelve tabs share six connections, and the first is closed");
+  const browser = new Browser(get, 1);
+  const tabs = [];
+  while (tabs.length < 12) tabs.push(await openTab(browser));
+  await upload(1);
+  await expectShownWithin(3_000, tabs);
+
+  tabs.shift().close();
+  await upload(1);
+  await expectShownWithin(5_000, tabs);
+  for (const tab of tabs) tab.close();
+}
 
 process.exit(0);

@@ -1,5 +1,5 @@
-// Stands in for a browser's tab, with just what the page's script uses. The page, the script, the
-// rows and the events all come from the real server.
+// Stands in for a browser and its tabs, with just what the page's script uses. The page, the script,
+// the rows and the events all come from the real server.
 import assert from "node:assert/strict";
 import vm from "node:vm";
 
@@ -46,13 +46,13 @@ class EventStream extends EventTarget {
     super();
     this.tab = tab;
     tab.streams.add(this);
-    this.#read(path).catch(() => {}).then(() => this.#emit("error"));
+    tab.browser.withConnection(() => this.#read(path)).catch(() => {}).then(() => this.#emit("error"));
   }
 
   async #read(path) {
-    const reply = await this.tab.get(path, { signal: this.#connection.signal });
+    const reply = await this.tab.browser.get(path, { signal: this.#connection.signal });
     if (reply.status !== 200 || reply.headers.get("content-type") !== "text/event-stream") return;
-    if (this.tab.takeStall("before opening")) return new Promise(() => {});
+    if (this.tab.takeStall("before opening")) return reply.body.pipeTo(new WritableStream());
     this.#emit("open");
     if (this.tab.takeStall("after opening")) this.silence();
 
@@ -91,7 +91,43 @@ class EventStream extends EventTarget {
   }
 }
 
-export class Tab {
+// As over HTTP/1.1, its tabs share six connections, and a stream keeps one until it's closed.
+export class Browser {
+  #free = 6;
+  #waiting = [];
+
+  // `get` fetches a path with the cookie of whoever is signed in. A script's short pauses pass
+  // `speed` times as fast as it asks.
+  constructor(get, speed) {
+    this.get = get;
+    this.speed = speed;
+  }
+
+  async withConnection(work) {
+    if (this.#free > 0) this.#free--;
+    else await new Promise((resolve) => this.#waiting.push(resolve));
+    try {
+      return await work();
+    } finally {
+      if (this.#waiting.length > 0) this.#waiting.shift()();
+      else this.#free++;
+    }
+  }
+
+  fetch(path, options) {
+    return this.withConnection(async () => {
+      const reply = await this.get(path, options);
+      return new Response((await reply.text()) || null, reply);
+    });
+  }
+
+  // Returns a new tab, whose script has yet to run.
+  async load() {
+    return new Tab(this, await (await this.fetch("/")).text());
+  }
+}
+
+class Tab {
   streams = new Set();
   eventCount = 0;
   requestsOpen = 0;
@@ -104,9 +140,8 @@ export class Tab {
   // Where the next stream goes silent, if it does: "before opening" or "after opening".
   nextStall = null;
 
-  // `get` fetches a path with the cookie of whoever is signed in.
-  constructor(get, html) {
-    this.get = get;
+  constructor(browser, html) {
+    this.browser = browser;
     this.html = html;
     const [, href, rest] = /<a id="older" href="([^"]*)"([^>]*)>/.exec(html);
     this.older = { href, hidden: rest.includes("hidden") };
@@ -127,7 +162,7 @@ export class Tab {
 
   async runScript() {
     const tab = this;
-    const script = await this.get(/<script type="module" src="([^"]+)"/.exec(this.html)[1]);
+    const script = await this.browser.fetch(/<script type="module" src="([^"]+)"/.exec(this.html)[1]);
     const elements = { rows: this.body, older: this.older, connection: this.connection };
     vm.runInNewContext(`"use strict";${await script.text()}`, {
       document: { getElementById: (id) => (tab.html.includes(`id="${id}"`) ? elements[id] : null) },
@@ -141,10 +176,10 @@ export class Tab {
     });
   }
 
-  // A short pause takes a hundredth as long. A long one waits for `passMinute`, so that the script
-  // can't make up for a missed event just by waiting.
+  // A long pause waits for `passMinute`, so that the script can't make up for a missed event just
+  // by waiting.
   #setTimeout(work, ms) {
-    if (ms < 10_000) return setTimeout(() => this.isClosed || work(), ms / 100);
+    if (ms < 10_000) return setTimeout(() => this.isClosed || work(), ms / this.browser.speed);
     const timer = { work, ms };
     this.#longTimers.add(timer);
     return timer;
@@ -163,9 +198,8 @@ export class Tab {
   async #fetch(path, options) {
     this.requestsOpen++;
     try {
-      const real = await this.get(path, options);
-      assert.equal(real.headers.get("cache-control"), "no-store");
-      const reply = new Response((await real.text()) || null, real);
+      const reply = await this.browser.fetch(path, options);
+      assert.equal(reply.headers.get("cache-control"), "no-store");
       return (await this.faults.shift()?.(reply, options)) ?? reply;
     } finally {
       this.requestsOpen--;
