@@ -219,34 +219,112 @@ await scene("a full page drops its oldest rows, and links to them", async (tab) 
   }
 });
 
-// The scenes below have many tabs in one browser, whose time passes at its real speed.
-async function openTab(browser) {
+// The scenes below have many tabs in one browser.
+async function openTab(browser, hidden = false) {
   let tab;
   const firstShown = Math.max(stored.length - 200, 0);
-  browser.load().then((loaded) => loaded.runScript().then(() => (tab = loaded)));
+  browser.load().then(async (loaded) => {
+    loaded.firstShown = firstShown;
+    loaded.setHidden(hidden);
+    await loaded.runScript();
+    tab = loaded;
+  });
+
   await until("a new tab has loaded", () => tab, 3_000);
-  tab.firstShown = firstShown;
   return tab;
 }
 
-// Expects each tab to show the newest headline in time, and all the others once and in order.
-async function expectShownWithin(ms, tabs) {
-  await until("each tab has the newest headline", () => tabs.every((tab) => tab.headlines().includes(stored.at(-1))), ms);
-  for (const tab of tabs) assert.deepEqual(tab.headlines(), stored.slice(tab.firstShown).slice(-10_000));
+function inView(tabs) {
+  return tabs.filter((tab) => !tab.document.hidden);
 }
 
-{
-  console.log("twelve tabs share six connections, and the first is closed");
-  const browser = new Browser(get, 1);
-  const tabs = [];
-  while (tabs.length < 12) tabs.push(await openTab(browser));
+// Expects each tab in view to be live and up to date in time, with each headline once and in order.
+async function expectShownWithin(ms, tabs) {
+  const isReady = (tab) => tab.headlines().includes(stored.at(-1)) && tab.connection.textContent === "Live";
+  await until("each tab is live, and has the newest headline", () => inView(tabs).every(isReady), ms);
+  for (const tab of inView(tabs)) assert.deepEqual(tab.headlines(), stored.slice(tab.firstShown).slice(-10_000));
+}
+
+// Runs `steps` on some tabs that have just been opened together.
+async function tabsScene(title, { count, speed = 1 }, steps) {
+  console.log(title);
+  const browser = new Browser(get, speed);
+  const tabs = await Promise.all(Array.from({ length: count }, () => openTab(browser)));
   await upload(1);
   await expectShownWithin(3_000, tabs);
+  await steps(tabs, browser);
+  for (const tab of tabs) tab.crash();
+}
 
+await tabsScene("twelve tabs share six connections, and the first is closed", { count: 12 }, async (tabs) => {
   tabs.shift().close();
   await upload(1);
   await expectShownWithin(5_000, tabs);
-  for (const tab of tabs) tab.close();
+});
+
+for (const count of [1, 5]) {
+  await tabsScene(`news reaches ${count} in view with no pause`, { count, speed: 0.001 }, async (tabs, browser) => {
+    while (tabs.length < 30) tabs.push(await openTab(browser, true));
+    await upload(1);
+    await expectShownWithin(3_000, tabs);
+  });
 }
+
+await tabsScene("every tab says so while the server is down", { count: 12 }, async (tabs) => {
+  server.kill("SIGKILL");
+  await once(server, "exit");
+  await until("they say so", () => tabs.every((tab) => tab.connection.textContent.startsWith("Reconnecting")));
+  await startServer();
+  await upload(3);
+  await expectShownWithin(5_000, tabs);
+});
+
+await tabsScene("every tab loses a reply, and then every stream goes silent", { count: 12 }, async (tabs) => {
+  for (const tab of tabs) tab.faults.push(badReplies["is lost"]);
+  await upload(2);
+  await until("they say so", () => tabs.every((tab) => tab.connection.textContent.startsWith("Reconnecting")));
+  await expectShownWithin(5_000, tabs);
+
+  for (const tab of tabs) for (const stream of tab.streams) stream.silence();
+  await upload(2);
+  for (const tab of tabs) tab.passMinute();
+  await expectShownWithin(3_000, tabs);
+});
+
+await tabsScene("forty tabs get a batch that takes three replies", { count: 40 }, async (tabs) => {
+  await upload(450);
+  await expectShownWithin(30_000, tabs);
+});
+
+await tabsScene("tabs are opened, hidden, shown and closed, or crash", { count: 12 }, async (tabs, browser) => {
+  let seed = 1;
+  const below = (limit) => (seed = (seed * 48_271) % 2_147_483_647) % limit;
+  const remove = (tab) => tabs.splice(tabs.indexOf(tab), 1)[0];
+
+  // Each returns how long the tabs in view may then take to show a new headline.
+  const actions = [
+    async () => (tabs.push(await openTab(browser, true)), 3_000),
+    (tab) => (tab.setHidden(true), 3_000),
+    () => (tabs.find((tab) => tab.document.hidden)?.setHidden(false), 3_000),
+    (tab) => (remove(tab).close(), 5_000),
+    (tab) => (remove(tab).crash(), 5_000),
+  ];
+
+  for (let step = 0; step < 80; step++) {
+    const wanted = 1 + below(12);
+    while (inView(tabs).length < wanted) tabs.push(await openTab(browser));
+
+    // The others may depend on a tab that has a stream, so one of those is often chosen.
+    const streaming = tabs.find((tab) => tab.streams.size > 0);
+    const anyTab = tabs[below(tabs.length)];
+    const tab = below(3) === 0 ? streaming ?? anyTab : anyTab;
+    const limit = await actions[below(actions.length)](tab);
+    await upload(1 + below(3));
+    await expectShownWithin(limit, tabs);
+  }
+
+  for (const tab of tabs) tab.setHidden(false);
+  await expectShownWithin(30_000, tabs);
+});
 
 process.exit(0);

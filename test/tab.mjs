@@ -91,8 +91,26 @@ class EventStream extends EventTarget {
   }
 }
 
+// A BroadcastChannel. Each message reaches the other tabs a little later, in the order it was sent.
+class Channel {
+  constructor(tab, name) {
+    this.tab = tab;
+    this.name = name;
+    tab.browser.channels.add(this);
+  }
+
+  postMessage(message) {
+    for (const other of this.tab.browser.channels) {
+      if (this.tab.isClosed || other === this || other.name !== this.name) continue;
+      const data = structuredClone(message);
+      setImmediate(() => other.tab.run(() => other.onmessage?.({ data })));
+    }
+  }
+}
+
 // As over HTTP/1.1, its tabs share six connections, and a stream keeps one until it's closed.
 export class Browser {
+  channels = new Set();
   #free = 6;
   #waiting = [];
 
@@ -133,6 +151,8 @@ class Tab {
   requestsOpen = 0;
   #deadline = new AbortController();
   #longTimers = new Set();
+  #shortTimers = new Set();
+  #putOff = [];
 
   // Each of these takes one of the script's next replies, and may hold it, fail or return another.
   faults = [];
@@ -147,6 +167,7 @@ class Tab {
     this.older = { href, hidden: rest.includes("hidden") };
     this.body = new TableBody(/<tbody id="rows">(.*)<\/tbody>/s.exec(html)[1]);
     this.connection = { textContent: "" };
+    this.document = Object.assign(new EventTarget(), { hidden: false });
   }
 
   takeStall(place) {
@@ -164,24 +185,49 @@ class Tab {
     const tab = this;
     const script = await this.browser.fetch(/<script type="module" src="([^"]+)"/.exec(this.html)[1]);
     const elements = { rows: this.body, older: this.older, connection: this.connection };
+    this.document.getElementById = (id) => (tab.html.includes(`id="${id}"`) ? elements[id] : null);
+
+    // There's no navigator.locks, as on a page that isn't served over HTTPS.
     vm.runInNewContext(`"use strict";${await script.text()}`, {
-      document: { getElementById: (id) => (tab.html.includes(`id="${id}"`) ? elements[id] : null) },
+      document: tab.document,
       fetch: (path, options) => tab.#fetch(path, options),
       EventSource: function (path) {
         return new EventStream(tab, path);
       },
+      BroadcastChannel: function (name) {
+        return new Channel(tab, name);
+      },
       AbortSignal: { timeout: () => tab.#deadline.signal },
       setTimeout: (work, ms) => tab.#setTimeout(work, ms),
-      clearTimeout: (timer) => tab.#longTimers.delete(timer) || clearTimeout(timer),
+      clearTimeout: (timer) => tab.#longTimers.delete(timer) || tab.#shortTimers.delete(timer),
     });
+  }
+
+  // A browser may freeze a tab that's out of view, so its timers and messages wait until it's shown.
+  run(work) {
+    if (this.isClosed) return;
+    if (this.document.hidden) this.#putOff.push(work);
+    else work();
+  }
+
+  setHidden(hidden) {
+    if (this.document.hidden === hidden) return;
+    this.document.hidden = hidden;
+    this.document.dispatchEvent(new Event("visibilitychange"));
+    for (const work of this.#putOff.splice(0)) this.run(work);
   }
 
   // A long pause waits for `passMinute`, so that the script can't make up for a missed event just
   // by waiting.
   #setTimeout(work, ms) {
-    if (ms < 10_000) return setTimeout(() => this.isClosed || work(), ms / this.browser.speed);
     const timer = { work, ms };
-    this.#longTimers.add(timer);
+    if (ms < 10_000) {
+      this.#shortTimers.add(timer);
+      setTimeout(() => this.run(() => this.#shortTimers.delete(timer) && work()), ms / this.browser.speed);
+    } else {
+      this.#longTimers.add(timer);
+    }
+
     return timer;
   }
 
@@ -207,6 +253,12 @@ class Tab {
   }
 
   close() {
+    this.setHidden(true);
+    this.crash();
+  }
+
+  // Ends the tab without a word to its script.
+  crash() {
     this.isClosed = true;
     for (const stream of this.streams) stream.close();
   }
