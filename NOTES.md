@@ -15,8 +15,9 @@
 3. A symbol marked as a common word is tagged only when `$` comes immediately before it.
 4. Tagging never changes a headline's text, and every tag's offsets lie within it.
 5. A batch is stored whole or not at all, and once it's acknowledged it's never lost or changed.
-6. An analyst's open page gets every new headline once, in order, even if it has to reconnect. So
-   each new batch's id is greater than every stored one, whatever the clock does.
+6. An analyst's open page gets every new headline once, in order, even if it has to reconnect, and
+   however many tabs are open. So each new batch's id is greater than every stored one, whatever the
+   clock does.
 7. Only the desk changes the symbol list, only its feeds upload, and only its people read.
 8. Swapping a character of a headline for a look-alike never changes which spans are tagged.
 
@@ -53,8 +54,12 @@
   again, and gets 409 `already_done`, even if its file differs. Without that header, the same file
   makes another batch. One feed key may use 100,000 idempotency keys in a day.
 - The page opens with the newest 200 headlines, grows to 10,000, and links to the older ones.
-- If its stream breaks, or a request for rows fails or takes a minute, the page reconnects after 3
-  seconds and catches up. It also replaces its stream every 30 seconds, in case that has gone silent.
+- If its stream breaks, or a request for rows fails or takes a minute, the page says so, tries again
+  after 3 seconds and catches up. It also replaces its stream every 30 seconds, in case that has gone
+  silent.
+- With up to twelve tabs in view in one browser, each loads, and shows a new headline within 3
+  seconds. Closing one leaves the others behind for 5 seconds at most. They share one event stream.
+- A tab that's out of view gets no headlines, and catches up when it's shown.
 - The desk chooses an analyst's first password. Starting the server with a new `DESK_NAME` adds
   another desk account, and one desk account can't remove another.
 - Ten minutes after logging in, the desk has to send its `password` to make a feed's key. There

@@ -105,11 +105,12 @@ on, and that the symbol list is within its limits.
 - That an open page gets each headline once and in order (rule 6), while uploads race or fail, and
   when the clock has been set back.
 - The page's script. test/live_page.sh runs it against the built server, with replies that are late,
-  lost or wrong, streams that go silent, and a server that's killed. It needs Node 20, as `nodejs`
-  or in `NODE`, and is skipped without it.
+  lost or wrong, streams that go silent, and a server that's killed. It also runs dozens of tabs on
+  six connections, while they're hidden, shown, closed or crash. It needs Node 20, as `nodejs` or in
+  `NODE`, and is skipped without it.
 - Who may use each route, and that a guest or a feed can't tell what's on the list or that another
   feed has uploaded (rule 7).
 - The JSON and the HTML that are sent.
 
-**Not tested:** the page in a real browser. The script's test stands in for the document and the
-event stream with test/tab.mjs.
+**Not tested:** the page in a real browser. The script's test stands in for the document, the event
+stream, the six connections and the messages between tabs with test/tab.mjs.

@@ -240,7 +240,8 @@ function inView(tabs) {
 
 // Expects each tab in view to be live and up to date in time, with each headline once and in order.
 async function expectShownWithin(ms, tabs) {
-  const isReady = (tab) => tab.headlines().includes(stored.at(-1)) && tab.connection.textContent === "Live";
+  const isLive = (tab) => tab.requestsOpen === 0 && tab.connection.textContent === "Live";
+  const isReady = (tab) => isLive(tab) && tab.headlines().includes(stored.at(-1));
   await until("each tab is live, and has the newest headline", () => inView(tabs).every(isReady), ms);
   for (const tab of inView(tabs)) assert.deepEqual(tab.headlines(), stored.slice(tab.firstShown).slice(-10_000));
 }
@@ -293,6 +294,11 @@ await tabsScene("every tab loses a reply, and then every stream goes silent", { 
 
 await tabsScene("forty tabs get a batch that takes three replies", { count: 40 }, async (tabs) => {
   await upload(450);
+  await expectShownWithin(30_000, tabs);
+});
+
+await tabsScene("twelve tabs get the largest batch", { count: 12 }, async (tabs) => {
+  await upload(10_000);
   await expectShownWithin(30_000, tabs);
 });
 

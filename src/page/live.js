@@ -25,23 +25,61 @@ async function catchUp() {
   }
 }
 
+// How the browser's stream is doing, and whether this tab's last request for rows failed.
+let streamStatus = "";
+let hasFailed = false;
+
+function showStatus() {
+  const status = hasFailed ? trouble : streamStatus;
+  if (connection.textContent !== status) connection.textContent = status;
+}
+
+async function keepTrying() {
+  for (;;) {
+    hasFailed = await catchUp().then(() => false, () => true);
+    showStatus();
+    if (!hasFailed) return;
+    await new Promise((resolve) => setTimeout(resolve, 3000));
+  }
+}
+
 // Each catch-up waits for the one before it, or both would add the same rows.
 let queue = Promise.resolve();
 
-// The latest stream, and the one timer that will replace it.
-let events, timer;
+function update() {
+  queue = queue.then(keepTrying);
+}
+
+// Holds one step at most, so setting it cancels the last.
+class Timer {
+  set(step, delay) {
+    this.clear();
+    this.id = setTimeout(step, delay);
+  }
+
+  clear() {
+    clearTimeout(this.id);
+  }
+}
+
+// The latest stream, and the timer that will replace it.
+let events;
+const streamTimer = new Timer();
 
 // The server sends "changed" on connecting too, so starting again makes up for anything missed.
 function listen() {
   events = new EventSource("/events");
   events.onerror = startAgain;
-  events.addEventListener("changed", () => (queue = queue.then(catchUp).catch(startAgain)));
+  events.addEventListener("changed", () => {
+    update();
+    announce({ hasChanged: true });
+  });
 
   // A script can't see the server's pings, so a dead stream looks like a quiet one. None is kept long.
-  schedule(startAgain, 30000);
+  streamTimer.set(startAgain, 30000);
   events.onopen = () => {
-    connection.textContent = "Live";
-    schedule(renew, 30000);
+    report("Live");
+    streamTimer.set(renew, 30000);
   };
 }
 
@@ -52,13 +90,69 @@ function renew() {
 
 function startAgain() {
   events.close();
-  connection.textContent = trouble;
-  schedule(listen, 3000);
+  report(trouble);
+  streamTimer.set(listen, 3000);
 }
 
-function schedule(step, delay) {
-  clearTimeout(timer);
-  timer = setTimeout(step, delay);
+function report(status) {
+  streamStatus = status;
+  showStatus();
+  announce();
 }
 
-listen();
+// Over HTTP/1.1 a browser's tabs share six connections, and a stream keeps one busy. So only the
+// leader has a stream, and it tells the other tabs when to ask for rows. A tab in view leads until
+// it hears from one of lower rank. Web Locks could choose the leader, but they need HTTPS.
+const tabs = new BroadcastChannel("headlines");
+const rank = Math.random();
+let isLeader = false;
+
+// A leader's next heartbeat, or the time when a follower gives up waiting for one.
+const leaderTimer = new Timer();
+
+function announce(news) {
+  tabs.postMessage({ rank, streamStatus, ...news });
+}
+
+function lead() {
+  if (isLeader || document.hidden) return;
+  isLeader = true;
+  listen();
+  heartbeat();
+}
+
+function heartbeat() {
+  announce();
+  leaderTimer.set(heartbeat, 1000);
+}
+
+function stepDown() {
+  isLeader = false;
+  events?.close();
+  streamTimer.clear();
+  leaderTimer.clear();
+}
+
+tabs.onmessage = ({ data }) => {
+  if (document.hidden) return;
+  if (data.isLeaving) return lead();
+  if (isLeader && rank < data.rank) return announce();
+
+  // A leader that gives way may not have had its own stream's latest event.
+  if (data.hasChanged || isLeader) update();
+  stepDown();
+  streamStatus = data.streamStatus;
+  showStatus();
+  leaderTimer.set(lead, 2500);
+};
+
+// A tab that's out of view may be frozen, so it takes no part. Closing a tab hides it first.
+document.addEventListener("visibilitychange", () => {
+  if (!document.hidden) return lead();
+  if (isLeader) announce({ isLeaving: true });
+  stepDown();
+  streamStatus = "";
+  showStatus();
+});
+
+lead();
