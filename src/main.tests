@@ -108,6 +108,26 @@ test "a list with a bad or repeated symbol changes nothing" {
   })
 }
 
+test "a name or a security that was pasted with an invisible character is refused" {
+  with_server(() => {
+    desk = log_in("desk")
+    expect desk.post("/symbols", symbol("Apple", "AAPL")).status() == 200
+    posted = desk.post("/symbols", symbol("\u{feff}Tesla", "TSLA"))
+    expect posted.status() == 400 and posted.text_at("field") == "name"
+    expect posted.text_at("message").contains("format character")
+
+    put = desk.put("/symbols", list_of([symbol("IBM", "IBM"), symbol("Nvidia", "NVDA\u{200b}")]))
+    expect put.status() == 400 and put.text_at("field") == "symbols[1].security"
+    expect put.text_at("message").contains("format character")
+    expect desk.get("/symbols").body == list_of([symbol("Apple", "AAPL")])
+
+    expect desk.post("/symbols", symbol("Mehr\u{200c}Bank", "MEHR")).status() == 200
+    spaced = desk.post("/symbols", symbol("Tesla ", "TSLA"))
+    expect spaced.text_at("field") == "name"
+      and spaced.text_at("message").contains("no space at an end")
+  })
+}
+
 test "an analyst reads until the desk removes them, and changes only their password" {
   with_server(() => {
     desk = log_in("desk")
