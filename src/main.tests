@@ -2,9 +2,13 @@
 import json
 import multipart
 import tasks
+import unicode
 import server/access_test { Customer }
 import server/request_search
 import server/two_worlds
+import server/verbs { Verbs }
+import ./state { Listing }
+import ./symbols { Symbol }
 import server/scenarios {
   OpenStream, Reply, TestClient, anonymous, as_user, kill, move_clock, power_loss, send_sigterm,
   start, wait,
@@ -125,6 +129,113 @@ test "a name or a security that was pasted with an invisible character is refuse
     spaced = desk.post("/symbols", symbol("Tesla ", "TSLA"))
     expect spaced.text_at("field") == "name"
       and spaced.text_at("message").contains("no space at an end")
+  })
+}
+
+fn format_characters() -> List<Char> {
+  ranges = unicode.property_ranges("Cf") else panic("Unicode has that category")
+  var all = List<Char>()
+  for range in ranges.chunks(2) {
+    for code in range[0]..=range[1] {
+      all.push(Char.of(u32(code)) else panic("that's a character"))
+    }
+  }
+
+  expect all.size >= 170
+  all
+}
+
+test "no route takes a format character at an end of either field, and each takes one inside" {
+  set_time_limit(2m)
+  with_server(() => {
+    desk = log_in("desk")
+    inside = format_characters().map(c => symbol("a{c}z", "A{c}Z"))
+    expect desk.put("/symbols", list_of(inside)).status() == 204
+    expect desk.post("/symbols", inside[0]).status() == 200
+    before = desk.get("/symbols").body
+
+    for c in format_characters() {
+      for text in ["{c}IBM", "IBM{c}"] {
+        for (field, bad) in [("name", symbol(text, "IBM")), ("security", symbol("IBM", text))] {
+          (posted, put) =
+            (desk.post("/symbols", bad), desk.put("/symbols", list_of([inside[0], bad])))
+          expect posted.status() == 400 and posted.text_at("field") == field
+          expect put.status() == 400 and put.text_at("field") == "symbols[1].{field}"
+        }
+      }
+    }
+
+    expect desk.get("/symbols").body == before
+  })
+}
+
+// Stands in for an earlier release, which stored a symbol whatever was at its ends.
+fn earlier_release() {
+  options = saved_state.Options { members: members.Options { token_transport: :cookie } }
+  with saved_state.Store = saved_state_disk.open(database, options) {
+    members.add_admin_from_env("DESK_NAME", "DESK_PASSWORD", database, role: desk_role)
+    http.serve(
+      "127.0.0.1",
+      8090,
+      http.Config { staff_role: desk_role },
+      sign_in,
+      http.coded_errors,
+      add_earlier_routes,
+      store: database.upkeep(),
+    )
+  }
+}
+
+data EarlierList is json.Json { symbols: List<Symbol> }
+
+fn add_earlier_routes(edit router: http.Router<Text>) {
+  accounts.add_routes(edit router)
+  router.write("PUT /symbols", put_anything)
+}
+
+fn put_anything(
+  caller: http.Staff<Text>,
+  request: http.Request,
+  list: EarlierList,
+) -> http.Response {
+  database.write(request, caller, (state, _) => {
+    for Symbol { name, security, common_word } in list.symbols {
+      state.symbols.put(name, Listing { security, common_word })
+    }
+
+    http.empty(204)
+  })
+}
+
+fn either_release() -> u8 {
+  if Env.get("RELEASE") != "earlier" { return main() }
+  earlier_release() catch e { panic("the earlier release failed: {e}") }
+  0
+}
+
+test "symbols that were stored with a format character at an end still work, and can be deleted" {
+  set_time_limit(2m)
+  settings: List<Str> = ["DESK_NAME=desk", "DESK_PASSWORD=desk password", "RELEASE=earlier"]
+  scenarios.run(either_release, settings: settings, () => {
+    desk = log_in("desk")
+    names = format_characters().flat_map(c => ["{c}Tesla", "Tesla{c}"]).sorted()
+    nvidia = [symbol("Nvidia", "NVDA\u{200b}")]
+    list = list_of(nvidia + names.map(name => symbol(name, "TSLA")))
+    expect desk.put("/symbols", list).status() == 204
+
+    start(["RELEASE=this"])
+    feed = add_feed(desk, "wire")
+    expect desk.get("/symbols").body == list
+    id = upload(feed, "Nvidia up, Tesla slides").text_at("id")
+    expect desk.post("/symbols", symbol("IBM", "IBM")).status() == 200
+
+    start([])
+    expect desk.get("/batches/{id}").text_at("headlines.0.tags.0.security") == "NVDA\u{200b}"
+    for name in names {
+      expect desk.delete("/symbols/{name.percent_encode()}").status() == 204
+    }
+
+    expect desk.get("/symbols").body == list_of([symbol("IBM", "IBM")] + nvidia)
   })
 }
 
