@@ -1,8 +1,9 @@
 # Notes
 
 ## Open questions
-- **Should a name with an invisible character be refused?** A name that's pasted with one, such as a
-  byte order mark, is accepted and then doesn't match the plain word.
+- **Should other invisible characters in a name be refused?** We say no. Only a format character at
+  an end is. So a name with U+200B inside it, or with the mark U+FE0F at its end, is accepted, and
+  then doesn't match the plain word.
 - **Should a file with control characters be refused?** We accept it. So English in UTF-16 with no
   byte order mark is stored with its zero bytes and with its names untagged, and a short file whose
   lines end in CR alone is one headline. Refusing would cost a whole batch for one stray character.
@@ -20,6 +21,7 @@
    clock does.
 7. Only the desk changes the symbol list, only its feeds upload, and only its people read.
 8. Swapping a character of a headline for a look-alike never changes which spans are tagged.
+9. A refused file or symbol changes nothing.
 
 ## Other rules
 - A word is a run of letters, digits and underscores, in any script, with the combining marks on
@@ -44,6 +46,9 @@
 - A name, or a security of up to 32 bytes, needs a letter or a digit, and can't have a control
   character or a space at either end. A name with `.` or `..` as a part between slashes, such as
   "../A", can only be removed by replacing the list.
+- `POST` and `PUT /symbols` refuse a name or a security that begins or ends with a format character
+  (Unicode's Cf), with a 400 that names the field. One that's already stored is still listed and can
+  be deleted, but a `PUT` that sends it back is refused.
 - Lines end with LF or CR LF. Blank lines and a byte order mark are skipped, and nothing is trimmed.
   A headline keeps its line's number, and is stored even if it has no tags.
 - One bad line refuses the whole upload. So does a file with no headlines, or a second file.

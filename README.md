@@ -110,6 +110,7 @@ on, and that the symbol list is within its limits.
   `NODE`, and is skipped without it.
 - Who may use each route, and that a guest or a feed can't tell what's on the list or that another
   feed has uploaded (rule 7).
+- Which names and securities are refused, and that a refused file or symbol changes nothing (rule 9).
 - The JSON and the HTML that are sent.
 
 **Not tested:** the page in a real browser. The script's test stands in for the document, the event

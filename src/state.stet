@@ -2,7 +2,7 @@
 // is sent.
 import server/saved_state { Tx }
 import server/store
-import ./symbols { Name, Security, Symbol, max_name_bytes, max_symbols }
+import ./symbols { Name, NewSymbol, Security, Symbol, max_name_bytes, max_symbols }
 import ./tagged_upload { TaggedUpload }
 import ./tagging { Headline }
 
@@ -30,7 +30,7 @@ pub State is store.Tables
 pub const database = saved_state.Database<State>.new()
 
 // Adds the symbol, or replaces the one that has its name.
-pub fn State.put_symbol(edit self, symbol: Symbol) {
+pub fn State.put_symbol(edit self, symbol: NewSymbol) {
   @symbols.put(symbol.name, Listing { security: symbol.security, common_word: symbol.common_word })
 }
 

@@ -1,6 +1,7 @@
 // These tests break each rule in `State.rules` on purpose. The routes never do, so nothing else
 // would notice if a rule were weakened or removed.
 
+import ./symbols { NewName }
 import ./tagging { Tag }
 
 // A change that no request made is a nobody's.
@@ -19,8 +20,8 @@ fn is_allowed(before: State, author: Author, make_edit: fn(edit State)) -> Bool 
   tx.broken_rule is none
 }
 
-fn add_symbol(edit state: State, name: Name) {
-  state.put_symbol(Symbol { name, security: "X", common_word: false })
+fn add_symbol(edit state: State, name: NewName) {
+  state.put_symbol(NewSymbol { name, security: "X", common_word: false })
 }
 
 test "only the desk changes the symbol list" {

@@ -5,7 +5,7 @@ import server/http { Request, Response, SignedIn, Staff }
 import server/verbs { Verbs }
 import ./readers { Reader }
 import ./state { database }
-import ./symbols { Symbol }
+import ./symbols { NewSymbol, Symbol }
 
 pub fn add_routes(edit router: http.Router<Text>) {
   router.read("GET /symbols", list)
@@ -24,7 +24,7 @@ fn list(caller: SignedIn<Text>, request: Request) -> Response {
     .read(request, state => http.json_of(200, SymbolList { symbols: state.symbol_list() }))
 }
 
-fn put(caller: Staff<Text>, request: Request, symbol: Symbol) -> Response {
+fn put(caller: Staff<Text>, request: Request, symbol: NewSymbol) -> Response {
   database.write(request, caller, (state, _) => {
     state.put_symbol(symbol)
     http.json_of(200, symbol)
@@ -39,7 +39,9 @@ fn remove(caller: Staff<Text>, request: Request, name: http.WithSlashes) -> Resp
   })
 }
 
-fn replace_all(caller: Staff<Text>, request: Request, new: SymbolList) -> Response {
+data NewList is Json { symbols: List<NewSymbol> }
+
+fn replace_all(caller: Staff<Text>, request: Request, new: NewList) -> Response {
   var names = Set<Text>()
   for index, symbol in new.symbols {
     if not names.add(symbol.name) {

@@ -19,6 +19,25 @@ pub type Security = Text
 pub data Symbol { name: Name, security: Security, common_word: Bool }
 pub Symbol is Json
 
+// What the desk may add. The stored symbols don't have to pass this, as older ones may not.
+pub data NewSymbol { name: NewName, security: NewSecurity, common_word: Bool }
+pub NewSymbol is Json
+
+pub type NewName = Name
+  where not has_format_end(it),
+    "can't begin or end with an invisible format character, such as a byte order mark"
+
+pub type NewSecurity = Security
+  where not has_format_end(it),
+    "can't begin or end with an invisible format character, such as a byte order mark"
+
+// Such a character is easily pasted by mistake. Inside a name, it may be part of the spelling.
+fn has_format_end(text: Str) -> Bool {
+  [text.chars.first(), text.chars.last()].any(
+    end => end is some(c) and unicode.category(c) is :format
+  )
+}
+
 // A stray space or line break would silently keep a name from matching.
 fn is_tidy(text: Str) -> Bool {
   unicode.trim(text) == text
