@@ -388,6 +388,23 @@ test "only a live key uploads, only people read, and a bad upload stores nothing
   })
 }
 
+test "a file with a zero byte is refused at its first such line, and adds no batch" {
+  (file, line) = each(
+    ("Apple rises\n\nApple\u{0} falls", 3),
+    ("Apple rises".char_list().map(c => "{c}\u{0}").join(""), 1),  // UTF-16LE
+    ("Apple rises".char_list().map(c => "\u{0}{c}").join(""), 1),  // UTF-16BE
+    ("Apple rises\r\n\u{0}\r\n\u{0}", 2),
+  )
+
+  with_server(() => {
+    desk = log_in("desk")
+    refused = upload(add_feed(desk, "wire"), file)
+    expect refused.status() == 400 and refused.text_at("error") == "zero_byte"
+    expect refused.text_at("message").starts_with("line {line} has a zero byte")
+    expect desk.get("/batches").int_at("batches.size") == 0 and desk.get("/rows").status() == 204
+  })
+}
+
 test "each change to the list applies to the next upload" {
   with_server(() => {
     desk = log_in("desk")
