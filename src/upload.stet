@@ -45,10 +45,11 @@ pub fn read(form: multipart.Form) -> Upload {
 fn headlines_in(text: Str) -> List<Line> {
   spec all = text.lines()
 
-  // The file is accepted exactly when it's within README.md's limits.
+  // The file is accepted exactly when it's within README.md's limits, and has no zero byte.
   claim succeeds
     == (1 <= all.count(line => not line.is_blank()) <= 10_000
-      and every line in all { line.is_blank() or line.size <= 1_000 })
+      and every line in all { line.is_blank() or line.size <= 1_000 }
+      and every line in all { not line.has(0) })
 
   // Each line that isn't blank is a headline, once, in order, and just as it was sent.
   claim if succeeds {

@@ -47,6 +47,16 @@ test "a form with a part that's missing, wrong or repeated is refused" {
   }
 }
 
+test "of the control characters, only a zero byte refuses a file" {
+  c = Char(u8(each(0..32)))
+  text = "one{c}two"
+  if Int(c) == 0 {
+    expect lines_of(text) fails error.Error { status: 400, .. }
+  } else {
+    expect lines_of(text).map(line => line.text).join("\n") == text
+  }
+}
+
 test "a batch has up to 10,000 headlines of up to 1,000 bytes" {
   expect lines_of("a\n\n".repeat(10_000)).size == 10_000
   expect lines_of("a\n".repeat(10_001)) fails error.Error { status: 413, .. }
