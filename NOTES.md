@@ -4,9 +4,6 @@
 - **Should other invisible characters in a name be refused?** We say no. Only a format character at
   an end is. So a name with U+200B inside it, or with the mark U+FE0F at its end, is accepted, and
   then doesn't match the plain word.
-- **Should a file with control characters be refused?** We accept it. So English in UTF-16 with no
-  byte order mark is stored with its zero bytes and with its names untagged, and a short file whose
-  lines end in CR alone is one headline. Refusing would cost a whole batch for one stray character.
 
 ## Rules that must always hold
 1. A tag begins and ends at a word boundary, and covers the name of a symbol on the desk's list, or
@@ -52,6 +49,8 @@
 - Lines end with LF or CR LF. Blank lines and a byte order mark are skipped, and nothing is trimmed.
   A headline keeps its line's number, and is stored even if it has no tags.
 - One bad line refuses the whole upload. So does a file with no headlines, or a second file.
+- A file with a zero byte, as in UTF-16, gets 400 `zero_byte` with the first such line's number. Other
+  control characters are kept, so a short file whose lines end in CR alone is one headline.
 - A source is the feed's own word, of up to 100 bytes, and isn't checked against its key.
 - Batches are listed in the order that they were stored, whatever their `time`, and are kept for good.
   Feeds have no quota, so one can fill the disk.

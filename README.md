@@ -77,8 +77,9 @@ and take the store's word for how its tables behave.
   compiles, and fits in memory.
 
 **Proved of an upload** (rules 4 and 5):
-- A UTF-8 file's lines are accepted exactly when it has 1 to 10,000 headlines of up to 1,000 bytes.
-  Each line that isn't blank becomes a headline, once, in order and unchanged.
+- A UTF-8 file's lines are accepted exactly when it has 1 to 10,000 headlines of up to 1,000 bytes,
+  and no line has a zero byte. Each line that isn't blank becomes a headline, once, in order and
+  unchanged. Which error a refused file gets is only tested.
 - Each headline is tagged, and stored under its line's number. The list that's read from the store
   for the tagger has every symbol, as it's stored.
 - The route that joins those steps is only tested. So are the form's other fields, that a symbol

@@ -65,6 +65,13 @@ fn headlines_in(text: Str) -> List<Line> {
   for index, line in text.lines() {
     if line.is_blank() { continue }
     number = index + 1
+    if line.has(0) {
+      fail error.bad_request(
+        "line {number} has a zero byte: send UTF-8, not UTF-16",
+        code: "zero_byte",
+      )
+    }
+
     if line.size > max_headline_bytes {
       fail error.bad_request(
         "line {number} has over {max_headline_bytes} bytes",
