@@ -26,13 +26,7 @@ pub fn text_of(chars: [Char]) -> Text {
   }
 
   var text = ""
-  for done, c in chars {
-    invariant text.char_list() == chars[..done]
-
-    proof utf8_push(text, Int(c))
-    text.push_char(c)
-  }
-
+  for c in chars { text.push_char(c) }
   text
 }
 

@@ -109,6 +109,8 @@ pub fn Spellings.plain_names(self) -> List<PlainName> {
 
   texts = @alike.keys().filter(key => key.1).map(key => copy key.0)
   names = texts.map(text => PlainName { text, common_word: not @alike.has((text, false)) })
+
+  // Any symbol may be tagged after a cashtag sign, so those keys leave out no name.
   prove every text in plain_names_of(@symbols) { @alike.has((text, true)) }
   prove every text in plain_names_of(@symbols) { texts.has(text) }
   prove every i, symbol in @symbols {

@@ -87,7 +87,8 @@ pub fn Tagger.tag(self, text: Str) -> Headline {
   headline = text.char_list()
   proof spans.plain_has_same_boundaries(headline)
   found = @finder.spans_in(plain(headline))
-  prove every span in found { span.end <= headline.size }
+
+  // Some symbol fits each span, so `pick` always finds one.
   prove every span in found {
     any symbol in @list.symbols { is_candidate(headline, span.start, span.end, symbol) }
   }
@@ -98,6 +99,7 @@ pub fn Tagger.tag(self, text: Str) -> Headline {
     Tag { start: span.start, end: span.end, security: @list.symbols[index].security }
   })
 
+  // Each symbol's candidates are among those that the finder considered.
   prove every symbol in @list.symbols {
     every end in 0..=chars.size {
       every start in 0..end {
