@@ -1,9 +1,9 @@
 # Notes
 
 ## Open questions
-- **Should other invisible characters in a name be refused?** We say no. Only a format character at
-  an end is. So a name with U+200B inside it, or with the mark U+FE0F at its end, is accepted, and
-  then doesn't match the plain word.
+- **Should looking a security up ignore case and stray spaces?** We say no, as the ticket does for
+  `security=aapl`. So in the page's boxes, "aapl" finds nothing and is added as an unlisted security,
+  and " F" finds nothing and is refused.
 
 ## Rules that must always hold
 1. A tag begins and ends at a word boundary, and covers the name of a symbol on the desk's list, or
@@ -13,12 +13,15 @@
 3. A symbol marked as a common word is tagged only when `$` comes immediately before it.
 4. Tagging never changes a headline's text, and every tag's offsets lie within it.
 5. A batch is stored whole or not at all, and once it's acknowledged it's never lost or changed.
-6. An analyst's open page gets every new headline once, in order, even if it has to reconnect, and
-   however many tabs are open. So each new batch's id is greater than every stored one, whatever the
-   clock does.
+6. An analyst's open page gets every new headline of its view once, in order, even if it has to
+   reconnect, and however many tabs are open. So each new batch's id is greater than every stored
+   one, whatever the clock does.
 7. Only the desk changes the symbol list, only its feeds upload, and only its people read.
 8. Swapping a character of a headline for a look-alike never changes which spans are tagged.
-9. A refused file or symbol changes nothing.
+9. A refused file, symbol or watchlist changes nothing.
+10. A filtered list or page has every stored headline with a tag for one of its securities, once and
+    in order, and no other. That includes those stored before there were filters.
+11. Only its owner can read or change a watchlist. Not even the desk can.
 
 ## Other rules
 - A word is a run of letters, digits and underscores, in any script, with the combining marks on
@@ -46,6 +49,8 @@
 - `POST` and `PUT /symbols` refuse a name or a security that begins or ends with a format character
   (Unicode's Cf), with a 400 that names the field. One that's already stored is still listed and can
   be deleted, but a `PUT` that sends it back is refused.
+- Other invisible characters in a name are accepted. So a name with U+200B inside it, or with the
+  mark U+FE0F at its end, is listed, and doesn't match the plain word.
 - Lines end with LF or CR LF. Blank lines and a byte order mark are skipped, and nothing is trimmed.
   A headline keeps its line's number, and is stored even if it has no tags.
 - One bad line refuses the whole upload. So does a file with no headlines, or a second file.
@@ -57,12 +62,30 @@
 - An upload that repeats an `idempotency-key` within a day, under the same feed key, isn't stored
   again, and gets 409 `already_done`, even if its file differs. Without that header, the same file
   makes another batch. One feed key may use 100,000 idempotency keys in a day.
-- The page opens with the newest 200 headlines, grows to 10,000, and links to the older ones.
+- A filter goes by the stored tags, and not by the text or today's list. Any text may be looked up,
+  and an unknown security just has no headlines. An empty `security` or `watchlist`, or
+  `watchlist=false`, filters nothing. Both filters together get 400.
+- A `from` that isn't a reply's `next` gets the first page.
+- With a million headlines stored, the first hundred come within a quarter of a second, whatever the
+  filter.
+- Each analyst and desk account has one watchlist, which is empty at first, and is deleted with the
+  account. It holds up to 200 different securities, each one that `POST /symbols` would accept, and
+  is listed in code point order. Anything else gets a 400 that names the field.
+- A watched security is unlisted while no symbol stands for it. It stays on the watchlist, and its
+  stored headlines are still found.
+- Each view of the page opens with its newest 200 headlines, grows to 10,000, and links to its older
+  ones. One with no headlines says so, until one comes.
+- Adding or removing a security on the page changes only that one, however old the tab is. Adding
+  one that's there, or removing one that isn't, changes nothing. A refusal is explained on the page.
+- Within 3 seconds of a change to a watchlist, its owner's watchlist tabs in view show what a reload
+  would. A change to the symbol list updates their marks, and leaves their rows. A page of older
+  headlines isn't live.
 - If its stream breaks, or a request for rows fails or takes a minute, the page says so, tries again
   after 3 seconds and catches up. It also replaces its stream every 30 seconds, in case that has gone
   silent.
-- With up to twelve tabs in view in one browser, each loads, and shows a new headline within 3
-  seconds. Closing one leaves the others behind for 5 seconds at most. They share one event stream.
+- With up to twelve tabs in view in one browser, in any mix of views, each loads, and shows a new
+  headline within 3 seconds. Closing one leaves the others behind for 5 seconds at most. They share
+  one event stream.
 - A tab that's out of view gets no headlines, and catches up when it's shown.
 - The desk chooses an analyst's first password. Starting the server with a new `DESK_NAME` adds
   another desk account, and one desk account can't remove another.
