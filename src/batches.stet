@@ -53,8 +53,9 @@ fn create(feed: SignedIn<Text>, request: Request, form: multipart.Form) -> Respo
   })
 }
 
-type PageSize = Int where 1 <= it <= 1_000
-data Wanted is http.Query { from: Text = "", limit: PageSize = 100 }
+pub type PageSize = Int where 1 <= it <= 1_000
+pub data Wanted { from: Text = "", limit: PageSize = 100 }
+pub Wanted is http.Query
 
 data Batches { batches: List<Summary>, next: Text? }
 Batches is Json { writes_null = true }

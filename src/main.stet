@@ -13,6 +13,7 @@ import server/saved_state_disk
 import ./accounts
 import ./batches
 import ./desk_page
+import ./headlines
 import ./live
 import ./readers
 import ./state { database, desk_role }
@@ -31,6 +32,7 @@ fn add_routes(edit router: http.Router<Text>) {
   accounts.add_routes(edit router)
   symbol_list.add_routes(edit router)
   batches.add_routes(edit router)
+  headlines.add_routes(edit router)
   desk_page.add_routes(edit router)
   live.add_routes(edit router)
   router.health("/healthz", () => true)

@@ -42,10 +42,15 @@ fn symbol(name: Str, security: Str, common_word: Bool = false) -> Text {
 
 fn list_of(symbols: [Text]) -> Text { "\{\"symbols\":[{symbols.join(",")}]}" }
 
-fn upload(feed: TestClient, headlines: Str, source: Str = "wire") -> Reply {
+fn upload(
+  feed: TestClient,
+  headlines: Str,
+  source: Str = "wire",
+  time: Str = "2027-01-07T09:30:00-05:00",
+) -> Reply {
   form = multipart.encode([
     :field("source", source),
-    :field("time", "2027-01-07T09:30:00-05:00"),
+    :field("time", time),
     :file("file", "batch.txt", "text/plain", headlines),
   ]) catch _ {
     panic("these parts make a form")
@@ -666,6 +671,88 @@ test "a removed analyst's open page gets nothing more" {
     _ = upload(feed, "news")
     for outsider in [ann, anonymous(), feed] {
       expect outsider.get("/events").status() == 401 and outsider.get("/rows").status() == 401
+    }
+  })
+}
+
+// A desk with two analysts and two batches. The headline A3 is line 3 of batch A.
+data Office {
+  desk: TestClient,
+  ann: TestClient,
+  bob: TestClient,
+  feed: TestClient,
+  a: Text,
+  b: Text,
+}
+
+fn Office.new() -> Office {
+  desk = log_in("desk")
+  (ann, bob, feed) = (add_analyst(desk, "ann"), add_analyst(desk, "bob"), add_feed(desk, "wire"))
+  list = list_of([
+    symbol("Apple", "AAPL"),
+    symbol("AAPL", "AAPL"),
+    symbol("Apple Hospitality", "APLE"),
+    symbol("Ford", "F"),
+    symbol("Brown-Forman", "BF/B"),
+    symbol("ALL", "ALL", common_word: true),
+  ])
+  expect desk.put("/symbols", list).status() == 204
+
+  first = "Apple rises as $AAPL buyers return\nApple Hospitality falls\nALL eyes on Ford and Apple"
+  second = "$ALL and Ford slip\nBrown-Forman gains\nMarkets are quiet"
+  a = upload(feed, first, "wire", "2027-01-07T09:30:00Z").text_at("id")
+  b = upload(feed, second, "ticker", "2027-01-07T08:00:00Z").text_at("id")
+  Office { desk, ann, bob, feed, a, b }
+}
+
+// Returns a name such as "A3", or the headline's text if it's from a later batch.
+fn Office.name_of(self, batch: Str, line: Int, text: Str) -> Text {
+  if batch == @a { "A{line}" } else if batch == @b { "B{line}" } else { text }
+}
+
+// Names the headlines in a reply from `GET /headlines`.
+fn Office.listed(self, reply: Reply) -> List<Text> {
+  List.filled_by(reply.int_at("headlines.size"), i => {
+    at = "headlines.{i}"
+    @name_of(reply.text_at("{at}.batch"), reply.int_at("{at}.line"), reply.text_at("{at}.text"))
+  })
+}
+
+test "headlines are listed with the last one stored first, and each has its batch and its tags" {
+  with_server(() => {
+    office = Office()
+    all = office.ann.get("/headlines")
+    expect office.listed(all) == ["B3", "B2", "B1", "A3", "A2", "A1"]
+    expect all.json_at("next") == "null"
+    expect all.json_at("headlines.3")
+      == `{"batch":"`
+        + office.a
+        + `","source":"wire","time":"2027-01-07T09:30:00.000Z","line":3,`
+        + `"text":"ALL eyes on Ford and Apple","tags":[`
+        + `{"start":12,"end":16,"security":"F"},{"start":21,"end":26,"security":"AAPL"}]}`
+
+    for outsider in [anonymous(), office.feed] { expect outsider.get("/headlines").status() == 401 }
+  })
+}
+
+test "headlines come in pages, as batches do" {
+  with_server(() => {
+    office = Office()
+    first = office.ann.get("/headlines?limit=3")
+    expect office.listed(first) == ["B3", "B2", "B1"]
+    _ = upload(office.feed, List.filled(101, "later").join("\n"))
+    second = office.ann.get("/headlines?limit=3&from={first.text_at("next")}")
+    expect office.listed(second) == ["A3", "A2", "A1"] and second.json_at("next") == "null"
+    expect office.ann.get("/headlines").int_at("headlines.size") == 100
+
+    for path in ["/batches", "/headlines"] {
+      for from in ["", "nonsense"] {
+        expect office.ann.get("{path}?from={from}").body == office.ann.get(path).body
+      }
+
+      for (limit, status) in [(0, 400), (1_000, 200), (1_001, 400)] {
+        expect office.ann.get("{path}?limit={limit}").status() == status
+      }
     }
   })
 }

@@ -9,10 +9,14 @@ import ./tagging { Headline }
 // A headline's key as text, which is its row's id and its place in a link.
 pub fn position(key: HeadlineKey) -> Text { "{key.0}-{key.1}" }
 
-pub fn read_position(text: Str) -> HeadlineKey {
+pub fn parse_position(text: Str) -> HeadlineKey? {
   (batch_id, digits) = text.cut('-')
-  if batch_id.size == 32 and digits?.to_int() is some(line) { return (batch_id, line) }
-  fail error.bad_request("that isn't a headline's position", code: "bad_position")
+  if batch_id.size == 32 and digits?.to_int() is some(line) { (batch_id, line) } else { none }
+}
+
+pub fn read_position(text: Str) -> HeadlineKey {
+  parse_position(text)
+    else fail error.bad_request("that isn't a headline's position", code: "bad_position")
 }
 
 pub fn render(state: State, key: HeadlineKey, headline: Headline) -> Html {
