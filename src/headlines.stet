@@ -3,6 +3,8 @@ import json { Json }
 import server/http { Request, Response, SignedIn }
 import server/verbs { Verbs }
 import ./batches { Wanted }
+import ./filters { FilterQuery }
+import ./headline_index { Search }
 import ./readers { Reader }
 import ./rows
 import ./state { HeadlineKey, State }
@@ -29,13 +31,16 @@ data Headlines { headlines: List<Item>, next: Text? }
 Headlines is Json { writes_null = true }
 
 // As in `GET /batches`, a `from` that can't be read gets the first page.
-fn list(caller: SignedIn<Text>, request: Request, wanted: Wanted) -> Response {
+fn list(caller: SignedIn<Text>, request: Request, query: FilterQuery, wanted: Wanted) -> Response {
+  filter = query.filter()
+  search = Search {
+    order: :newest_first,
+    count: wanted.limit + 1,
+    before: rows.parse_position(wanted.from),
+  }
+
   Reader(caller).read(request, state => {
-    found = state.headlines.all()
-      .before(rows.parse_position(wanted.from))
-      .reversed()
-      .limit(wanted.limit + 1)
-      .to_list()
+    found = filter.find(state, search)
     headlines = found.first_items(wanted.limit).map(((key, headline)) => item(state, key, headline))
     next: Text? = if found.size > wanted.limit {
       rows.position(found[wanted.limit - 1].0)

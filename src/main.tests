@@ -432,6 +432,7 @@ test "whatever fails, an acknowledged batch is kept whole, and a retry doesn't s
   with_server(() => {
     desk = log_in("desk")
     feed = add_feed(desk, "wire")
+    expect desk.post("/symbols", symbol("two", "TWO")).status() == 200
     feeds = List.filled_by(2, i => feed.with_header("idempotency-key", "batch-{i}"))
     replies = simulate(() => tasks.map_index(2, i => upload(feeds[i], "one\ntwo", "source {i}")))
 
@@ -453,6 +454,8 @@ test "whatever fails, an acknowledged batch is kept whole, and a retry doesn't s
     for i in 0..2 {
       expect desk.get("/batches/{batches.text_at("batches.{i}.id")}").int_at("headlines.size") == 2
     }
+
+    expect desk.get("/headlines?security=TWO").int_at("headlines.size") == 2
   })
 }
 
@@ -754,6 +757,38 @@ test "headlines come in pages, as batches do" {
         expect office.ann.get("{path}?limit={limit}").status() == status
       }
     }
+  })
+}
+
+fn Office.found(self, client: TestClient, query: Str) -> List<Text> {
+  @listed(client.get("/headlines?{query}"))
+}
+
+test "a security's headlines are those with a tag for exactly that security" {
+  with_server(() => {
+    office = Office()
+    ann = office.ann
+    expect office.found(ann, "security=AAPL") == ["A3", "A1"]
+    expect ann.get("/headlines?security=AAPL").json_at("headlines.0")
+      == ann.get("/headlines").json_at("headlines.3")
+    expect office.found(ann, "security=ALL") == ["B1"]
+    expect office.found(ann, "security=BF%2FB") == ["B2"]
+    expect office.found(ann, "security=").size == 6
+    for unknown in ["aapl", "A", "AAPL+", "Apple", "F%00", "F".repeat(30_000)] {
+      expect ann.get("/headlines?security={unknown}").body == `{"headlines":[],"next":null}`
+    }
+  })
+}
+
+test "an upload between a security's pages causes no repeat and no gap" {
+  with_server(() => {
+    office = Office()
+    first = office.ann.get("/headlines?security=F&limit=1")
+    expect office.listed(first) == ["B1"]
+    _ = upload(office.feed, "Ford recalls trucks")
+    second = office.ann.get("/headlines?security=F&limit=1&from={first.text_at("next")}")
+    expect office.listed(second) == ["A3"] and second.json_at("next") == "null"
+    expect office.found(office.ann, "security=F&limit=1") == ["Ford recalls trucks"]
   })
 }
 

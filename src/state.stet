@@ -2,6 +2,7 @@
 // is sent.
 import server/saved_state { Tx }
 import server/store
+import ./headline_index { HeadlineIndex }
 import ./symbols { Name, NewSymbol, Security, Symbol, max_name_bytes, max_symbols }
 import ./tagged_upload { TaggedUpload }
 import ./tagging { Headline }
@@ -23,6 +24,7 @@ pub type State {
   pub readonly symbols_version: Int = 0,  // rises with each change to `symbols`
   pub batches: store.Table<Text, Batch, store.OnDisk> = store.Table(),
   pub headlines: store.Table<HeadlineKey, Headline, store.OnDisk> = store.Table(),
+  pub readonly index: HeadlineIndex = HeadlineIndex(),
 }
 
 pub State is store.Tables
@@ -70,6 +72,7 @@ pub fn State.add_batch(edit self, id: Str, upload: TaggedUpload, received_at: Mo
     @headlines.insert((id, line), headline)
   }
 
+  @index.add_batch(id, upload.headlines)
   batch
 }
 
@@ -99,7 +102,7 @@ pub State is saved_state.Stored {
   // Those with a `proved require` are also proved, for every route.
   fn rules(before: State, after: State, edit tx: Tx) {
     // A new table won't compile until it's listed here.
-    State { symbols, symbols_version: _, batches, headlines } = after
+    State { symbols, symbols_version: _, batches, headlines, index: _ } = after
 
     if after.has_other_symbols_than(before) {
       kept_by_desk = tx.keeps_rule("only the desk changes the symbol list", tx.role >= desk_role)
