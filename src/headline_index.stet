@@ -7,15 +7,19 @@ import ./tagging { Headline }
 // security, in rising order. So an upload adds a row for each security at most. One of the store's
 // own indexes would add an entry for each tag, and an upload's million tags wouldn't fit in a
 // change.
-pub type HeadlineIndex { lines: store.Table<(Text, Text), List<Int>, store.OnDisk> = store.Table() }
+pub type HeadlineIndex {
+  lines: store.Table<(Text, Text), List<Int>, store.OnDisk> = store.Table(),
+  pub readonly last_batch: Text = "",  // It has every batch up to this one.
+}
 
 pub HeadlineIndex is store.Tables
 
 pub fn HeadlineIndex.new() -> HeadlineIndex { HeadlineIndex {} }
 
-// `headlines` is the whole batch, in the order of its lines.
+// Adds the batch that was stored next. `headlines` is all of it, in the order of its lines.
 pub fn HeadlineIndex.add_batch(edit self, id: Str, headlines: [(Int, Headline)]) {
   for security, lines in lines_by_security(headlines) { @lines.put((security, id), lines) }
+  @last_batch = id
 }
 
 fn lines_by_security(headlines: [(Int, Headline)]) -> Map<Text, List<Int>> {

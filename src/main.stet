@@ -15,17 +15,20 @@ import ./batches
 import ./desk_page
 import ./headlines
 import ./live
+import ./old_batches
 import ./readers
 import ./state { database, desk_role }
 import ./symbol_list
 import ./tagger_cache { Taggers }
 
 // Outside a change, only the desk and its analysts read the tables. The exceptions are the tagger,
-// which gets the symbol list, and the event stream, which gets the number of batches.
+// which gets the symbol list, the event stream, which gets the number of batches, and the start of
+// the server, which asks if any have yet to be indexed.
 claim never uses saved_state.Database.state except [
   readers.Reader.read,
   tagger_cache.current,
   live.watch,
+  old_batches.any_left,
 ]
 
 fn add_routes(edit router: http.Router<Text>) {
@@ -56,6 +59,7 @@ fn main() {
   with saved_state.Store = saved_state_disk.open(database, options),
       Taggers = tagger_cache.Cache() {
     members.add_admin_from_env("DESK_NAME", "DESK_PASSWORD", database, role: desk_role)
+    old_batches.index_all()
     cores.each(config.core_count(port), _ => {
       http.serve(
         host,

@@ -7,8 +7,11 @@ import server/access_test { Customer }
 import server/request_search
 import server/two_worlds
 import server/verbs { Verbs }
-import ./state { Listing }
+import ./state { Batch, Listing }
 import ./symbols { Symbol }
+import ./tagged_upload { TaggedUpload }
+import ./tagging { Tagger }
+import ./upload as uploads
 import server/scenarios {
   OpenStream, Reply, TestClient, anonymous, as_user, kill, move_clock, power_loss, send_sigterm,
   start, wait,
@@ -174,7 +177,8 @@ test "no route takes a format character at an end of either field, and each take
   })
 }
 
-// Stands in for an earlier release, which stored a symbol whatever was at its ends.
+// Stands in for an earlier release, which stored a symbol whatever was at its ends, and didn't
+// index its batches.
 fn earlier_release() {
   options = saved_state.Options { members: members.Options { token_transport: :cookie } }
   with saved_state.Store = saved_state_disk.open(database, options) {
@@ -196,6 +200,30 @@ data EarlierList is json.Json { symbols: List<Symbol> }
 fn add_earlier_routes(edit router: http.Router<Text>) {
   accounts.add_routes(edit router)
   router.write("PUT /symbols", put_anything)
+  router.with(
+    http.Options { caller_kinds: ["team_key"] },
+    group => group.write("POST /batches", store_unindexed),
+  )
+}
+
+fn store_unindexed(
+  feed: http.SignedIn<Text>,
+  request: http.Request,
+  form: multipart.Form,
+) -> http.Response {
+  tagged = TaggedUpload(uploads.read(form), Tagger(database.state().symbol_list()))
+  database.write(request, feed, (state, tx) => {
+    (id, headline_count) = (tx.new_id(), tagged.headlines.size)
+    state.batches.put(id, Batch {
+      source: tagged.source,
+      time: tagged.time,
+      received_at: tx.now,
+      headline_count,
+    })
+
+    for (line, headline) in tagged.headlines { state.headlines.put((id, line), headline) }
+    http.json(201, json.object().put("id", id).finish())
+  })
 }
 
 fn put_anything(
@@ -218,10 +246,15 @@ fn either_release() -> u8 {
   0
 }
 
+// The scene goes on to this release with `start(["RELEASE=this"])`.
+fn with_earlier_release(scene: fn()) {
+  settings: List<Str> = ["DESK_NAME=desk", "DESK_PASSWORD=desk password", "RELEASE=earlier"]
+  scenarios.run(either_release, settings: settings, scene)
+}
+
 test "symbols that were stored with a format character at an end still work, and can be deleted" {
   set_time_limit(2m)
-  settings: List<Str> = ["DESK_NAME=desk", "DESK_PASSWORD=desk password", "RELEASE=earlier"]
-  scenarios.run(either_release, settings: settings, () => {
+  with_earlier_release(() => {
     desk = log_in("desk")
     names = format_characters().flat_map(c => ["{c}Tesla", "Tesla{c}"]).sorted()
     nvidia = [symbol("Nvidia", "NVDA\u{200b}")]
@@ -789,6 +822,44 @@ test "an upload between a security's pages causes no repeat and no gap" {
     second = office.ann.get("/headlines?security=F&limit=1&from={first.text_at("next")}")
     expect office.listed(second) == ["A3"] and second.json_at("next") == "null"
     expect office.found(office.ann, "security=F&limit=1") == ["Ford recalls trucks"]
+  })
+}
+
+test "headlines that an earlier release stored are found, by the tags that it gave them" {
+  set_time_limit(2m)
+  with_earlier_release(() => {
+    office = Office()
+
+    // These take several changes to index, and the last has no tags.
+    for _ in 0..3 { _ = upload(office.feed, "Brown-Forman\n".repeat(3_000)) }
+    _ = upload(office.feed, "Ford recalls trucks")
+    _ = upload(office.feed, "Markets are quiet")
+    expect office.desk.put("/symbols", list_of([symbol("Tesla", "F")])).status() == 204
+
+    start(["RELEASE=this"])
+    expect office.found(office.ann, "security=APLE") == ["A2"]
+    _ = upload(office.feed, "Tesla slides")
+    for _ in 0..2 {
+      expect office.found(office.ann, "security=F")
+        == ["Tesla slides", "Ford recalls trucks", "B1", "A3"]
+      kill()
+      start([])
+    }
+  })
+}
+
+test "whatever fails while old batches are indexed, none is left out" {
+  set_time_limit(5m)
+  with_earlier_release(() => {
+    office = Office()
+    simulate(() => {
+      start(["RELEASE=this"])
+      reply = office.ann.get("/headlines?security=F")
+      if reply.end is :status(200) { expect office.listed(reply) == ["B1", "A3"] }
+    })
+
+    start(["RELEASE=this"])
+    expect office.found(office.ann, "security=F") == ["B1", "A3"]
   })
 }
 

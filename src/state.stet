@@ -76,6 +76,23 @@ pub fn State.add_batch(edit self, id: Str, upload: TaggedUpload, received_at: Mo
   batch
 }
 
+// Returns the ids of the first batches that aren't in the index.
+pub fn State.unindexed_batches(self, count: Int) -> List<Text> {
+  @batches.all().after(@index.last_batch).limit(count).keys()
+}
+
+// Indexes at least one more batch, and stops once it has read enough for one change.
+pub fn State.index_some_batches(edit self) {
+  enough = 10_000  // headlines and tags
+  var done = 0
+  for id in @unindexed_batches(enough) {
+    headlines = @headlines.all().under(id).map(row => (row.key().1, row.value()))
+    @index.add_batch(id, headlines)
+    done += headlines.sum(((_, headline)) => 1 + headline.tags.size)
+    if done >= enough { return }
+  }
+}
+
 fn State.has_other_symbols_than(self, before: State) -> Bool {
   not @symbols.all_changes(before.symbols, (_, _, _) => false)
 }
