@@ -20,6 +20,7 @@ import ./readers
 import ./state { database, desk_role }
 import ./symbol_list
 import ./tagger_cache { Taggers }
+import ./watchlist_routes
 
 // Outside a change, only the desk and its analysts read the tables. The exceptions are the tagger,
 // which gets the symbol list, the event stream, which gets the number of batches, and the start of
@@ -36,6 +37,7 @@ fn add_routes(edit router: http.Router<Text>) {
   symbol_list.add_routes(edit router)
   batches.add_routes(edit router)
   headlines.add_routes(edit router)
+  watchlist_routes.add_routes(edit router)
   desk_page.add_routes(edit router)
   live.add_routes(edit router)
   router.health("/healthz", () => true)

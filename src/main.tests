@@ -13,8 +13,8 @@ import ./tagged_upload { TaggedUpload }
 import ./tagging { Tagger }
 import ./upload as uploads
 import server/scenarios {
-  OpenStream, Reply, TestClient, anonymous, as_user, kill, move_clock, power_loss, send_sigterm,
-  start, wait,
+  OpenStream, Reply, TestClient, anonymous, as_user, count_files_containing, kill, move_clock,
+  power_loss, send_sigterm, start, wait,
 }
 
 with scenarios
@@ -863,6 +863,75 @@ test "whatever fails while old batches are indexed, none is left out" {
   })
 }
 
+fn watch(client: TestClient, securities: [Text]) -> Reply {
+  client.put("/watchlist", json.object().put("securities", securities).finish())
+}
+
+fn watched(client: TestClient) -> Text { client.get("/watchlist").json_at("securities") }
+
+fn numbered_securities(count: Size) -> List<Text> { List.filled_by(count, i => "S{i.zero_pad(3)}") }
+
+test "each person has a watchlist of their own, which outlasts a restart" {
+  with_server(() => {
+    office = Office()
+    expected = `{"securities":["AAPL","APPL","F"],"unlisted":["APPL"]}`
+    put = watch(office.ann, ["F", "AAPL", "F", "APPL"])
+    expect put.status() == 200 and put.body == expected
+    for _ in 0..2 {
+      expect office.ann.get("/watchlist").body == expected
+      for other in [office.bob, office.desk] {
+        expect other.get("/watchlist").body == `{"securities":[],"unlisted":[]}`
+      }
+
+      power_loss()
+      start([])
+    }
+
+    // In UTF-16, the last two would be the other way round.
+    _ = watch(office.desk, ["\u{20000}", "a", "\u{ff21}", "Z"])
+    expect watched(office.desk) == "[\"Z\",\"a\",\"\u{ff21}\",\"\u{20000}\"]"
+    expect office.ann.get("/watchlist").body == expected
+  })
+}
+
+test "a watchlist with a bad security, or too many, is refused and changes nothing" {
+  with_server(() => {
+    office = Office()
+    ann = office.ann
+    expect watch(ann, numbered_securities(200) + ["S000"]).int_at("securities.size") == 200
+    expect watch(ann, ["F"]).status() == 200
+    for bad in [" F", "", "..", "a\nb", "X".repeat(33), "\u{feff}F", "F\u{200b}"] {
+      refused = watch(ann, ["AAPL", bad])
+      expect refused.status() == 400 and refused.text_at("field") == "securities[1]"
+    }
+
+    for refused in [watch(ann, numbered_securities(201)), ann.put("/watchlist", "\{}")] {
+      expect refused.status() == 400 and refused.text_at("field") == "securities"
+    }
+
+    for outsider in [anonymous(), office.feed] {
+      expect outsider.get("/watchlist").status() == 401 and watch(outsider, []).status() == 401
+    }
+
+    expect watched(ann) == `["F"]`
+  })
+}
+
+test "a watchlist is deleted with its account" {
+  with_server(() => {
+    Office { desk, ann, bob, .. } = Office()
+    expect watch(ann, ["ANNS.PICK"]).status() == 200 and watch(bob, ["BOBS.PICK"]).status() == 200
+    expect desk.delete("/people/{desk.get("/people").text_at("people.1.id")}").status() == 204
+    expect watch(ann, ["F"]).status() == 401
+    expect watched(add_analyst(desk, "ann")) == "[]"
+    expect watched(bob) == `["BOBS.PICK"]`
+
+    // The store erases what was removed from its files within a day.
+    wait(25h)
+    expect count_files_containing("ANNS.PICK") == 0 and count_files_containing("BOBS.PICK") > 0
+  })
+}
+
 // The next two tests find each route by themselves, including any that's added later. There's one
 // desk, so its people share everything.
 fn set_up_desk(name: Str) -> Customer {
@@ -873,12 +942,14 @@ fn set_up_desk(name: Str) -> Customer {
   expect analyst.get("/?before={position}").status() == 200
   expect analyst.get("/rows?after={position}").status() == 204
 
+  expect watch(analyst, [name]).status() == 200
+
   passwords = json.object().put("old_password", "{name}2 password").put("password", "a new secret")
   expect add_analyst(desk, "{name}2").post("/password", passwords.finish()).status() == 200
   Customer {
     people: [desk, analyst, feed],
     refused: [
-      (analyst, "POST PUT DELETE /* except /login /logout /sign-in /sign-out /password"),
+      (analyst, "POST PUT DELETE /* except /login /logout /sign-in /sign-out /password /watchlist"),
       (feed, "/* except /batches /login /sign-in /live.js /healthz /"),
     ],
   }
@@ -904,6 +975,17 @@ test "a guest or another feed can't tell what's on the list, or that a batch was
 
     expect upload(rival, "Acme up").status() == 201
     worlds.also_get(["/rows", "/batches?limit=1"])
+  })
+}
+
+test "nobody else can tell that a watchlist has changed, not even the desk" {
+  set_time_limit(5m)
+  two_worlds.run(with_server, worlds => {
+    Office { desk, ann, bob, feed, .. } = Office()
+    _ = worlds.secretly(owner: ann, outsiders: [desk, bob, feed, anonymous()], () => watch(ann, [
+      "F",
+    ]))
+    worlds.also_get(["/?watchlist=true", "/headlines?watchlist=true", "/rows?watchlist=true"])
   })
 }
 

@@ -5,7 +5,7 @@ import server/marks
 import ./state { State, database, is_feed }
 
 // The desk or an analyst. Only the library's sign-in makes the callers that one is made from.
-pub type Reader { id: Text }
+pub type Reader { pub readonly id: Text }
   claim not is_feed(@id)
 
 pub fn Reader.new(caller: SignedIn<Text>) -> Reader {

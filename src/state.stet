@@ -6,6 +6,7 @@ import ./headline_index { HeadlineIndex }
 import ./symbols { Name, NewSymbol, Security, Symbol, max_name_bytes, max_symbols }
 import ./tagged_upload { TaggedUpload }
 import ./tagging { Headline }
+import ./watchlists { Watchlists }
 
 pub const desk_role = 1
 
@@ -25,6 +26,7 @@ pub type State {
   pub batches: store.Table<Text, Batch, store.OnDisk> = store.Table(),
   pub headlines: store.Table<HeadlineKey, Headline, store.OnDisk> = store.Table(),
   pub readonly index: HeadlineIndex = HeadlineIndex(),
+  pub watchlists: Watchlists = Watchlists(),
 }
 
 pub State is store.Tables
@@ -50,6 +52,12 @@ pub fn State.symbol_list(self) -> List<Symbol> {
     name = Name.of(key) else panic("only a symbol's name is used as a key")
     Symbol { name, security, common_word }
   })
+}
+
+// Returns those of the securities that no symbol stands for.
+pub fn State.unlisted(self, securities: [Security]) -> List<Security> {
+  listed = Set.of(@symbols.all().values().map(listing => listing.security))
+  securities.filter(security => not listed.has(security))
 }
 
 // Stores the upload under an id that's new.
@@ -119,7 +127,7 @@ pub State is saved_state.Stored {
   // Those with a `proved require` are also proved, for every route.
   fn rules(before: State, after: State, edit tx: Tx) {
     // A new table won't compile until it's listed here.
-    State { symbols, symbols_version: _, batches, headlines, index: _ } = after
+    State { symbols, symbols_version: _, batches, headlines, index: _, watchlists } = after
 
     if after.has_other_symbols_than(before) {
       kept_by_desk = tx.keeps_rule("only the desk changes the symbol list", tx.role >= desk_role)
@@ -159,6 +167,10 @@ pub State is saved_state.Stored {
     kept_tags_fit =
       tx.keeps_rule("a headline's tags lie within its text, and don't overlap", all_tags_fit)
     proved require kept_tags_fit
+
+    by_owner = watchlists.only_changed_for(before.watchlists, tx.user_id)
+    kept_by_owner = tx.keeps_rule("only its owner changes a watchlist", by_owner)
+    proved require kept_by_owner
 
     // An open page only asks for what follows its newest row, so it would miss any other batch.
     // This isn't proved, since no claim says that `tx.new_id` rises.

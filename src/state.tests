@@ -119,3 +119,16 @@ test may_store {
   "a!b c", [(0, 2), (2, 5), (4, 5)] => false
   "a!b c", [(4, 5), (0, 2)]         => false
 }
+
+test "only its owner changes a watchlist" {
+  analyst = saved_state.fake_tx(Author.analyst.id, Moment.epoch())
+  var before = State {}
+  _ = before.watchlists.replace(analyst, ["F"])
+  author = each(Author.all)
+  expect is_allowed(State {}, author, state => _ = state.watchlists.replace(analyst, ["F"]))
+    == (author is :analyst)
+  expect is_allowed(before, author, state => _ = state.watchlists.replace(analyst, []))
+    == (author is :analyst)
+  expect is_allowed(before, author, state => state.watchlists.delete(analyst))
+    == (author is :analyst)
+}

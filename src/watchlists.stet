@@ -1,0 +1,47 @@
+// The securities that each person follows. The table is private to this module, whose calls take
+// the owner from the signed-in caller, so no route can name someone else's.
+import error
+import server/saved_state { Tx }
+import server/store
+import ./readers { Reader }
+import ./symbols { NewSecurity, Security }
+
+const max_securities = 200
+
+// The securities are in code point order, without repeats. `version` rises with each change to
+// them.
+pub data Watchlist { securities: List<Security> = [], version: Int = 0 }
+
+pub type Watchlists { by_owner: store.Table<Text, Watchlist> = store.Table() }
+pub Watchlists is store.Tables
+
+pub fn Watchlists.new() -> Watchlists { Watchlists {} }
+
+pub fn Watchlists.of(self, reader: Reader) -> Watchlist {
+  @by_owner.get(reader.id) else Watchlist {}
+}
+
+// Replaces the watchlist of whoever the change is for, and returns it.
+pub fn Watchlists.replace(edit self, tx: Tx, wanted: [NewSecurity]) -> Watchlist {
+  current = @by_owner.get(tx.user_id) else Watchlist {}
+  var securities: List<Security> = wanted.sorted()
+  securities.dedup()
+  if securities.size > max_securities {
+    fail error.with_field(
+      error.bad_request("a watchlist holds 200 securities at most", code: "watchlist_full"),
+      "securities",
+    )
+  }
+
+  if securities == current.securities { return current }
+  changed = Watchlist { securities, version: current.version + 1 }
+  @by_owner.put(tx.user_id, changed)
+  changed
+}
+
+// Deletes the watchlist of whoever the change is for.
+pub fn Watchlists.delete(edit self, tx: Tx) { @by_owner.remove(tx.user_id) }
+
+pub fn Watchlists.only_changed_for(self, before: Watchlists, owner: Str) -> Bool {
+  @by_owner.all_changes(before.by_owner, (id, _, _) => id == owner)
+}
