@@ -1,22 +1,38 @@
 // Which headlines a list or a page has.
+import error
 import server/http
 import ./headline_index { Search }
+import ./readers { Reader }
 import ./state { HeadlineKey, State }
 import ./tagging { Headline }
 
-pub type Filter = everything | security(Text)
+pub type Filter = everything | security(Text) | watchlist
 
-pub data FilterQuery { security: Text? }
+pub data FilterQuery { security: Text?, watchlist: Bool? }
 pub FilterQuery is http.Query
 
 pub fn FilterQuery.filter(self) -> Filter {
-  if @security is some(security) { :security(security) } else { :everything }
+  match (@security, @watchlist else false) {
+    (none, false) => :everything
+    (some(security), false) => :security(security)
+    (none, true) => :watchlist
+    (some(_), true) => fail error.bad_request(
+      "ask for a security or the watchlist, but not both",
+      code: "two_filters",
+    )
+  }
 }
 
-pub fn Filter.find(self, state: State, search: Search) -> List<(HeadlineKey, Headline)> {
+pub fn Filter.find(
+  self,
+  state: State,
+  reader: Reader,
+  search: Search,
+) -> List<(HeadlineKey, Headline)> {
   match self {
     :everything => unfiltered(state, search)
     :security(security) => tagged_with(state, [security], search)
+    :watchlist => tagged_with(state, state.watchlists.of(reader).securities, search)
   }
 }
 

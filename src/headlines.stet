@@ -32,15 +32,15 @@ Headlines is Json { writes_null = true }
 
 // As in `GET /batches`, a `from` that can't be read gets the first page.
 fn list(caller: SignedIn<Text>, request: Request, query: FilterQuery, wanted: Wanted) -> Response {
-  filter = query.filter()
+  (reader, filter) = (Reader(caller), query.filter())
   search = Search {
     order: :newest_first,
     count: wanted.limit + 1,
     before: rows.parse_position(wanted.from),
   }
 
-  Reader(caller).read(request, state => {
-    found = filter.find(state, search)
+  reader.read(request, state => {
+    found = filter.find(state, reader, search)
     headlines = found.first_items(wanted.limit).map(((key, headline)) => item(state, key, headline))
     next: Text? = if found.size > wanted.limit {
       rows.position(found[wanted.limit - 1].0)

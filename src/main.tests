@@ -879,7 +879,9 @@ test "each person has a watchlist of their own, which outlasts a restart" {
     expect put.status() == 200 and put.body == expected
     for _ in 0..2 {
       expect office.ann.get("/watchlist").body == expected
+      expect office.found(office.ann, "watchlist=true") == ["B1", "A3", "A1"]
       for other in [office.bob, office.desk] {
+        expect office.found(other, "watchlist=true").is_empty()
         expect other.get("/watchlist").body == `{"securities":[],"unlisted":[]}`
       }
 
@@ -929,6 +931,51 @@ test "a watchlist is deleted with its account" {
     // The store erases what was removed from its files within a day.
     wait(25h)
     expect count_files_containing("ANNS.PICK") == 0 and count_files_containing("BOBS.PICK") > 0
+  })
+}
+
+test "a list has one filter at most" {
+  with_server(() => {
+    office = Office()
+    ann = office.ann
+    expect watch(ann, ["APLE"]).status() == 200
+    expect ann.get("/headlines?security=F&watchlist=true").status() == 400
+    expect office.found(ann, "security=F&watchlist=false") == ["B1", "A3"]
+    expect office.found(ann, "security=&watchlist=true") == ["A2"]
+    expect office.found(ann, "watchlist=false").size == 6
+  })
+}
+
+test "a watchlist's pages have each headline once, whatever their size" {
+  with_server(() => {
+    office = Office()
+    expect watch(office.ann, ["AAPL", "ALL", "BF/B", "F"]).status() == 200
+    for limit in 1..=5 {
+      var reply = office.ann.get("/headlines?watchlist=true&limit={limit}")
+      var found = office.listed(reply)
+      while reply.json_at("next") != "null" {
+        reply =
+          office.ann.get("/headlines?watchlist=true&limit={limit}&from={reply.text_at("next")}")
+        expect reply.int_at("headlines.size") > 0
+        found += office.listed(reply)
+      }
+
+      expect found == ["B2", "B1", "A3", "A1"]
+    }
+  })
+}
+
+test "when a ticker changes, old headlines keep the old one, and a watchlist says that it's unlisted" {
+  with_server(() => {
+    office = Office()
+    ann = office.ann
+    expect watch(ann, ["F"]).json_at("unlisted") == "[]"
+    expect office.desk.post("/symbols", symbol("Ford", "FORD")).status() == 200
+    _ = upload(office.feed, "Ford again")
+    expect office.found(ann, "security=F") == ["B1", "A3"]
+    expect office.found(ann, "security=FORD") == ["Ford again"]
+    expect office.found(ann, "watchlist=true") == ["B1", "A3"]
+    expect ann.get("/watchlist").body == `{"securities":["F"],"unlisted":["F"]}`
   })
 }
 
