@@ -1,10 +1,12 @@
-// The desk's page, which lists the headlines with the newest first.
+// The desk's page, which lists the headlines with the newest first. Each filter has its own view.
 import error
 import markup
 import server/http { Anyone, IfSignedIn, NoLimit, Request, Response, SignedIn }
 import server/members
 import server/page
 import server/verbs { Verbs }
+import ./filters { Filter, FilterQuery }
+import ./headline_index { Search }
 import ./rows
 import ./readers { Reader }
 import ./state { State, database }
@@ -18,22 +20,25 @@ pub fn add_routes(edit router: http.Router<Text>) {
   router.with(members.slow, group => group.write("POST /sign-in", sign_in))
 }
 
-fn layout(body: Html) -> Html {
+fn layout(title: Str, body: Html) -> Html {
   """
     <!doctype html><html lang="en"><head><meta charset="utf-8">
     <meta name="viewport" content="width=device-width, initial-scale=1">
-    <title>Headlines</title>{style}</head><body>{body}</body></html>
+    <title>{title}</title>{style}</head><body>{body}</body></html>
     """
 }
 
 fn sign_in_form(problem: Str) -> Html {
-  layout("""
-    <h1>Headlines</h1><p role="alert">{problem}</p>
-    <form method="post" action="/sign-in">
-    <label>Name <input name="name" autocomplete="username" required></label>
-    <label>Password <input name="password" type="password" autocomplete="current-password" required></label>
-    <button>Sign in</button></form>
-    """)
+  layout(
+    "Headlines",
+    """
+      <h1>Headlines</h1><p role="alert">{problem}</p>
+      <form method="post" action="/sign-in">
+      <label>Name <input name="name" autocomplete="username" required></label>
+      <label>Password <input name="password" type="password" autocomplete="current-password" required></label>
+      <button>Sign in</button></form>
+      """,
+  )
 }
 
 fn sign_in(_: Anyone<NoLimit>, request: Request) -> Response {
@@ -54,26 +59,51 @@ fn sign_out(caller: SignedIn<Text>, request: Request) -> Response {
 
 data Wanted is http.Query { before: Text? }
 
-fn show(visitor: IfSignedIn<Text>, request: Request, wanted: Wanted) -> Response {
+fn show(
+  visitor: IfSignedIn<Text>,
+  request: Request,
+  query: FilterQuery,
+  wanted: Wanted,
+) -> Response {
   reader = Reader.of(visitor) else return page.html(200, sign_in_form(""))
-  reader.read(request, state => page.html(200, headlines(state, wanted.before)))
+  filter = query.filter()
+  reader.read(request, state => page.html(200, view(state, reader, filter, wanted.before)))
 }
 
-fn headlines(state: State, before: Str?) -> Html {
-  var walk = state.headlines.all()
-  if before is some(position) { walk = walk.before(rows.read_position(position)) }
+fn heading(filter: Filter) -> Text {
+  match filter {
+    :everything => "All headlines"
+    :security(security) => "Headlines about {security}"
+    :watchlist => "Your watchlist"
+  }
+}
 
-  found = walk.reversed().limit(rows_per_page + 1).to_list()
-  shown = found.first_items(rows_per_page)
-  oldest = shown.last().map(((key, _)) => rows.position(key)) else ""
-
+fn view(state: State, reader: Reader, filter: Filter, before: Str?) -> Html {
   // Only the page of the newest headlines follows the feeds.
   live: Html = if before is none { `<script type="module" src="/live.js"></script>` } else { "" }
-  layout("""
+  layout(heading(filter), """
     <header><h1><a href="/">Headlines</a></h1><span id="connection" role="status"></span>
     <form method="post" action="/sign-out"><button>Sign out</button></form></header>
+    <nav><a href="/">All headlines</a> <a href="/?watchlist=true">Watchlist</a>
+    <form action="/" role="search"><label>Security <input name="security" required></label>
+    <button>Look up</button></form></nav>
+    <h2>{heading(filter)}</h2>{headlines(state, reader, filter, before)}{live}
+    """)
+}
+
+fn headlines(state: State, reader: Reader, filter: Filter, before: Str?) -> Html {
+  var search = Search { order: :newest_first, count: rows_per_page + 1 }
+  if before is some(position) { search.before = rows.read_position(position) }
+
+  found = filter.find(state, reader, search)
+  shown = found.first_items(rows_per_page)
+  oldest = shown.last().map(((key, _)) => rows.position(key)) else ""
+  older = "/?{filter.query_prefix()}before={oldest}"
+  empty: Html = if found.is_empty() { `<p id="empty">There are no headlines here.</p>` } else { "" }
+  """
+    <section id="headlines" data-filter="{markup.attribute_text(filter.query_prefix())}">
     <table><thead><tr><th>Time (UTC)</th><th>Source</th><th>Headline</th><th>Securities</th></tr></thead>
     <tbody id="rows">{shown.map(((key, headline)) => rows.render(state, key, headline))}</tbody></table>
-    <a id="older" href="/?before={oldest}" hidden={found.size <= rows_per_page}>Older headlines</a>{live}
-    """)
+    {empty}<a id="older" href="{older}" hidden={found.size <= rows_per_page}>Older headlines</a></section>
+    """
 }

@@ -23,6 +23,15 @@ pub fn FilterQuery.filter(self) -> Filter {
   }
 }
 
+// Returns the start of a query that asks for this filter. Another parameter can follow it.
+pub fn Filter.query_prefix(self) -> Text {
+  match self {
+    :everything => ""
+    :security(security) => "security={security.percent_encode()}&"
+    :watchlist => "watchlist=true&"
+  }
+}
+
 pub fn Filter.find(
   self,
   state: State,

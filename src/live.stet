@@ -6,6 +6,8 @@ import server/page
 import server/store
 import server/updates
 import server/verbs { Verbs }
+import ./filters { FilterQuery }
+import ./headline_index { Search }
 import ./rows
 import ./readers { Reader }
 import ./state { database }
@@ -34,11 +36,18 @@ data Wanted is http.Query { after: Text? }
 
 // Sends the rows that go directly above the page's, or 204 if it has them all. Keys rise in the
 // order that batches are saved, so nothing is ever added behind `after`.
-fn next_rows(caller: SignedIn<Text>, request: Request, wanted: Wanted) -> Response {
-  Reader(caller).read(request, state => {
-    var walk = state.headlines.all()
-    if wanted.after is some(position) { walk = walk.after(rows.read_position(position)) }
-    found = walk.limit(rows_at_once).to_list()
+fn next_rows(
+  caller: SignedIn<Text>,
+  request: Request,
+  query: FilterQuery,
+  wanted: Wanted,
+) -> Response {
+  (reader, filter) = (Reader(caller), query.filter())
+  var search = Search { order: :oldest_first, count: rows_at_once }
+  if wanted.after is some(position) { search.after = rows.read_position(position) }
+
+  reader.read(request, state => {
+    found = filter.find(state, reader, search)
     if found.is_empty() { return http.empty(204) }
     page.html(
       200,

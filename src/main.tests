@@ -7,6 +7,7 @@ import server/access_test { Customer }
 import server/request_search
 import server/two_worlds
 import server/verbs { Verbs }
+import ./rows
 import ./state { Batch, Listing }
 import ./symbols { Symbol }
 import ./tagged_upload { TaggedUpload }
@@ -539,7 +540,7 @@ test "the page shows headlines only while someone is signed in" {
     shown = browser.post("/sign-in", "name=ann&password=ann+password").body
     expect shown.contains(`2027-01-07 14:30:00</td><td>&lt;i&gt;wire</td>`)
     expect shown.contains(`</mark> sues <mark title="AAPL">Apple</mark>`)
-    expect between(shown, `class="securities">`, "<") == "AAPL"
+    expect between(shown, `class="securities">`, "</td>") == `<a href="/?security=AAPL">AAPL</a> `
 
     expect browser.post("/sign-out", "").contains("Sign in")
     expect not browser.get("/").contains("sues")
@@ -976,6 +977,99 @@ test "when a ticker changes, old headlines keep the old one, and a watchlist say
     expect office.found(ann, "security=FORD") == ["Ford again"]
     expect office.found(ann, "watchlist=true") == ["B1", "A3"]
     expect ann.get("/watchlist").body == `{"securities":["F"],"unlisted":["F"]}`
+  })
+}
+
+// Names the headlines in some rows of HTML, from top to bottom.
+fn Office.shown(self, html: Str) -> List<Text> {
+  html.split_text(`<tr id="`).list()[1..].map(row => {
+    (batch, line) = rows.read_position(row.cut('"').0) catch _ { panic("a row's id is a position") }
+    pieces = between(row, `class="headline">`, "</td>").split('<').list()
+    @name_of(batch, line, pieces.map(piece => copy piece.cut_last('>').1 else piece).join(""))
+  })
+}
+
+// Returns where the first link that begins like this leads.
+fn link_in(html: Str, start: Str) -> Text {
+  between(html, "{start}<a href=\"", `"`).replace("&amp;", "&")
+}
+
+fn older_link(html: Str) -> Text {
+  between(html, `id="older" href="`, `"`).replace("&amp;", "&")
+}
+
+test "each view has its heading, its own headlines, a box to look a security up, and links" {
+  with_server(() => {
+    office = Office()
+    expect watch(office.ann, ["APLE", "BF/B"]).status() == 200
+    for (query, heading, names) in [
+      ("security=&watchlist=false", "All headlines", "B3 B2 B1 A3 A2 A1"),
+      ("security=AAPL", "Headlines about AAPL", "A3 A1"),
+      ("watchlist=true", "Your watchlist", "B2 A2"),
+      ("security=F&before={office.b}-1", "Headlines about F", "A3"),
+      ("security=%3CTSLA", "Headlines about &lt;TSLA", ""),
+    ] {
+      html = office.ann.get("/?{query}").body
+      expect between(html, "<h2>", "</h2>") == heading and office.shown(html).join(" ") == names
+      expect html.contains("no headlines") == names.is_empty()
+      expect html.contains("/live.js") != query.contains("before")
+      nav = between(html, "<nav>", "</nav>")
+      expect nav.contains(`<a href="/">`) and nav.contains(`<a href="/?watchlist=true">`)
+      expect nav.contains(`<form action="/"`) and nav.contains(`<input name="security"`)
+      expect not anonymous().get("/?{query}").contains("<table>")
+    }
+
+    expect office.bob.get("/?watchlist=true").contains("no headlines")
+    for path in ["/", "/rows"] {
+      expect office.ann.get("{path}?security=F&watchlist=true").status() == 400
+    }
+  })
+}
+
+test "a view's older headlines keep its filter" {
+  query = each("security=F", "watchlist=true")
+  with_server(() => {
+    office = Office()
+    expect watch(office.ann, ["F"]).status() == 200
+    stories = List.filled_by(250, i => "Ford story {i + 1}")
+    _ = upload(office.feed, stories.map(story => "{story}\nMarkets are quiet\n").join(""))
+
+    newest = office.ann.get("/?{query}").body
+    expect office.shown(newest) == stories[50..].reversed()
+    expect not between(newest, `id="older"`, ">").contains("hidden")
+    older = office.ann.get(older_link(newest)).body
+    expect office.shown(older) == stories[..50].reversed() + ["B1", "A3"]
+    expect between(older, `id="older"`, ">").contains("hidden")
+
+    // A page that opened before the upload gets the oldest of them first.
+    added = office.ann.get("/rows?{query}&after={office.b}-1").body
+    expect office.shown(added) == stories[..200].reversed()
+  })
+}
+
+const odd_securities: List<Text> = [
+  "BRK/B",
+  "A&B=C",
+  "A+B C",
+  "A#B?",
+  "A%20B",
+  `<A "B" 'C'>`,
+  "É株",
+]
+
+test "a security's links lead to its view, whatever characters it has" {
+  with_server(() => {
+    office = Office()
+    for i, security in odd_securities {
+      expect office.desk.post("/symbols", symbol("Acme", security)).status() == 200
+      _ = upload(office.feed, "Acme {i}\nAcme up")
+      html = office.ann.get(link_in(office.ann.get("/").body, `class="securities">`)).body
+      expect office.shown(html) == ["Acme up", "Acme {i}"]
+
+      filter = between(html, `data-filter="`, `"`).replace("&amp;", "&")
+      expect office.shown(office.ann.get("/rows?{filter}after=").body) == ["Acme up", "Acme {i}"]
+      expect older_link(html).starts_with("/?{filter}before=")
+    }
   })
 }
 

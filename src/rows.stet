@@ -21,12 +21,19 @@ pub fn read_position(text: Str) -> HeadlineKey {
 
 pub fn render(state: State, key: HeadlineKey, headline: Headline) -> Html {
   batch = state.batches.get(key.0) else panic("a headline is stored with its batch")
-  securities = Set.of(headline.tags.map(tag => tag.security)).keys().join(" ")
+  var securities: Html = ""
+  for security in Set.of(headline.tags.map(tag => tag.security)) {
+    securities.add("{link(security)} ")
+  }
+
   """
     <tr id="{position(key)}"><td class="time">{clock_text(batch.time)}</td><td>{batch.source}</td>
     <td class="headline">{marked(headline)}</td><td class="securities">{securities}</td></tr>
     """
 }
+
+// Returns the security's name, as a link to its own view.
+pub fn link(security: Str) -> Html { "<a href=\"/?security={security}\">{security}</a>" }
 
 // Returns a time such as "2027-01-07 14:30:00", in UTC.
 fn clock_text(moment: Moment) -> Text { time.format(moment).first_bytes(19).replace("T", " ") }

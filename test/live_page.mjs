@@ -4,6 +4,7 @@ import assert from "node:assert/strict";
 import { spawn } from "node:child_process";
 import { once } from "node:events";
 import { setTimeout as sleep } from "node:timers/promises";
+import { isDeepStrictEqual } from "node:util";
 import { Browser, rowsIn } from "./tab.mjs";
 
 const desk = { name: "desk", password: "a long password" };
@@ -28,8 +29,18 @@ async function post(path, headers, body) {
   return reply;
 }
 
-async function upload(count) {
-  const headlines = Array.from({ length: count }, (_, i) => `story ${stored.length + i}`);
+async function put(path, body) {
+  const headers = { "content-type": "application/json", cookie };
+  const reply = await fetch(process.env.URL + path, { method: "PUT", headers, body: JSON.stringify(body) });
+  assert.ok(reply.ok, `${path} answered ${reply.status}`);
+}
+
+// Uploads stories that each begin with `prefix`.
+function upload(count, prefix = "") {
+  return uploadLines(Array.from({ length: count }, (_, i) => `${prefix}story ${stored.length + i}`));
+}
+
+async function uploadLines(headlines) {
   const form = new FormData();
   form.set("source", "wire");
   form.set("time", "2027-01-07T09:30:00Z");
@@ -207,23 +218,23 @@ await scene("the server is killed while rows are on their way", async (tab) => {
 });
 
 await scene("a full page drops its oldest rows, and links to them", async (tab) => {
-  tab.older.hidden = true; // as on a page that opened with every headline
+  tab.page.older.hidden = true; // as on a page that opened with every headline
   await upload(10_000 - tab.headlines().length);
   await expectUpToDate(tab);
   for (const count of [1, 250]) {
     await upload(count);
     await expectUpToDate(tab);
-    const older = rowsIn(await (await get(tab.older.href)).text());
+    const older = rowsIn(await (await get(tab.page.older.href)).text());
     assert.equal(older[0].headline, stored.at(-10_001));
-    assert.equal(tab.older.hidden, false);
+    assert.equal(tab.page.older.hidden, false);
   }
 });
 
 // The scenes below have many tabs in one browser.
-async function openTab(browser, hidden = false) {
+async function openTab(browser, hidden = false, path = "/") {
   let tab;
   const firstShown = Math.max(stored.length - 200, 0);
-  browser.load().then(async (loaded) => {
+  browser.load(path).then(async (loaded) => {
     loaded.firstShown = firstShown;
     loaded.setHidden(hidden);
     await loaded.runScript();
@@ -331,6 +342,77 @@ await tabsScene("tabs are opened, hidden, shown and closed, or crash", { count: 
 
   for (const tab of tabs) tab.setHidden(false);
   await expectShownWithin(30_000, tabs);
+});
+
+// The scenes below have filtered views. Each company's security is its name in capitals.
+async function listCompanies(...names) {
+  await put("/symbols", { symbols: names.map((name) => ({ name, security: name.toUpperCase(), common_word: false })) });
+}
+
+function storiesAbout(...names) {
+  return stored.filter((headline) => names.some((name) => headline.includes(name)));
+}
+
+// Expects each of the tabs to come to show just these headlines, which are given oldest first.
+async function expectHeadlinesWithin(ms, tabs, headlines) {
+  const isReady = (tab) => tab.requestsOpen === 0 && isDeepStrictEqual(tab.headlines(), headlines);
+  await until("each tab has its view's headlines", () => tabs.every(isReady), ms);
+  for (const tab of tabs) assert.equal(tab.page.empty !== null, headlines.length === 0);
+}
+
+// Runs `steps` on a list of tabs for each path. There are twelve in all.
+async function viewsScene(title, paths, steps) {
+  console.log(title);
+  const browser = new Browser(get, 1);
+  const open = (path) => Promise.all(Array.from({ length: 12 / paths.length }, () => openTab(browser, false, path)));
+  const views = await Promise.all(paths.map(open));
+  await until("each tab is live", () => views.flat().every((tab) => tab.connection.textContent === "Live"), 3_000);
+  await steps(...views);
+  for (const tab of views.flat()) tab.crash();
+}
+
+await viewsScene("a view says that it has no headlines, until one comes", ["/?security=TESLA"], async (tabs) => {
+  await upload(1, "Tesla ");
+  await expectHeadlinesWithin(3_000, tabs, []);
+  await listCompanies("Tesla");
+  await uploadLines(["Tesla slides"]);
+  await expectHeadlinesWithin(3_000, tabs, ["Tesla slides"]);
+});
+
+await listCompanies("Apple", "Ford", "Nokia");
+await put("/watchlist", { securities: ["FORD"] });
+await uploadLines(["Apple rises", "Ford and Apple slip", "Ford gains"]);
+const mixedViews = ["/", "/?security=APPLE", "/?watchlist=true"];
+
+await viewsScene("each of twelve tabs gets just its view's headlines", mixedViews, async (all, apple, watchlist) => {
+  await uploadLines([...Array(500).fill("Markets are quiet"), "Ford and Apple sign"]);
+  await Promise.all([
+    expectShownWithin(3_000, all),
+    expectHeadlinesWithin(3_000, apple, storiesAbout("Apple")),
+    expectHeadlinesWithin(3_000, watchlist, storiesAbout("Ford")),
+  ]);
+});
+
+await viewsScene("filtered views catch up after a lost reply and a crash", mixedViews, async (all, apple, watchlist) => {
+  for (const tab of [...apple, ...watchlist]) tab.faults.push(badReplies["is lost"]);
+  await upload(2, "Ford ");
+  server.kill("SIGKILL");
+  await once(server, "exit");
+  await startServer();
+  await upload(3, "Apple ");
+  await Promise.all([
+    expectShownWithin(5_000, all),
+    expectHeadlinesWithin(5_000, apple, storiesAbout("Apple")),
+    expectHeadlinesWithin(5_000, watchlist, storiesAbout("Ford")),
+  ]);
+});
+
+await viewsScene("a full view's link to its older headlines keeps its filter", ["/?security=NOKIA"], async (tabs) => {
+  await uploadLines(["Nokia first", "Markets are quiet"]);
+  await upload(10_000, "Nokia ");
+  await expectHeadlinesWithin(30_000, tabs, storiesAbout("Nokia").slice(1));
+  const older = rowsIn(await (await get(tabs[0].page.older.href)).text());
+  assert.deepEqual(older.map((row) => row.headline), ["Nokia first"]);
 });
 
 process.exit(0);

@@ -6,7 +6,7 @@ import vm from "node:vm";
 // Returns the rows in some HTML, from top to bottom.
 export function rowsIn(html) {
   const rows = html.matchAll(/<tr id="([^"]+)">.*?<td class="headline">(.*?)<\/td>.*?<\/tr>/gs);
-  return [...rows].map(([, id, headline]) => ({ id, headline }));
+  return [...rows].map(([, id, headline]) => ({ id, headline: headline.replace(/<\/?mark[^>]*>/g, "") }));
 }
 
 class TableBody {
@@ -34,6 +34,23 @@ class TableBody {
   #element(at) {
     const row = this.rows[at];
     return row ? { id: row.id, remove: () => this.rows.splice(this.rows.indexOf(row), 1) } : null;
+  }
+}
+
+// The elements of a page that its script looks up.
+class Page {
+  constructor(html) {
+    const attribute = (text) => text.replaceAll("&amp;", "&");
+    const [, href, rest] = /<a id="older" href="([^"]*)"([^>]*)>/.exec(html);
+    this.older = { href: attribute(href), hidden: rest.includes("hidden") };
+    this.rows = new TableBody(/<tbody id="rows">(.*)<\/tbody>/s.exec(html)[1]);
+    this.headlines = { dataset: { filter: attribute(/id="headlines" data-filter="([^"]*)"/.exec(html)[1]) } };
+    this.empty = html.includes('id="empty"') ? { remove: () => (this.empty = null) } : null;
+    this.connection = html.includes('id="connection"') ? { textContent: "" } : null;
+  }
+
+  getElementById(id) {
+    return this[id] ?? null;
   }
 }
 
@@ -140,8 +157,8 @@ export class Browser {
   }
 
   // Returns a new tab, whose script has yet to run.
-  async load() {
-    return new Tab(this, await (await this.fetch("/")).text());
+  async load(path = "/") {
+    return new Tab(this, await (await this.fetch(path)).text());
   }
 }
 
@@ -163,10 +180,8 @@ class Tab {
   constructor(browser, html) {
     this.browser = browser;
     this.html = html;
-    const [, href, rest] = /<a id="older" href="([^"]*)"([^>]*)>/.exec(html);
-    this.older = { href, hidden: rest.includes("hidden") };
-    this.body = new TableBody(/<tbody id="rows">(.*)<\/tbody>/s.exec(html)[1]);
-    this.connection = { textContent: "" };
+    this.page = new Page(html);
+    this.connection = this.page.connection;
     this.document = Object.assign(new EventTarget(), { hidden: false });
   }
 
@@ -178,14 +193,13 @@ class Tab {
 
   // Returns the headlines that it shows, oldest first.
   headlines() {
-    return this.body.rows.map((row) => row.headline).reverse();
+    return this.page.rows.rows.map((row) => row.headline).reverse();
   }
 
   async runScript() {
     const tab = this;
     const script = await this.browser.fetch(/<script type="module" src="([^"]+)"/.exec(this.html)[1]);
-    const elements = { rows: this.body, older: this.older, connection: this.connection };
-    this.document.getElementById = (id) => (tab.html.includes(`id="${id}"`) ? elements[id] : null);
+    this.document.getElementById = (id) => tab.page.getElementById(id);
 
     // There's no navigator.locks, as on a page that isn't served over HTTPS.
     vm.runInNewContext(`"use strict";${await script.text()}`, {

@@ -2,15 +2,17 @@
 const rows = document.getElementById("rows");
 const older = document.getElementById("older");
 const connection = document.getElementById("connection");
+const { filter } = document.getElementById("headlines").dataset; // the start of a query
 const maxRows = 10000; // The largest batch fits.
 const trouble = "Reconnecting. If this lasts, reload the page.";
 
 function addRows(html) {
   rows.insertAdjacentHTML("afterbegin", html);
+  document.getElementById("empty")?.remove();
   const excess = rows.childElementCount - maxRows;
   if (excess <= 0) return;
   for (let i = 0; i < excess; i++) rows.lastElementChild.remove();
-  older.href = "/?before=" + rows.lastElementChild.id;
+  older.href = `/?${filter}before=${rows.lastElementChild.id}`;
   older.hidden = false;
 }
 
@@ -18,7 +20,7 @@ async function catchUp() {
   for (;;) {
     // A reply that never came would hold up every later catch-up.
     const signal = AbortSignal.timeout(60000);
-    const reply = await fetch("/rows?after=" + (rows.firstElementChild?.id ?? ""), { signal });
+    const reply = await fetch(`/rows?${filter}after=${rows.firstElementChild?.id ?? ""}`, { signal });
     if (reply.status === 204) return;
     if (!reply.ok) throw new Error("the server answered " + reply.status);
     addRows(await reply.text());

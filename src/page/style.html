@@ -1,9 +1,11 @@
 <style>
   :root { color-scheme: light dark; font: 15px/1.45 system-ui, sans-serif; }
   body { max-width: 72rem; margin: 0 auto; padding: 1rem; }
-  header { display: flex; gap: 1rem; align-items: baseline; }
+  header, nav { display: flex; flex-wrap: wrap; gap: 1rem; align-items: baseline; }
   h1 { flex: 1; font-size: 1.3rem; }
+  h2 { font-size: 1.1rem; overflow-wrap: anywhere; }
   label { display: block; margin-bottom: .75rem; }
+  nav label { display: inline; }
   table { width: 100%; margin-bottom: 1rem; border-collapse: collapse; }
   th, td { padding: .35rem .6rem; border-bottom: 1px solid #8884; text-align: left; vertical-align: top; }
   mark { border-radius: 3px; background: #fc36; color: inherit; }
