@@ -10,6 +10,7 @@ import ./headline_index { Search }
 import ./rows
 import ./readers { Reader }
 import ./state { State, database }
+import ./watchlist_panel
 
 const style: Html = embed "page/style.html"
 const rows_per_page = 200
@@ -28,7 +29,7 @@ fn layout(title: Str, body: Html) -> Html {
     """
 }
 
-fn sign_in_form(problem: Str) -> Html {
+pub fn sign_in_form(problem: Str) -> Html {
   layout(
     "Headlines",
     """
@@ -78,16 +79,29 @@ fn heading(filter: Filter) -> Text {
   }
 }
 
-fn view(state: State, reader: Reader, filter: Filter, before: Str?) -> Html {
+// `problem` says why a change to the watchlist was refused.
+pub fn view(
+  state: State,
+  reader: Reader,
+  filter: Filter,
+  before: Str? = none,
+  problem: Str = "",
+) -> Html {
+  panel: Html = if filter is :watchlist {
+    watchlist_panel.render(state, reader, problem)
+  } else {
+    ""
+  }
+
   // Only the page of the newest headlines follows the feeds.
   live: Html = if before is none { `<script type="module" src="/live.js"></script>` } else { "" }
   layout(heading(filter), """
     <header><h1><a href="/">Headlines</a></h1><span id="connection" role="status"></span>
     <form method="post" action="/sign-out"><button>Sign out</button></form></header>
     <nav><a href="/">All headlines</a> <a href="/?watchlist=true">Watchlist</a>
-    <form action="/" role="search"><label>Security <input name="security" required></label>
+    <form action="/" class="inline" role="search"><label>Security <input name="security" required></label>
     <button>Look up</button></form></nav>
-    <h2>{heading(filter)}</h2>{headlines(state, reader, filter, before)}{live}
+    <h2>{heading(filter)}</h2>{panel}{headlines(state, reader, filter, before)}{live}
     """)
 }
 

@@ -2,6 +2,7 @@
 // rules that must always hold, and README.md says what checks each of them.
 
 import cores
+import error
 import settings
 import system
 import server/auth
@@ -20,6 +21,7 @@ import ./readers
 import ./state { database, desk_role }
 import ./symbol_list
 import ./tagger_cache { Taggers }
+import ./watchlist_forms
 import ./watchlist_routes
 
 // Outside a change, only the desk and its analysts read the tables. The exceptions are the tagger,
@@ -39,12 +41,17 @@ fn add_routes(edit router: http.Router<Text>) {
   headlines.add_routes(edit router)
   watchlist_routes.add_routes(edit router)
   desk_page.add_routes(edit router)
+  watchlist_forms.add_routes(edit router)
   live.add_routes(edit router)
   router.health("/healthz", () => true)
 }
 
 fn sign_in(request: http.SignInRequest) -> auth.SignIn<Text> {
   members.identify_caller(request, database.members())
+}
+
+fn respond_to_failure(request: http.Request, failure: error.Error) -> http.Response {
+  watchlist_forms.explain_signed_out(request, failure) else http.coded_errors(request, failure)
 }
 
 fn main() {
@@ -68,7 +75,7 @@ fn main() {
         port,
         http_config,
         sign_in,
-        http.coded_errors,
+        respond_to_failure,
         add_routes,
         store: database.upkeep(),
       )

@@ -1,5 +1,6 @@
 // These tests run the real server on a simulated network, disk and clock.
 import json
+import markup
 import multipart
 import tasks
 import unicode
@@ -977,6 +978,7 @@ test "when a ticker changes, old headlines keep the old one, and a watchlist say
     expect office.found(ann, "security=FORD") == ["Ford again"]
     expect office.found(ann, "watchlist=true") == ["B1", "A3"]
     expect ann.get("/watchlist").body == `{"securities":["F"],"unlisted":["F"]}`
+    expect named(ann.get("/?watchlist=true").body) == ["F?"]
   })
 }
 
@@ -1073,6 +1075,102 @@ test "a security's links lead to its view, whatever characters it has" {
   })
 }
 
+// Returns the securities that the watchlist's view names, with a "?" after each that's marked.
+fn named(html: Str) -> List<Text> {
+  html.split_text("<li>").list()[1..].map(rest => {
+    item = rest.cut_text("</li>").0
+    between(item, `">`, "</a>") + if item.contains("(unlisted)") { "?" } else { "" }
+  })
+}
+
+fn submit(client: TestClient, action: Str, security: Str) -> Reply {
+  client.post("/watchlist/{action}", "security={security.percent_encode()}", :form)
+}
+
+test "the page adds or removes just one security, whatever the watchlist had when it was opened" {
+  with_server(() => {
+    office = Office()
+    var tab = anonymous().with_cookies()
+    _ = tab.post("/sign-in", "name=ann&password=ann+password")
+    empty = tab.get("/?watchlist=true").body
+    expect named(empty).is_empty() and empty.contains(`action="/watchlist/add"`)
+
+    expect watch(office.ann, ["F", "APPL"]).status() == 200
+    added = tab.post("/watchlist/add", "security=AAPL").body
+    expect named(added) == ["AAPL", "APPL?", "F"] and office.shown(added) == ["B1", "A3", "A1"]
+    expect between(added, `action="/watchlist/remove"`, "</form>").count(`<button name="security"`)
+      == 3
+
+    expect watch(office.ann, ["F", "AAPL", "APLE"]).status() == 200
+    expect named(tab.post("/watchlist/remove", "security=F").body) == ["AAPL", "APLE"]
+    expect named(tab.post("/watchlist/remove", "security=APPL").body) == ["AAPL", "APLE"]
+    expect named(tab.post("/watchlist/add", "security=AAPL").body) == ["AAPL", "APLE"]
+
+    expect tab.post_cross_site("/watchlist/add", "security=F").status() == 403
+    expect watched(office.ann) == `["AAPL","APLE"]` and watched(office.bob) == "[]"
+  })
+}
+
+test "any security can be added and removed on the page" {
+  with_server(() => {
+    ann = Office().ann
+    for security in odd_securities {
+      expect submit(ann, "add", security).status() == 303
+      expect ann.get("/watchlist").text_at("securities.0") == security
+      escaped: Html = "{security}"
+      expect between(ann.get("/?watchlist=true").body, ` value="`, `"`) == escaped.text()
+      expect submit(ann, "remove", security).status() == 303 and watched(ann) == "[]"
+    }
+  })
+}
+
+test "the page explains a refusal, which changes nothing" {
+  with_server(() => {
+    Office { ann, feed, .. } = Office()
+    expect watch(ann, numbered_securities(199)).status() == 200
+    for bad in ["", " F", "X".repeat(33), "F\u{200b}"] {
+      refused = submit(ann, "add", bad)
+      expect refused.status() == 400 and named(refused.body).size == 199
+      expect between(refused.body, `role="alert">`, "<").contains("1 to 32 bytes")
+    }
+
+    for _ in 0..2 { expect submit(ann, "add", "F").status() == 303 }
+    full = ann.get("/watchlist").body
+    refused = submit(ann, "add", "AAPL")
+    expect refused.status() == 400 and named(refused.body).size == 200
+    expect between(refused.body, `role="alert">`, "<").contains("200 securities at most")
+
+    expect ann.post("/logout", "").status() == 204
+    for outsider in [ann, anonymous(), feed] {
+      for action in ["add", "remove"] {
+        reply = submit(outsider, action, "F")
+        expect reply.status() == 401 and reply.contains("Sign in, and try again")
+      }
+    }
+
+    expect log_in("ann").get("/watchlist").body == full
+  })
+}
+
+test "tabs that change a watchlist together lose none of the changes, and can't overfill it" {
+  set_time_limit(5m)
+  with_server(() => {
+    Office { ann, bob, .. } = Office()
+    expect watch(ann, ["ALL", "F"]).status() == 200
+    expect watch(bob, numbered_securities(199)).status() == 200
+    replies = simulate(only: [], () => tasks.map_index(5, i => match i {
+      0 => submit(ann, "add", "AAPL")
+      1 => submit(ann, "add", "APLE")
+      2 => submit(ann, "remove", "F")
+      else => submit(bob, "add", "B{i}")
+    }))
+
+    expect replies.map(reply => reply.status()).sorted() == [303, 303, 303, 303, 400]
+    expect watched(ann) == `["AAPL","ALL","APLE"]`
+    expect bob.get("/watchlist").int_at("securities.size") == 200
+  })
+}
+
 // The next two tests find each route by themselves, including any that's added later. There's one
 // desk, so its people share everything.
 fn set_up_desk(name: Str) -> Customer {
@@ -1090,7 +1188,10 @@ fn set_up_desk(name: Str) -> Customer {
   Customer {
     people: [desk, analyst, feed],
     refused: [
-      (analyst, "POST PUT DELETE /* except /login /logout /sign-in /sign-out /password /watchlist"),
+      (
+        analyst,
+        "POST PUT DELETE /* except /login /logout /sign-in /sign-out /password /watchlist/*",
+      ),
       (feed, "/* except /batches /login /sign-in /live.js /healthz /"),
     ],
   }

@@ -123,11 +123,11 @@ test may_store {
 test "only its owner changes a watchlist" {
   analyst = saved_state.fake_tx(Author.analyst.id, Moment.epoch())
   var before = State {}
-  _ = before.watchlists.replace(analyst, ["F"])
+  _ = before.watchlists.apply(analyst, :add("F"))
   author = each(Author.all)
-  expect is_allowed(State {}, author, state => _ = state.watchlists.replace(analyst, ["F"]))
+  expect is_allowed(State {}, author, state => _ = state.watchlists.apply(analyst, :add("F")))
     == (author is :analyst)
-  expect is_allowed(before, author, state => _ = state.watchlists.replace(analyst, []))
+  expect is_allowed(before, author, state => _ = state.watchlists.apply(analyst, :remove("F")))
     == (author is :analyst)
   expect is_allowed(before, author, state => state.watchlists.delete(analyst))
     == (author is :analyst)

@@ -32,7 +32,7 @@ data NewWatchlist is Json { securities: List<NewSecurity> }
 
 fn replace_all(caller: SignedIn<Text>, request: Request, new: NewWatchlist) -> Response {
   database.write(request, caller, (state, tx) => {
-    watchlist = state.watchlists.replace(tx, new.securities)
+    watchlist = state.watchlists.apply(tx, :replace(new.securities))
     reply(state, watchlist)
   })
 }

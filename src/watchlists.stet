@@ -21,11 +21,12 @@ pub fn Watchlists.of(self, reader: Reader) -> Watchlist {
   @by_owner.get(reader.id) else Watchlist {}
 }
 
-// Replaces the watchlist of whoever the change is for, and returns it.
-pub fn Watchlists.replace(edit self, tx: Tx, wanted: [NewSecurity]) -> Watchlist {
+pub type Change = replace(List<NewSecurity>) | add(NewSecurity) | remove(Text)
+
+// Changes the watchlist of whoever `tx` is for, and returns it.
+pub fn Watchlists.apply(edit self, tx: Tx, change: Change) -> Watchlist {
   current = @by_owner.get(tx.user_id) else Watchlist {}
-  var securities: List<Security> = wanted.sorted()
-  securities.dedup()
+  securities = changed_by(change, current.securities)
   if securities.size > max_securities {
     fail error.with_field(
       error.bad_request("a watchlist holds 200 securities at most", code: "watchlist_full"),
@@ -39,7 +40,19 @@ pub fn Watchlists.replace(edit self, tx: Tx, wanted: [NewSecurity]) -> Watchlist
   changed
 }
 
-// Deletes the watchlist of whoever the change is for.
+fn changed_by(change: Change, current: [Security]) -> List<Security> {
+  var securities: List<Security> = match change {
+    :replace(wanted) => wanted
+    :add(added) => current + [added]
+    :remove(removed) => current.filter(security => security != removed)
+  }
+
+  securities.sort()
+  securities.dedup()
+  securities
+}
+
+// Deletes the watchlist of whoever `tx` is for.
 pub fn Watchlists.delete(edit self, tx: Tx) { @by_owner.remove(tx.user_id) }
 
 pub fn Watchlists.only_changed_for(self, before: Watchlists, owner: Str) -> Bool {

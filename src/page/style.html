@@ -5,7 +5,9 @@
   h1 { flex: 1; font-size: 1.3rem; }
   h2 { font-size: 1.1rem; overflow-wrap: anywhere; }
   label { display: block; margin-bottom: .75rem; }
-  nav label { display: inline; }
+  .inline label { display: inline; }
+  #watched ul { display: flex; flex-wrap: wrap; gap: .5rem; padding: 0; list-style: none; }
+  #watched li { padding: .25rem .5rem; border: 1px solid #8884; border-radius: 3px; }
   table { width: 100%; margin-bottom: 1rem; border-collapse: collapse; }
   th, td { padding: .35rem .6rem; border-bottom: 1px solid #8884; text-align: left; vertical-align: top; }
   mark { border-radius: 3px; background: #fc36; color: inherit; }
