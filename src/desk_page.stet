@@ -115,7 +115,8 @@ fn headlines(state: State, reader: Reader, filter: Filter, before: Str?) -> Html
   older = "/?{filter.query_prefix()}before={oldest}"
   empty: Html = if found.is_empty() { `<p id="empty">There are no headlines here.</p>` } else { "" }
   """
-    <section id="headlines" data-filter="{markup.attribute_text(filter.query_prefix())}">
+    <section id="headlines" data-filter="{markup.attribute_text(filter.query_prefix())}"
+    data-version="{markup.attribute_text(filter.version(state, reader))}">
     <table><thead><tr><th>Time (UTC)</th><th>Source</th><th>Headline</th><th>Securities</th></tr></thead>
     <tbody id="rows">{shown.map(((key, headline)) => rows.render(state, key, headline))}</tbody></table>
     {empty}<a id="older" href="{older}" hidden={found.size <= rows_per_page}>Older headlines</a></section>

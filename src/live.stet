@@ -1,5 +1,5 @@
-// Keeps the desk's open pages up to date. A page is told when a batch has been stored, and then
-// asks for the rows after its newest.
+// Keeps the desk's open pages up to date. A page is told when something that it may show has
+// changed, and then asks for the rows after its newest.
 import markup
 import server/http { Anyone, Request, Response, SignedIn }
 import server/page
@@ -11,6 +11,7 @@ import ./headline_index { Search }
 import ./rows
 import ./readers { Reader }
 import ./state { database }
+import ./watchlist_panel
 
 const script: Literal = embed "page/live.js"
 const rows_at_once = 200
@@ -21,21 +22,30 @@ pub fn add_routes(edit router: http.Router<Text>) {
   router.read("GET /rows", next_rows)
 }
 
-// Batches are never removed, so their count rises with each one.
+// A browser's tabs share one stream, so it serves every view. Batches are never removed, so their
+// count rises with each one.
 fn watch(caller: SignedIn<Text>, edit out: http.Stream, request: Request) {
+  reader = Reader(caller)
   updates.notify_on_change(
     request,
     caller.id,
     edit out,
-    () => some(store.read_state(database.state(), state => state.batches.size())),
+    () => some(
+      store.read_state(
+        database.state(),
+        state => (state.batches.size(), watchlist_panel.version(state, reader)),
+      )
+    ),
   )
 }
 
-// `after` is the newest row that the page has, and is empty if it has none.
-data Wanted is http.Query { after: Text? }
+// `after` is the newest row that the page has, and is empty if it has none. The watchlist's view
+// also sends its panel's `version`.
+data Wanted is http.Query { after: Text?, version: Text? }
 
 // Sends the rows that go directly above the page's, or 204 if it has them all. Keys rise in the
-// order that batches are saved, so nothing is ever added behind `after`.
+// order that batches are saved, so nothing is ever added behind `after`. A 205 tells the
+// watchlist's view that it's out of date, before it gets any rows that are for another watchlist.
 fn next_rows(
   caller: SignedIn<Text>,
   request: Request,
@@ -47,6 +57,10 @@ fn next_rows(
   if wanted.after is some(position) { search.after = rows.read_position(position) }
 
   reader.read(request, state => {
+    if wanted.version is some(seen) and seen != watchlist_panel.version(state, reader) {
+      return http.empty(205)
+    }
+
     found = filter.find(state, reader, search)
     if found.is_empty() { return http.empty(204) }
     page.html(

@@ -25,8 +25,8 @@ import ./watchlist_forms
 import ./watchlist_routes
 
 // Outside a change, only the desk and its analysts read the tables. The exceptions are the tagger,
-// which gets the symbol list, the event stream, which gets the number of batches, and the start of
-// the server, which asks if any have yet to be indexed.
+// which gets the symbol list, the event stream, which only gets counts of changes, and the start of
+// the server, which asks if any batches have yet to be indexed.
 claim never uses saved_state.Database.state except [
   readers.Reader.read,
   tagger_cache.current,

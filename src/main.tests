@@ -1171,6 +1171,29 @@ test "tabs that change a watchlist together lose none of the changes, and can't 
   })
 }
 
+test "the watchlist's view is told when it's out of date, and nobody else's is" {
+  with_server(() => {
+    Office { desk, ann, bob, .. } = Office()
+    (hers, his) = (ann.stream("/events"), bob.stream("/events"))
+    for stream in [hers, his] { expect stream.read_for(2s).size == 1 }
+
+    // The second step undoes the first, and the third changes only which securities are listed.
+    for step in 0..3 {
+      version = between(ann.get("/?watchlist=true").body, `id="watched" data-version="`, `"`)
+      rows_path = "/rows?watchlist=true&version={version}"
+      expect ann.get(rows_path).status() is 200 | 204 and bob.get(rows_path).status() == 205
+      _ = match step {
+        0 => watch(ann, ["F"])
+        1 => submit(ann, "remove", "F")
+        else => desk.delete("/symbols/Ford")
+      }
+
+      expect hers.next(2s).header("event") == "changed" and ann.get(rows_path).status() == 205
+      expect his.read_for(2s).is_empty() == (step < 2)
+    }
+  })
+}
+
 // The next two tests find each route by themselves, including any that's added later. There's one
 // desk, so its people share everything.
 fn set_up_desk(name: Str) -> Customer {

@@ -218,15 +218,15 @@ await scene("the server is killed while rows are on their way", async (tab) => {
 });
 
 await scene("a full page drops its oldest rows, and links to them", async (tab) => {
-  tab.page.older.hidden = true; // as on a page that opened with every headline
+  tab.page.headlines.older.hidden = true; // as on a page that opened with every headline
   await upload(10_000 - tab.headlines().length);
   await expectUpToDate(tab);
   for (const count of [1, 250]) {
     await upload(count);
     await expectUpToDate(tab);
-    const older = rowsIn(await (await get(tab.page.older.href)).text());
+    const older = rowsIn(await (await get(tab.page.headlines.older.href)).text());
     assert.equal(older[0].headline, stored.at(-10_001));
-    assert.equal(tab.page.older.hidden, false);
+    assert.equal(tab.page.headlines.older.hidden, false);
   }
 });
 
@@ -357,7 +357,7 @@ function storiesAbout(...names) {
 async function expectHeadlinesWithin(ms, tabs, headlines) {
   const isReady = (tab) => tab.requestsOpen === 0 && isDeepStrictEqual(tab.headlines(), headlines);
   await until("each tab has its view's headlines", () => tabs.every(isReady), ms);
-  for (const tab of tabs) assert.equal(tab.page.empty !== null, headlines.length === 0);
+  for (const tab of tabs) assert.equal(tab.page.headlines.empty !== null, headlines.length === 0);
 }
 
 // Runs `steps` on a list of tabs for each path. There are twelve in all.
@@ -396,6 +396,7 @@ await viewsScene("each of twelve tabs gets just its view's headlines", mixedView
 await viewsScene("filtered views catch up after a lost reply and a crash", mixedViews, async (all, apple, watchlist) => {
   for (const tab of [...apple, ...watchlist]) tab.faults.push(badReplies["is lost"]);
   await upload(2, "Ford ");
+  await until("each has lost its reply", () => [...apple, ...watchlist].every((tab) => tab.faults.length === 0));
   server.kill("SIGKILL");
   await once(server, "exit");
   await startServer();
@@ -411,8 +412,78 @@ await viewsScene("a full view's link to its older headlines keeps its filter", [
   await uploadLines(["Nokia first", "Markets are quiet"]);
   await upload(10_000, "Nokia ");
   await expectHeadlinesWithin(30_000, tabs, storiesAbout("Nokia").slice(1));
-  const older = rowsIn(await (await get(tabs[0].page.older.href)).text());
+  const older = rowsIn(await (await get(tabs[0].page.headlines.older.href)).text());
   assert.deepEqual(older.map((row) => row.headline), ["Nokia first"]);
+});
+
+// Expects each tab to come to name these securities, and show these headlines.
+async function expectWatching(tabs, securities, headlines, ms = 3_000) {
+  const isNamed = (tab) => isDeepStrictEqual(tab.watched(), securities);
+  await Promise.all([
+    until(`each tab names ${securities}`, () => tabs.every(isNamed), ms),
+    expectHeadlinesWithin(ms, tabs, headlines),
+  ]);
+}
+
+// Sends one of a tab's forms. As in a browser, the page that it leads to takes that tab's place.
+async function submit(tabs, action, security) {
+  const { browser } = tabs[0];
+  tabs[0].close();
+  const options = { method: "POST", body: new URLSearchParams({ security }) };
+  tabs[0] = await browser.load(`/watchlist/${action}`, options);
+  await tabs[0].runScript();
+}
+
+await viewsScene("one tab's changes to the watchlist reach the others", mixedViews, async (all, apple, watchlist) => {
+  await submit(watchlist, "add", "APPLE");
+  await expectWatching(watchlist, ["APPLE", "FORD"], storiesAbout("Apple", "Ford"));
+  await submit(watchlist, "remove", "FORD");
+  await expectWatching(watchlist, ["APPLE"], storiesAbout("Apple"));
+
+  // The page that explains a refusal is live too.
+  await submit(watchlist, "add", " FORD");
+  assert.match(watchlist[0].page.watched.html, /wasn.+t added/);
+  await put("/watchlist", { securities: [] });
+  await expectWatching(watchlist, [], []);
+  assert.doesNotMatch(watchlist[0].page.watched.html, /wasn.+t added/);
+
+  await put("/watchlist", { securities: ["NOKIA"] });
+  await expectWatching(watchlist, ["NOKIA"], storiesAbout("Nokia").slice(-200));
+  for (const tab of watchlist) assert.equal(tab.page.headlines.older.hidden, false);
+  await expectShownWithin(3_000, all);
+  await expectHeadlinesWithin(3_000, apple, storiesAbout("Apple"));
+});
+
+await viewsScene("a change to the symbols moves the marks, and drops no rows", ["/?watchlist=true"], async (tabs) => {
+  await upload(5, "Nokia ");
+  await listCompanies("Apple", "Ford");
+  await expectWatching(tabs, ["NOKIA?"], storiesAbout("Nokia").slice(-205));
+});
+
+await viewsScene("a change to the watchlist isn't missed by a tab that's held up", ["/?watchlist=true"], async (tabs) => {
+  const [hidden, slow, unlucky, ...others] = tabs;
+  let release;
+  hidden.setHidden(true);
+  await sleep(200);
+
+  // One gets its new page after the watchlist has changed again, and another's is lost.
+  const onPage = (tab, fault) => {
+    const check = (reply) => void tab.faults.push(reply.status === 205 ? fault : check);
+    tab.faults.push(check);
+  };
+
+  onPage(slow, () => new Promise((resolve) => (release = resolve)));
+  onPage(unlucky, badReplies["is lost"]);
+  await put("/watchlist", { securities: ["FORD"] });
+  await until("the script asks for a new page", () => release);
+  await put("/watchlist", { securities: ["APPLE"] });
+  await upload(2, "Apple ");
+  await expectWatching(others, ["APPLE"], storiesAbout("Apple"));
+
+  release();
+  hidden.setHidden(false);
+  await expectWatching([hidden, slow], ["APPLE"], storiesAbout("Apple"));
+  await expectWatching([unlucky], ["APPLE"], storiesAbout("Apple"), 5_000);
 });
 
 process.exit(0);

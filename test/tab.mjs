@@ -37,20 +37,41 @@ class TableBody {
   }
 }
 
+function attribute(name, tag) {
+  return new RegExp(`${name}="([^"]*)"`).exec(tag)?.[1].replaceAll("&amp;", "&");
+}
+
+// A part of a page that its script may replace whole.
+class Section {
+  constructor(page, id, tag, html) {
+    this.page = page;
+    this.id = id;
+    this.html = html;
+    this.dataset = { filter: attribute("data-filter", tag), version: attribute("data-version", tag) };
+    if (id !== "headlines") return;
+
+    const [link] = /<a id="older"[^>]*>/.exec(html);
+    this.older = { href: attribute("href", link), hidden: link.includes("hidden") };
+    this.rows = new TableBody(/<tbody id="rows">(.*)<\/tbody>/s.exec(html)[1]);
+    this.empty = html.includes('id="empty"') ? { remove: () => (this.empty = null) } : null;
+  }
+
+  replaceWith(other) {
+    this.page[this.id] = Object.assign(other, { page: this.page });
+  }
+}
+
 // The elements of a page that its script looks up.
 class Page {
   constructor(html) {
-    const attribute = (text) => text.replaceAll("&amp;", "&");
-    const [, href, rest] = /<a id="older" href="([^"]*)"([^>]*)>/.exec(html);
-    this.older = { href: attribute(href), hidden: rest.includes("hidden") };
-    this.rows = new TableBody(/<tbody id="rows">(.*)<\/tbody>/s.exec(html)[1]);
-    this.headlines = { dataset: { filter: attribute(/id="headlines" data-filter="([^"]*)"/.exec(html)[1]) } };
-    this.empty = html.includes('id="empty"') ? { remove: () => (this.empty = null) } : null;
     this.connection = html.includes('id="connection"') ? { textContent: "" } : null;
+    for (const [, tag, id, inside] of html.matchAll(/(<section id="(\w+)"[^>]*>)(.*?)<\/section>/gs)) {
+      this[id] = new Section(this, id, tag, inside);
+    }
   }
 
   getElementById(id) {
-    return this[id] ?? null;
+    return this[id] ?? this.headlines?.[id] ?? null;
   }
 }
 
@@ -157,8 +178,8 @@ export class Browser {
   }
 
   // Returns a new tab, whose script has yet to run.
-  async load(path = "/") {
-    return new Tab(this, await (await this.fetch(path)).text());
+  async load(path = "/", options) {
+    return new Tab(this, await (await this.fetch(path, options)).text());
   }
 }
 
@@ -193,7 +214,13 @@ class Tab {
 
   // Returns the headlines that it shows, oldest first.
   headlines() {
-    return this.page.rows.rows.map((row) => row.headline).reverse();
+    return this.page.headlines.rows.rows.map((row) => row.headline).reverse();
+  }
+
+  // Returns the securities that it names, with a "?" after each that's marked as unlisted.
+  watched() {
+    const items = this.page.watched.html.matchAll(/<li><a [^>]*>(.*?)<\/a>(.*?)<\/li>/gs);
+    return [...items].map(([, security, rest]) => security + (rest.includes("unlisted") ? "?" : ""));
   }
 
   async runScript() {
@@ -210,6 +237,9 @@ class Tab {
       },
       BroadcastChannel: function (name) {
         return new Channel(tab, name);
+      },
+      DOMParser: function () {
+        return { parseFromString: (html) => new Page(html) };
       },
       AbortSignal: { timeout: () => tab.#deadline.signal },
       setTimeout: (work, ms) => tab.#setTimeout(work, ms),

@@ -1,29 +1,49 @@
 // Adds new headlines to the top of the table. The server sends them as rows of escaped HTML.
-const rows = document.getElementById("rows");
-const older = document.getElementById("older");
 const connection = document.getElementById("connection");
 const { filter } = document.getElementById("headlines").dataset; // the start of a query
 const maxRows = 10000; // The largest batch fits.
 const trouble = "Reconnecting. If this lasts, reload the page.";
 
+// `replaceStaleParts` may replace the page's other elements, so they're looked up at each use.
+const byId = (id) => document.getElementById(id);
+
 function addRows(html) {
+  const rows = byId("rows");
   rows.insertAdjacentHTML("afterbegin", html);
-  document.getElementById("empty")?.remove();
+  byId("empty")?.remove();
   const excess = rows.childElementCount - maxRows;
   if (excess <= 0) return;
   for (let i = 0; i < excess; i++) rows.lastElementChild.remove();
-  older.href = `/?${filter}before=${rows.lastElementChild.id}`;
-  older.hidden = false;
+  byId("older").href = `/?${filter}before=${rows.lastElementChild.id}`;
+  byId("older").hidden = false;
+}
+
+// Takes whatever has changed in the watchlist's view from a new copy of the page. A reload would lose
+// what's being typed, and if it failed there'd be no script left to try again.
+function replaceStaleParts(html) {
+  const fresh = new DOMParser().parseFromString(html, "text/html");
+  for (const id of ["headlines", "watched"]) {
+    const part = fresh.getElementById(id);
+    if (!part) throw new Error("nobody is signed in");
+    if (part.dataset.version !== byId(id).dataset.version) byId(id).replaceWith(part);
+  }
+}
+
+async function get(path) {
+  // A reply that never came would hold up every later catch-up.
+  const reply = await fetch(path, { signal: AbortSignal.timeout(60000) });
+  if (!reply.ok) throw new Error("the server answered " + reply.status);
+  return { status: reply.status, html: await reply.text() };
 }
 
 async function catchUp() {
   for (;;) {
-    // A reply that never came would hold up every later catch-up.
-    const signal = AbortSignal.timeout(60000);
-    const reply = await fetch(`/rows?${filter}after=${rows.firstElementChild?.id ?? ""}`, { signal });
-    if (reply.status === 204) return;
-    if (!reply.ok) throw new Error("the server answered " + reply.status);
-    addRows(await reply.text());
+    const after = byId("rows").firstElementChild?.id ?? "";
+    const version = byId("watched")?.dataset.version ?? "";
+    const { status, html } = await get(`/rows?${filter}after=${after}&version=${version}`);
+    if (status === 204) return;
+    if (status === 205) replaceStaleParts((await get(`/?${filter}`)).html);
+    else addRows(html);
   }
 }
 
