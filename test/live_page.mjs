@@ -29,6 +29,10 @@ async function post(path, headers, body) {
   return reply;
 }
 
+async function signIn(person) {
+  cookie = (await post("/login", json, JSON.stringify(person))).headers.get("set-cookie").split(";")[0];
+}
+
 async function put(path, body) {
   const headers = { "content-type": "application/json", cookie };
   const reply = await fetch(process.env.URL + path, { method: "PUT", headers, body: JSON.stringify(body) });
@@ -103,7 +107,7 @@ async function scene(title, steps, whileLoading = () => {}) {
 process.on("exit", () => server.kill("SIGKILL"));
 await startServer();
 const json = { "content-type": "application/json" };
-cookie = (await post("/login", json, JSON.stringify(desk))).headers.get("set-cookie").split(";")[0];
+await signIn(desk);
 feedKey = (await (await post("/feed-keys", { ...json, cookie }, '{"label":"wire"}')).json()).key;
 
 await scene("an empty page gets a batch that takes three replies", () => upload(450));
@@ -484,6 +488,17 @@ await viewsScene("a change to the watchlist isn't missed by a tab that's held up
   hidden.setHidden(false);
   await expectWatching([hidden, slow], ["APPLE"], storiesAbout("Apple"));
   await expectWatching([unlucky], ["APPLE"], storiesAbout("Apple"), 5_000);
+});
+
+await viewsScene("someone else signs in while the last person's tabs are open", ["/"], async (tabs) => {
+  const ann = { name: "ann", password: "her first password" };
+  await post("/people", { ...json, cookie }, JSON.stringify(ann));
+  await until("one tab leads", () => tabs.filter((tab) => tab.streams.size > 0).length === 1);
+  await signIn(ann);
+  tabs.push(await openTab(tabs[0].browser, false, "/?watchlist=true"));
+  await sleep(500);
+  await put("/watchlist", { securities: ["FORD"] });
+  await expectWatching(tabs.slice(-1), ["FORD"], storiesAbout("Ford"));
 });
 
 process.exit(0);

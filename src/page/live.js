@@ -158,7 +158,11 @@ function stepDown() {
 tabs.onmessage = ({ data }) => {
   if (document.hidden) return;
   if (data.isLeaving) return lead();
-  if (isLeader && rank < data.rank) return announce();
+  if (isLeader && rank < data.rank) {
+    // A stream only tells of one person's watchlist, and a new tab may mean that another has signed in.
+    if (data.isNew) renew();
+    return announce();
+  }
 
   // A leader that gives way may not have had its own stream's latest event.
   if (data.hasChanged || isLeader) update();
@@ -178,3 +182,4 @@ document.addEventListener("visibilitychange", () => {
 });
 
 lead();
+if (isLeader) announce({ isNew: true });
