@@ -54,6 +54,7 @@
 - Lines end with LF or CR LF. Blank lines and a byte order mark are skipped, and nothing is trimmed.
   A headline keeps its line's number, and is stored even if it has no tags.
 - One bad line refuses the whole upload. So does a file with no headlines, or a second file.
+- Two uploads of 200 KB or more are tagged and saved at a time, and other such uploads wait their turn.
 - A file with a zero byte, as in UTF-16, gets 400 `zero_byte` with the first such line's number. Other
   control characters are kept, so a short file whose lines end in CR alone is one headline.
 - A source is the feed's own word, of up to 100 bytes, and isn't checked against its key.

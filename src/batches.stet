@@ -3,13 +3,14 @@ import error
 import json { Json }
 import multipart
 import server/http { Created, Reply, Request, Response, SignedIn }
+import server/slots
 import server/verbs { Verbs }
 import ./readers { Reader }
 import ./state { Batch, database, is_feed }
 import ./tagged_upload { TaggedUpload }
 import ./tagger_cache
 import ./tagging { Tag }
-import ./upload
+import ./upload { Upload }
 
 // Only a feed's key is accepted. The memory is for compiling the largest symbol list.
 const uploads = http.Options {
@@ -38,9 +39,22 @@ fn summary(id: Str, batch: Batch) -> Summary {
   Summary { id, source, time, received_at, headline_count }
 }
 
+const large_upload_bytes = 200_000
+
+// A file's tags can take fifty times its size in memory, and saving them with their index takes far
+// more. So one large upload is tagged while another is saved, and the rest wait with just their
+// text.
 fn create(feed: SignedIn<Text>, request: Request, form: multipart.Form) -> Response {
   sent = upload.read(form)
+  if sent.lines.sum(line => line.text.size) < large_upload_bytes {
+    return tag_and_store(feed, request, sent)
+  }
 
+  slots.run_when_free("large upload", () => 2, forever, () => tag_and_store(feed, request, sent))
+    else fail error.unavailable("other uploads are being stored")
+}
+
+fn tag_and_store(feed: SignedIn<Text>, request: Request, sent: Upload) -> Response {
   // Other writers wait for a change, so the tagging comes before it.
   tagger = tagger_cache.current(request)
   tagged = request.compute(() => TaggedUpload(sent, tagger))

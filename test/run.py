@@ -162,21 +162,26 @@ def most_spellings(key):
         assert [tag["security"] for tag in row["tags"]] == ["19681", "0"] * 47
 
 
-server = start()
-try:
-    call("POST", "/login", DESK)
-    key = call("POST", "/feed-keys", {"label": "wire"})["key"]
-    dense_id = most_tags(key, longest_list_and_batch(key))
-
-    server.kill()
-    server.wait()
+def main():
     server = start()
-    assert len(call("GET", "/batches")["batches"]) == 6, "a batch is lost"
-    assert [len(row["tags"]) for row in stored(dense_id)] == [500] * 1_997
-    changing_the_costliest_list(key)
-    most_spellings(key)
+    try:
+        call("POST", "/login", DESK)
+        key = call("POST", "/feed-keys", {"label": "wire"})["key"]
+        dense_id = most_tags(key, longest_list_and_batch(key))
 
-    server.terminate()
-    assert server.wait(30) == 0, "the server didn't stop cleanly"
-finally:
-    server.kill()
+        server.kill()
+        server.wait()
+        server = start()
+        assert len(call("GET", "/batches")["batches"]) == 6, "a batch is lost"
+        assert [len(row["tags"]) for row in stored(dense_id)] == [500] * 1_997
+        changing_the_costliest_list(key)
+        most_spellings(key)
+
+        server.terminate()
+        assert server.wait(30) == 0, "the server didn't stop cleanly"
+    finally:
+        server.kill()
+
+
+if __name__ == "__main__":
+    main()
