@@ -56,6 +56,11 @@ pub fn State.symbol_list(self) -> List<Symbol> {
 
 // Returns those of the securities that no symbol stands for.
 pub fn State.unlisted(self, securities: [Security]) -> List<Security> {
+  claim every security: Security {
+    result.has(security)
+      == (securities.has(security) and @symbols.entries().all(row => row.1.security != security))
+  }
+
   listed = Set.of(@symbols.all().values().map(listing => listing.security))
   securities.filter(security => not listed.has(security))
 }
@@ -64,6 +69,9 @@ pub fn State.unlisted(self, securities: [Security]) -> List<Security> {
 pub fn State.add_batch(edit self, id: Str, upload: TaggedUpload, received_at: Moment) -> Batch {
   claim @batches.row(id) == result and result.source == upload.source and result.time == upload.time
   claim every row in upload.headlines { @headlines.row((id, row.0)) == row.1 }
+  claim every row in upload.headlines {
+    every tag in row.1.tags { @index.has(tag.security, id, row.0) }
+  }
 
   if @headlines.count_under(id) != 0 { panic("a headline is stored with its batch") }
   batch = Batch {

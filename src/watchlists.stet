@@ -18,13 +18,27 @@ pub Watchlists is store.Tables
 pub fn Watchlists.new() -> Watchlists { Watchlists {} }
 
 pub fn Watchlists.of(self, reader: Reader) -> Watchlist {
+  claim result == @owned_by(reader.id)
+
   @by_owner.get(reader.id) else Watchlist {}
 }
+
+spec fn Watchlists.owned_by(self, id: Str) -> Watchlist { @by_owner.row(id) else Watchlist {} }
 
 pub type Change = replace(List<NewSecurity>) | add(NewSecurity) | remove(Text)
 
 // Changes the watchlist of whoever `tx` is for, and returns it.
 pub fn Watchlists.apply(edit self, tx: Tx, change: Change) -> Watchlist {
+  spec before = (old self).owned_by(tx.user_id)
+  spec wanted = changed_by(change, before.securities)
+  claim succeeds == (wanted.size <= 200)
+  claim if fails { identical(self, old self) }
+  claim if succeeds {
+    result.securities == wanted and result == @owned_by(tx.user_id)
+  }
+
+  claim if succeeds and wanted != before.securities { result.version > before.version }
+
   current = @by_owner.get(tx.user_id) else Watchlist {}
   securities = changed_by(change, current.securities)
   if securities.size > max_securities {
@@ -41,6 +55,15 @@ pub fn Watchlists.apply(edit self, tx: Tx, change: Change) -> Watchlist {
 }
 
 fn changed_by(change: Change, current: [Security]) -> List<Security> {
+  claim every i in 1..result.size { result[i - 1] < result[i] }
+  claim every security: Security {
+    result.has(security) == match change {
+      :replace(wanted) => wanted.any(each => each == security)
+      :add(added) => current.has(security) or security == added
+      :remove(removed) => current.has(security) and security != removed
+    }
+  }
+
   var securities: List<Security> = match change {
     :replace(wanted) => wanted
     :add(added) => current + [added]
