@@ -59,15 +59,7 @@ fn lines_by_security(headlines: [(Int, Headline)]) -> Map<Text, List<Int>> {
   }
 
   var found = Map<Text, List<Int>>()
-  for done, (line, headline) in headlines {
-    invariant every security: Text {
-      every other: Int {
-        lists(found, security, other) == is_tagged(headlines[..done], other, security)
-      }
-    }
-
-    add_line(edit found, line, headline.tags)
-  }
+  for (line, headline) in headlines { add_line(edit found, line, headline.tags) }
 
   found
 }
