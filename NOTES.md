@@ -54,7 +54,7 @@
 - Lines end with LF or CR LF. Blank lines and a byte order mark are skipped, and nothing is trimmed.
   A headline keeps its line's number, and is stored even if it has no tags.
 - One bad line refuses the whole upload. So does a file with no headlines, or a second file.
-- Two uploads of 200 KB or more are tagged and saved at a time, and other such uploads wait their turn.
+- Of the uploads of 200 KB or more, two are tagged and saved at a time, and the others wait their turn.
 - A file with a zero byte, as in UTF-16, gets 400 `zero_byte` with the first such line's number. Other
   control characters are kept, so a short file whose lines end in CR alone is one headline.
 - A source is the feed's own word, of up to 100 bytes, and isn't checked against its key.
@@ -71,13 +71,15 @@
   filter.
 - Each analyst and desk account has one watchlist, which is empty at first, and is deleted with the
   account. It holds up to 200 different securities, each one that `POST /symbols` would accept, and
-  is listed in code point order. Anything else gets a 400 that names the field.
+  is listed in code point order. Anything else gets a 400 that names the field, though a body of
+  over 64 KiB gets 413.
 - A watched security is unlisted while no symbol stands for it. It stays on the watchlist, and its
   stored headlines are still found.
 - Each view of the page opens with its newest 200 headlines, grows to 10,000, and links to its older
   ones. One with no headlines says so, until one comes.
 - Adding or removing a security on the page changes only that one, however old the tab is. Adding
-  one that's there, or removing one that isn't, changes nothing. A refusal is explained on the page.
+  one that's there, or removing one that isn't, changes nothing. A refusal is explained on the page,
+  and someone whose session has ended is asked to sign in.
 - Within 3 seconds of a change to a watchlist, its owner's watchlist tabs in view show what a reload
   would. A change to the symbol list updates their marks, and leaves their rows. A page of older
   headlines isn't live.

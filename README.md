@@ -1,7 +1,8 @@
 # Headline Ticker Tagger
 
 An HTTP service that tags headlines with the securities that they mention. The desk keeps a list of
-symbols, feeds upload files of headlines, and analysts watch the tags appear on the page at `/`.
+symbols, feeds upload files of headlines, and analysts watch the tags appear on the page at `/`, for
+every security or just those that they follow.
 
 ## Running it
 
@@ -36,13 +37,37 @@ spelling of "McDonald's" is enough.
 Mark one-letter tickers as common words. A dot or an apostrophe ends a word, so otherwise "U.S." is
 tagged with U and S, and "DON'T" with T.
 
+## Following securities
+
+Look a security up, or put some on your watchlist and list their headlines:
+
+    curl -c /tmp/ann 127.0.0.1:8080/login --json '{"name": "ann", "password": "her first password"}'
+    curl -b /tmp/ann '127.0.0.1:8080/headlines?security=APLE'
+    curl -b /tmp/ann -X PUT 127.0.0.1:8080/watchlist --json '{"securities": ["ALL", "APPL"]}'
+    curl -b /tmp/ann 127.0.0.1:8080/watchlist
+    curl -b /tmp/ann '127.0.0.1:8080/headlines?watchlist=true&limit=20'
+
+The watchlist is `{"securities":["ALL","APPL"],"unlisted":["APPL"]}`, since no symbol stands for that
+typo. A list is `{"headlines":[…],"next":…}`, and each headline has its `batch`, `source`, `time`,
+`line`, `text` and `tags`. A security has to be spelled exactly, and escaped in a URL, as in `BF%2FB`.
+
+The page has the same views, at `/?security=APLE` and `/?watchlist=true`. The second has forms to
+add and remove securities.
+
+The first start on data from before these filters indexes the stored headlines, and serves nobody
+until that's done, which takes about 15 seconds for a million. Back the data up first, since the
+earlier release won't open it afterward.
+
 ## Routes
 
 | Who | Route | What it does |
 |-|-|-|
 | A feed | `POST /batches` | Tags and stores a UTF-8 `file` with a headline on each line, from `source` at `time` (RFC 3339) |
-| Analysts and the desk | `GET /` | The page, with the newest headline first |
-| | `GET /events`, `GET /rows?after=` | A server-sent `changed` event when batches are stored, and the rows of HTML that the page then adds |
+| Analysts and the desk | `GET /` | The page, with the newest headline first. Pass `security`, or `watchlist=true` |
+| | `GET /events`, `GET /rows?after=` | A server-sent `changed` event when batches are stored, or the symbols or your watchlist change, and the rows of HTML that the page then adds |
+| | `GET /headlines` | The headlines, newest first. Pass `security` or `watchlist=true`, and `limit` and `from` as for batches |
+| | `GET` and `PUT /watchlist` | Reads or replaces your own watchlist, of up to 200 securities |
+| | `POST /watchlist/add`, `/watchlist/remove` | The page's forms, which each take one `security` |
 | | `GET /batches`, `GET /batches/:id` | The batches, newest first, and one batch's headlines. Pass `limit`, and a reply's `next` as `from` |
 | | `GET /symbols` | The symbol list |
 | | `POST /login`, `/logout`, `/password` | Sessions are cookies. `/password` takes `old_password` and `password` |
@@ -53,8 +78,8 @@ tagged with U and S, and "DON'T" with T.
 
 An upload may have 2 MB and 10,000 headlines, of 1,000 bytes each. The list may have 50,000 symbols,
 whose names have 100 bytes each and 500,000 in all. At those sizes, allow at least 1 GB of memory.
-Allow 1.5 GB if such a list changes while feeds are sending such files, or an upload may get a 500
-and have to be sent again.
+Allow 1.5 GB if such a list changes while feeds are sending such files, or if the files have hundreds
+of tags in every headline. Otherwise an upload may get a 500, a 503 or a 507.
 
 ## What's proved, and what isn't
 
@@ -85,8 +110,24 @@ and take the store's word for how its tables behave.
 - The route that joins those steps is only tested. So are the form's other fields, that a symbol
   is stored as the desk sent it, and that the cached tagger is for the current list.
 
-**Proved of every route,** including any that's added later (rules 5 and 7, src/state.stet). The
+**Proved of the filters** (rule 10, src/headline_index.stet):
+- Storing a batch puts each of its tags in the index. Indexing a batch adds nothing but its tags, and
+  leaves the other batches' entries alone.
+- A search gives only headlines that the index has for one of its securities, once each and in order.
+- That a search misses none, and keeps to its page, is only tested, against a model that reads every
+  headline. So are the routes that use it, and that every old batch is indexed, whatever fails.
+
+**Proved of a watchlist** (rules 9 and 11, src/watchlists.stet):
+- A change leaves just the securities that were asked for, in order and without repeats. Adding or
+  removing one leaves the others as they were.
+- That step is refused exactly when it would leave over 200, and then changes nothing.
+- Reading one for a signed-in person gives their own. The table is private to that module. That
+  nobody else can tell what's in it, or that it changed, is only tested.
+- The unlisted securities are just those that no symbol stands for.
+
+**Proved of every route,** including any that's added later (rules 5, 7 and 11, src/state.stet). The
 store also checks each of these at every change.
+- A watchlist is only changed on its owner's behalf: by them, or when their account is removed.
 - Only the desk changes the symbol list, and only a feed adds a batch. The proof for a feed rests on
   the route's own test of its caller, which runs on every call.
 - A batch is stored in one change with as many headlines as it says it has. None is added later, and
@@ -95,8 +136,9 @@ store also checks each of these at every change.
 
 It's also proved that `database.read` and `database.state` are only used for a caller who's signed
 in and isn't a feed (src/main.stet, src/readers.stet). That leaves out the tagger's cache, the event
-stream's count of batches, and what a change reads. All of these proofs believe the library's
-sign-in about who the caller is, and take a caller whose id begins with `key:` for a feed.
+stream's counts of changes, the check for unindexed batches at the start, and what a change reads.
+All of these proofs believe the library's sign-in about who the caller is, and take a caller whose id
+begins with `key:` for a feed.
 
 **Checked at run time:** that a new batch's id is greater than every stored one, which rule 6 rests
 on, and that the symbol list is within its limits.
@@ -107,8 +149,11 @@ on, and that the symbol list is within its limits.
   when the clock has been set back.
 - The page's script. test/live_page.sh runs it against the built server, with replies that are late,
   lost or wrong, streams that go silent, and a server that's killed. It also runs dozens of tabs on
-  six connections, while they're hidden, shown, closed or crash. It needs Node 20, as `nodejs` or in
-  `NODE`, and is skipped without it.
+  six connections, while they're hidden, shown, closed or crash, and a mix of views while the
+  watchlist changes. It needs Node 20, as `nodejs` or in `NODE`, and is skipped without it.
+- That a filter's first hundred headlines come within a quarter of a second, with a million stored
+  (test/filters.py).
+- That a watchlist outlasts a restart, and is deleted with its account.
 - Who may use each route, and that a guest or a feed can't tell what's on the list or that another
   feed has uploaded (rule 7).
 - Which names and securities are refused, and that a refused file or symbol changes nothing (rule 9).
