@@ -1,13 +1,13 @@
 # Notes
 
 ## Open questions
-- **Should looking a security up ignore case and stray spaces?** We say no, as the ticket does for
-  `security=aapl`. So in the page's boxes, "aapl" finds nothing and is added as an unlisted security,
-  and " F" finds nothing and is refused.
+- **Should a common word hold back another name that's spelled like it in capitals?** We say no, since
+  the mark is per name. So with "Gap" on the list, and "GAP" marked as a common word, "TRADE GAP
+  WIDENS" gets Gap's tag. Marking "Gap" too stops that, but then "Gap" also needs a `$`.
 
 ## Rules that must always hold
-1. A tag begins and ends at a word boundary, and covers the name of a symbol on the desk's list, or
-   a look-alike of it.
+1. A tag begins and ends at a word boundary, and covers just the name of a symbol on the desk's list,
+   as it's listed or wholly in capitals, or a look-alike of either. It has that symbol's security.
 2. No two tags in a headline overlap. Where candidates overlap, the longest wins, and a tie goes to
    the leftmost. A mention is left untagged only if it lost to a tag in that way.
 3. A symbol marked as a common word is tagged only when `$` comes immediately before it.
@@ -22,6 +22,7 @@
 10. A filtered list or page has every stored headline with a tag for one of its securities, once and
     in order, and no other. That includes those stored before there were filters.
 11. Only its owner can read or change a watchlist. Not even the desk can.
+12. A headline with no name in capitals is tagged just as it would be if capitals didn't match.
 
 ## Other rules
 - A word is a run of letters, digits and underscores, in any script, with the combining marks on
@@ -29,8 +30,9 @@
   Every other offset is a boundary, so a dot or an apostrophe ends a word. "Apple's" has Apple, and
   "U.S." has U and S unless a longer name or the common-word mark stops them.
 - Text with no spaces isn't split, so "苹果Apple发布" has no tag.
-- Case matters, so the ticker CAT doesn't tag "cat". For a wire that writes in capitals, the desk
-  lists "APPLE" beside "Apple".
+- A name is put in capitals by Unicode's simple uppercase mapping, which is the same in every language.
+  So ß stays, i and ı both become I, ǅ becomes Ǆ and ⅱ becomes Ⅱ. A common word needs its `$` in
+  capitals too.
 - The common-word mark is per name, so "ALL" can need a cashtag sign while "Allstate" doesn't.
 - A candidate that lost beats nobody. If A overlaps a longer B, which loses to a still longer C that
   A doesn't touch, then A and C are both tagged.
@@ -38,10 +40,12 @@
 - "Longest" counts code points, without the cashtag sign.
 - For matching only, in names and headlines, these look-alikes count as the same: the apostrophes
   U+0027, U+2018 and U+2019, the spaces U+0020, U+00A0 and U+202F, and the hyphens U+002D, U+2010
-  and U+2011. Nothing else does: not dashes, tabs, doubled spaces, accents or case.
+  and U+2011. Nothing else does: not dashes, tabs, doubled spaces or accents.
 - Names are stored and listed as they were sent, so two spellings may both be on the list. Of the
-  names that may be tagged on the very same span, the one spelled as in the headline wins, and failing
-  that the first in `GET /symbols`. A common word with no `$` before it isn't among them.
+  names that may be tagged on the very same span, the one spelled as in the headline wins. Failing
+  that, it's the first in `GET /symbols` that fits without being put in capitals, and failing that the
+  first that needs it, whichever look-alikes it has. A common word with no `$` before it isn't among
+  them.
 - A name is on the list once, so it stands for one security. `common_word` has no default.
 - A name, or a security of up to 32 bytes, needs a letter or a digit, and can't have a control
   character or a space at either end. A name with `.` or `..` as a part between slashes, such as
@@ -55,6 +59,8 @@
   A headline keeps its line's number, and is stored even if it has no tags.
 - One bad line refuses the whole upload. So does a file with no headlines, or a second file.
 - Of the uploads of 200 KB or more, two are tagged and saved at a time, and the others wait their turn.
+- In 1 GB of memory, a file with a million tags over 50,000 securities is stored, even against the
+  costliest list.
 - A file with a zero byte, as in UTF-16, gets 400 `zero_byte` with the first such line's number. Other
   control characters are kept, so a short file whose lines end in CR alone is one headline.
 - A source is the feed's own word, of up to 100 bytes, and isn't checked against its key.
@@ -66,6 +72,8 @@
 - A filter goes by the stored tags, and not by the text or today's list. Any text may be looked up,
   and an unknown security just has no headlines. An empty `security` or `watchlist`, or
   `watchlist=false`, filters nothing. Both filters together get 400.
+- Looking a security up is exact, in the page's boxes too. There "aapl" finds nothing and is added as
+  an unlisted security, and " F" finds nothing and is refused.
 - A `from` that isn't a reply's `next` gets the first page.
 - With a million headlines stored, the first hundred come within a quarter of a second, whatever the
   filter.
