@@ -5,27 +5,36 @@ import extra/multi_search
 // The name at `index` in the list occurs at `start`.
 pub data Occurrence { start: Size, index: Size }
 
-// multi_search only proves that it finds the longest name at each start. Any other name that starts
-// there is a prefix of that one, so `prefixes` lists those for each name, with the name itself.
+// The searcher is given blurred names and text, so it only says where a name may be, and `by_name`
+// says whether one is. It only proves that it finds the longest at each start. Any other name that
+// starts there is a prefix of that one, so `prefixes` lists those for each name, with the name
+// itself.
 pub type NameSearch {
   pub readonly names: List<Text>,
   searcher: multi_search.Searcher,
+  by_name: Map<List<u8>, List<Size>>,
   prefixes: List<List<Size>>,
 }
   claim compiled(@names) is some(searcher) and identical(searcher, @searcher)
+  claim is_index_of(@by_name, @names)
   claim @prefixes.size == @names.size
   claim every i, name in @names { lists_prefixes(@prefixes[i], @names, name) }
 
 // Whether `indexes` picks out just those of the names that `name` starts with.
-spec fn lists_prefixes(indexes: [Size], names: [Text], name: Str) -> Bool {
+spec fn lists_prefixes(indexes: [Size], names: [Text], name: [u8]) -> Bool {
   (every i in indexes { i < names.size and appears_at(name, names[i], 0) })
     and every i, other in names {
       if appears_at(name, other, 0) { indexes.has(i) }
     }
 }
 
+// The searcher's tables take 4 bytes for each byte value that's used, for each byte of the names.
+// Keeping five bits leaves 32 values of the 256, and still tells the ASCII letters apart.
+fn blurred(bytes: [u8]) -> List<u8> { bytes.map(byte => byte & 0x1f) }
+
 fn compiled(names: [Text]) -> multi_search.Searcher? {
-  multi_search.compile(names.map(name => name.bytes), :longest, ignore_case: false)
+  needles = names.map(name => blurred(name.bytes))
+  multi_search.compile(needles.map(needle => needle[..]), :longest, ignore_case: false)
 }
 
 // Returns none if a name is empty, or if the tables would take over 4 GB.
@@ -33,16 +42,9 @@ pub fn NameSearch.of(take names: List<Text>) -> NameSearch? {
   claim if result is some(search) { search.names == old names }
 
   searcher = try compiled(names)
-  prefixes = prefixes_of_each(names)
-  NameSearch { names, searcher, prefixes }
-}
-
-fn prefixes_of_each(names: [Text]) -> List<List<Size>> {
-  claim result.size == names.size
-  claim every i, name in names { lists_prefixes(result[i], names, name) }
-
   by_name = indexes_by_name(names)
-  names.map(name => prefixes_of(name, by_name, names))
+  prefixes = names.map(name => prefixes_of(name, by_name, names))
+  NameSearch { names, searcher, by_name, prefixes }
 }
 
 // Whether each name is a key, which gives just the places in `names` that have it.
@@ -102,8 +104,9 @@ pub fn NameSearch.find_all(self, text: Str) -> List<Occurrence> {
     }
   }
 
+  blurred_text = blurred(text.bytes)
   var all = List<Occurrence>(), from: Size = 0
-  while from < text.size and @searcher.find(text.bytes, from) is some(longest) {
+  while from < text.size and @searcher.find(blurred_text, from) is some(likely) {
     invariant every found in all {
       found.index < @names.size and appears_at(text, @names[found.index], found.start)
     }
@@ -116,23 +119,35 @@ pub fn NameSearch.find_all(self, text: Str) -> List<Occurrence> {
       }
     }
 
-    // The searcher passed over no name, and those that start here are the longest one's prefixes.
+    // The searcher passed over no name, and none that starts here is longer than what it found.
     prove every name in @names {
-      every start in from..longest.start { not appears_at(text, name, start) }
+      every start in from..likely.start { not appears_at(text, name, start) }
     }
 
-    prove every index, name in @names {
-      appears_at(text, name, longest.start) == @prefixes[longest.index].has(index)
+    prove every name in @names {
+      appears_at(text, name, likely.start)
+        == appears_at(text.bytes[likely.start..likely.end], name, 0)
     }
 
-    if not is_mid_word(text, longest.start) {
-      add_each(edit all, longest.start, @prefixes[longest.index])
+    if not is_mid_word(text, likely.start) {
+      add_each(edit all, likely.start, @names_that_begin(text.bytes[likely.start..likely.end]))
     }
 
-    from = next_start(text, longest.start)
+    from = next_start(text, likely.start)
   }
 
   all
+}
+
+// Returns the indexes of the names that the bytes start with.
+fn NameSearch.names_that_begin(self, bytes: [u8]) -> [Size] {
+  claim lists_prefixes(result, @names, bytes)
+
+  for size in reverse 1..bytes.size + 1 {
+    if @by_name.get(bytes[..size]) is some([longest, ..]) { return @prefixes[longest] }
+  }
+
+  []
 }
 
 fn add_each(edit all: List<Occurrence>, start: Size, indexes: [Size]) {

@@ -8,6 +8,13 @@ test "names that nest, overlap or share a start are all found" {
     == [(0, "a"), (0, "a-"), (0, "a-b"), (1, "-b-a"), (4, "a"), (4, "a-")]
 }
 
+// "A", "a" and "!" are all the same to the searcher, and so are "0" and "P".
+test "a name that only the blurred text has isn't found, and hides no other" {
+  expect found_in("A ! 0", ["a", "P"]).is_empty()
+  expect found_in("a-B", ["a-b", "a", "A-", "B"]) == [(0, "a"), (2, "B")]
+  expect found_in("a! !a", ["aa", "a!", "!a", "!"]) == [(0, "a!"), (1, "!"), (3, "!"), (3, "!a")]
+}
+
 expect found_in("a a a", ["a a"]) == [(0, "a a"), (2, "a a")]
 expect found_in("aaa 2a éa", ["a"]) == [(0, "a"), (9, "a")]
 expect found_in("éé", ["é", "é"]) == [(0, "é"), (0, "é"), (2, "é"), (2, "é")]
@@ -29,13 +36,36 @@ test "any text's pieces are found wherever a plain search finds them" (
   if has_many { names += List.filled_by(70, i => "{i}") }
 
   whole = chars.join("")
-  var expected = List<(Size, Text)>()
-  for start in 0..whole.size {
-    if is_mid_word(whole, start) { continue }
+  expect found_in(whole, names) == plain_search(whole, names)
+}
+
+fn plain_search(text: Str, names: [Text]) -> List<(Size, Text)> {
+  var found = List<(Size, Text)>()
+  for start in 0..text.size {
+    if is_mid_word(text, start) { continue }
     for name in names {
-      if whole.bytes[start..].starts_with(name) { expected.push((start, name)) }
+      if text.bytes[start..].starts_with(name) { found.push((start, name)) }
     }
   }
 
-  expect found_in(whole, names) == expected.sorted()
+  found.sorted()
+}
+
+// The first three blur to one byte, and the last to three of it.
+table Twin | text: Str {
+  small    | "a"
+  capital  | "A"
+  bang     | "!"
+  space    | " "
+  wide     | "\u{1061}"
+}
+
+fn written(twins: [Twin]) -> Text { twins.map(twin => twin.text).join("") }
+
+test "names that the searcher can't tell apart are found wherever a plain search finds them" (
+  twins: List<Twin>,
+  picks: List<List<Twin>>,
+) {
+  names = picks.filter(pick => not pick.is_empty()).map(pick => written(pick.first_items(4)))
+  expect found_in(written(twins), names) == plain_search(written(twins), names)
 }
