@@ -1,5 +1,5 @@
 // Finds the spans of a headline that get tags. It's given plain names and plain headlines, so it
-// knows nothing of look-alikes.
+// knows nothing of look-alikes or capitals.
 import ./code_points { spells }
 import ./name_search { NameSearch, Occurrence }
 import ./spans { Mention }

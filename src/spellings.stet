@@ -1,4 +1,6 @@
-// Decides which symbol a span stands for, since several on the list may look alike.
+// Decides which symbol a span stands for, since several on the list may look alike, or be
+// the same in capitals.
+import ./capitals { capitals }
 import ./code_points { text_of }
 import ./look_alikes { plain }
 import ./symbols { Symbol }
@@ -46,32 +48,73 @@ fn plain_names_of(symbols: [Symbol]) -> List<Text> {
   symbols.map(symbol => text_of(plain(symbol.name.char_list())))
 }
 
-// A symbol list, by its names as they're spelled and by their plain forms.
-pub type Spellings { pub readonly symbols: List<Symbol>, exact: Firsts, alike: Firsts }
+fn capital_names_of(symbols: [Symbol]) -> List<Text> {
+  claim result.size == symbols.size
+  claim every i, symbol in symbols {
+    result[i].char_list() == plain(capitals(symbol.name.char_list()))
+  }
+
+  symbols.map(symbol => text_of(plain(capitals(symbol.name.char_list()))))
+}
+
+// A symbol list, by its names as they're spelled, by their plain forms, and by those in capitals.
+pub type Spellings {
+  pub readonly symbols: List<Symbol>,
+  exact: Firsts,
+  alike: Firsts,
+  in_capitals: Firsts,
+}
   claim has_firsts(@exact, @symbols, names_of(@symbols))
   claim has_firsts(@alike, @symbols, plain_names_of(@symbols))
+  claim has_firsts(@in_capitals, @symbols, capital_names_of(@symbols))
 
 pub fn Spellings.new(take symbols: List<Symbol>) -> Spellings {
   claim result.symbols == old symbols
 
   exact = firsts(symbols, names_of(symbols))
   alike = firsts(symbols, plain_names_of(symbols))
-  Spellings { symbols, exact, alike }
+  in_capitals = firsts(symbols, capital_names_of(symbols))
+  Spellings { symbols, exact, alike, in_capitals }
 }
 
 // Whether the span looks like the symbol's name, and has a cashtag sign if it needs one.
-pub spec fn fits(symbol: Symbol, span: [Char], has_cashtag: Bool) -> Bool {
+spec fn fits_as_listed(symbol: Symbol, span: [Char], has_cashtag: Bool) -> Bool {
   plain(symbol.name.char_list()) == plain(span) and (has_cashtag or not symbol.common_word)
 }
 
-// Whether this symbol fits, and is either spelled as the span is, or else the first of those that
-// fit when none of them is.
-pub spec fn wins(symbols: [Symbol], index: Int, span: [Char], has_cashtag: Bool) -> Bool {
+spec fn fits_in_capitals(symbol: Symbol, span: [Char], has_cashtag: Bool) -> Bool {
+  plain(capitals(symbol.name.char_list())) == plain(span)
+    and (has_cashtag or not symbol.common_word)
+}
+
+pub spec fn fits(symbol: Symbol, span: [Char], has_cashtag: Bool) -> Bool {
+  fits_as_listed(symbol, span, has_cashtag) or fits_in_capitals(symbol, span, has_cashtag)
+}
+
+// Whether this symbol fits as it's listed, and is either spelled as the span is, or else the first
+// of those that fit in that way when none of them is.
+spec fn wins_as_listed(symbols: [Symbol], index: Int, span: [Char], has_cashtag: Bool) -> Bool {
   0 <= index < symbols.size
-    and fits(symbols[index], span, has_cashtag)
+    and fits_as_listed(symbols[index], span, has_cashtag)
     and (symbols[index].name.char_list() == span or every i, other in symbols {
-      if fits(other, span, has_cashtag) { index <= i and other.name.char_list() != span }
+      if fits_as_listed(other, span, has_cashtag) { index <= i and other.name.char_list() != span }
     })
+}
+
+// Whether this symbol is the first that fits in capitals, and none fits as it's listed.
+spec fn wins_in_capitals(symbols: [Symbol], index: Int, span: [Char], has_cashtag: Bool) -> Bool {
+  0 <= index < symbols.size
+    and fits_in_capitals(symbols[index], span, has_cashtag)
+    and every i, other in symbols {
+      if fits(other, span, has_cashtag) {
+        index <= i and not fits_as_listed(other, span, has_cashtag)
+      }
+    }
+}
+
+pub spec fn wins(symbols: [Symbol], index: Int, span: [Char], has_cashtag: Bool) -> Bool {
+  wins_as_listed(symbols, index, span, has_cashtag)
+    or wins_in_capitals(symbols, index, span, has_cashtag)
 }
 
 // Returns the position of the symbol that a span is tagged with, or none if it can't be tagged.
@@ -81,25 +124,34 @@ pub fn Spellings.pick(self, span: [Char], has_cashtag: Bool) -> Size? {
     every symbol in @symbols { not fits(symbol, span, has_cashtag) }
   }
 
-  @exact.get((text_of(span), has_cashtag)) else @alike.get((text_of(plain(span)), has_cashtag))
+  if @exact.get((text_of(span), has_cashtag)) is some(index) { return index }
+  key = (text_of(plain(span)), has_cashtag)
+  @alike.get(key) else @in_capitals.get(key)
 }
 
-// What the names that look alike have in common. It's a common word only if each of them is.
+// What the names that look alike have in common, as they're listed or in capitals. It's a common
+// word only if each of them is.
 pub data PlainName { text: Text, common_word: Bool } where text.size > 0
+
+// Whether one of the names has that spelling, and can be tagged wherever the symbol can.
+spec fn offer(names: [PlainName], spelling: [Char], symbol: Symbol) -> Bool {
+  any name in names {
+    name.text.char_list() == plain(spelling) and (symbol.common_word or not name.common_word)
+  }
+}
 
 // Whether the names can be tagged in just the places where the symbols can.
 pub spec fn stand_for(names: [PlainName], symbols: [Symbol]) -> Bool {
   (every name in names {
     any symbol in symbols {
-      name.text.char_list() == plain(symbol.name.char_list())
+      (name.text.char_list() == plain(symbol.name.char_list())
+          or name.text.char_list() == plain(capitals(symbol.name.char_list())))
         and (name.common_word or not symbol.common_word)
     }
   })
     and every symbol in symbols {
-      any name in names {
-        name.text.char_list() == plain(symbol.name.char_list())
-          and (symbol.common_word or not name.common_word)
-      }
+      offer(names, symbol.name.char_list(), symbol)
+        and offer(names, capitals(symbol.name.char_list()), symbol)
     }
 }
 
@@ -107,8 +159,14 @@ pub spec fn stand_for(names: [PlainName], symbols: [Symbol]) -> Bool {
 pub fn Spellings.plain_names(self) -> List<PlainName> {
   claim stand_for(result, @symbols)
 
-  texts = @alike.keys().filter(key => key.1).map(key => copy key.0)
-  names = texts.map(text => PlainName { text, common_word: not @alike.has((text, false)) })
+  keys = @alike.keys() + @in_capitals.keys().filter(key => not @alike.has(key))
+  texts = keys.filter(key => key.1).map(key => copy key.0)
+  names = texts.map(text => {
+    PlainName {
+      text,
+      common_word: not @alike.has((text, false)) and not @in_capitals.has((text, false)),
+    }
+  })
 
   // Any symbol may be tagged after a cashtag sign, so those keys leave out no name.
   prove every text in plain_names_of(@symbols) { @alike.has((text, true)) }

@@ -24,8 +24,8 @@ pub fn Tagger.new(take symbols: List<Symbol>) -> Tagger {
   Tagger { list, finder }
 }
 
-// Whether the symbol's name is there, or a look-alike of it, at word boundaries, and after a
-// cashtag sign if it needs one.
+// Whether the symbol's name is there, as it's listed or in capitals, or a look-alike of either, at
+// word boundaries, and after a cashtag sign if it needs one.
 spec fn is_candidate(headline: [Char], start: Int, end: Int, symbol: Symbol) -> Bool {
   0 <= start < end <= headline.size
     and spellings.fits(symbol, headline[start..end], spans.has_cashtag(headline, start))

@@ -35,6 +35,8 @@ expect tags_in("⚡\u{fe0f}Apple up") == "AAPL 2-7"
 expect tags_in("1\u{fe0f}\u{20e3}Apple up") == "AAPL 3-8"
 expect tags_in("Apple\u{200c} up") == "AAPL 0-5"
 expect tags_in("Apple\u{2060}bee") == ""
+expect tags_in("BANK OF AMERICA MOVIL SAB and YAHOO!") == "AMX 8-25, YHOO 30-36"
+expect tags_in("APPLE Hospitality, Apple HOSPITALITY") == "AAPL 0-5, AAPL 19-24"
 expect tags_in("") == ""
 expect Tagger([]).tag("Apple").tags.is_empty()
 
@@ -56,12 +58,12 @@ test "the common-word mark keeps one-letter tickers out of U.S. and DON'T" {
 
 // The model follows the spec's words, and calls nothing of the code's. It has so few characters
 // that generated names often occur, nest and overlap.
-table Glyph | char: Char | is_letter: Bool {
-  a         | 'a'        | true
-  accent    | 'é'        | true
-  space     | ' '        | false
-  dollar    | '$'        | false
-  rocket    | '🚀'       | false
+table Glyph | char: Char | capital: Char | is_letter: Bool {
+  a         | 'a'        | 'A'           | true
+  accent    | 'é'        | 'É'           | true
+  space     | ' '        | ' '           | false
+  dollar    | '$'        | '$'           | false
+  rocket    | '🚀'       | '🚀'          | false
 }
 
 fn spelled(glyphs: [Glyph]) -> Text { glyphs.map(glyph => "{glyph.char}").join("") }
@@ -81,9 +83,17 @@ fn model_matches(name: [Char], span: [Char]) -> Bool {
   name.size == span.size and every i in 0..name.size { are_alike(name[i], span[i]) }
 }
 
-fn model_is_letter(c: Char) -> Bool { Glyph.all.any(glyph => glyph.char == c and glyph.is_letter) }
+fn model_is_letter(c: Char) -> Bool {
+  Glyph.all.any(glyph => (glyph.char == c or glyph.capital == c) and glyph.is_letter)
+}
 
-fn model_tags(list: [Symbol], text: Str) -> List<Tag> {
+fn model_capital(c: Char) -> Char {
+  Glyph.all.first_where(glyph => glyph.char == c)?.capital else c
+}
+
+fn model_capitals(text: Str) -> List<Char> { text.char_list().map(c => model_capital(c)) }
+
+fn model_tags(list: [Symbol], text: Str, matches_capitals: Bool = true) -> List<Tag> {
   line = text.char_list()
   var tags = List<Tag>()
   for length in reverse 1..line.size + 1 {
@@ -98,13 +108,14 @@ fn model_tags(list: [Symbol], text: Str) -> List<Tag> {
       }
 
       if tags.any(tag => tag.start < end and start < tag.end) { continue }
-      allowed = list.filter(symbol => {
-        model_matches(symbol.name.char_list(), line[start..end])
-          and (not symbol.common_word or line[..start].last() == '$')
-      })
-
-      exact = allowed.filter(symbol => symbol.name.char_list() == line[start..end])
-      winner = exact.first() else allowed.first() else continue
+      span = line[start..end]
+      allowed = list.filter(symbol => not symbol.common_word or line[..start].last() == '$')
+      alike = allowed.filter(symbol => model_matches(symbol.name.char_list(), span))
+      exact = alike.filter(symbol => symbol.name.char_list() == span)
+      in_capitals = allowed.filter(
+        symbol => matches_capitals and model_matches(model_capitals(symbol.name), span)
+      )
+      winner = exact.first() else alike.first() else in_capitals.first() else continue
       tags.push(Tag { start, end, security: winner.security })
     }
   }
@@ -161,12 +172,18 @@ type Pieces = List<(u8, u8, Variants)> where it.size <= 12
 // Makes sure that most pieces of the line have a space to respell.
 fn with_spaces(glyphs: [Glyph]) -> List<Glyph> { glyphs.flat_map(glyph => [glyph, Glyph.space]) }
 
-fn list_of_pieces(line: [Glyph], pieces: Pieces, group: [Char]) -> List<Symbol> {
+fn list_of_pieces(
+  line: [Glyph],
+  pieces: Pieces,
+  group: [Char],
+  mixes_case: Bool = false,
+) -> List<Symbol> {
   var list = List<Symbol>()
   for (from, length, spellings) in pieces {
     piece = line[Int(from) % line.size..].first_items(1 + Int(length) % 6)
     for (seed, common_word) in spellings {
-      name = Name.of(respelled(piece, group, seed)) else continue
+      text = respelled(piece, group, seed)
+      name = Name.of(if mixes_case { recased(text, seed) } else { text }) else continue
       if list.any(symbol => symbol.name == name) { continue }
       list.push(listed(name, "S{list.size}", common_word))
     }
@@ -221,6 +238,87 @@ test "no other dash, space, quote, accent or case is alike" {
     c = Char.of(u32(code)) else panic("the surrogates come later")
     expect tagger.tag("a{c}z").tags.size == if are_alike(c, own) { 1 } else { 0 }
   }
+}
+
+// Puts none, some or all of the letters in capitals.
+fn recased(text: Str, seed: u8) -> Text {
+  var changed = "", rng = random.new(seed)
+  for c in text.chars {
+    changed.push_char(if rng.below(2) < seed % 3 { model_capital(c) } else { c })
+  }
+
+  changed
+}
+
+test "tags are the model's, whichever letters of the names and the line are capitals" (
+  glyphs: Line,
+  pieces: Pieces,
+) {
+  for line in [copy glyphs[..], with_spaces(glyphs)] {
+    list = list_of_pieces(line, pieces, groups[0], mixes_case: true)
+    tagger = Tagger(list)
+    for seed in 0..6 {
+      text = recased(respelled(line, groups[0], u8(seed)), u8(seed))
+      expect tagger.tag(text) == Headline { text, tags: model_tags(list, text) }
+    }
+  }
+}
+
+test "a headline with no name in capitals is tagged as if capitals didn't match" (
+  line: Line,
+  pieces: Pieces,
+  seed: u8,
+) {
+  text = recased(spelled(line), seed)
+
+  // This keeps the names that are listed in capitals, which matched before too.
+  list = list_of_pieces(line, pieces, [' '], mixes_case: true).filter(symbol => {
+    capitals = model_capitals(symbol.name).map(c => "{c}").join("")
+    capitals == symbol.name or not text.contains(capitals)
+  })
+
+  expect Tagger(list).tag(text).tags == model_tags(list, text, matches_capitals: false)
+}
+
+test "each way to list and mark four cases of a name gives the model's tags" {
+  names: List<Name> = ["a'a", "A\u{2019}a", "A\u{2018}A", "a\u{2019}A"]
+  var list = List<Symbol>()
+  for name in names {
+    common_word = each(none, some(false), some(true)) else continue
+    list.push(listed(name, "S{list.size}", common_word))
+  }
+
+  text = (names + ["A'A", "A\u{2019}A"]).map(name => "{name} ${name}").join(" ")
+  expect Tagger(list).tag(text).tags == model_tags(list, text)
+}
+
+test "a common word needs its cashtag sign in capitals too, and holds no other name back" {
+  marked = Tagger([listed("Gap", "NAME", common_word: true)])
+  expect marked.tag("GAP $GAP").tags == [Tag { start: 5, end: 8, security: "NAME" }]
+
+  both = Tagger([listed("GAP", "TICKER", common_word: true), listed("Gap", "NAME")])
+  expect both.tag("GAP $GAP").tags.map(tag => tag.security) == ["NAME", "TICKER"]
+}
+
+// Some of these capitals have more bytes than their small letters, and some have fewer.
+test "a letter of any script becomes its one capital, and the tag covers just the name" {
+  (name, capitals, wrong): (Name, Str, List<Str>) = each(
+    ("Weiß", "WEIß", ["WEISS", "WEI\u{1e9e}"]),
+    ("Газпром", "ГАЗПРОМ", ["газпром", "ГАЗПРОм"]),
+    ("Οδός", "ΟΔΌΣ", ["ΟΔΟΣ", "Οδόσ"]),
+    ("Yapı", "YAPI", ["Yapi", "YAPİ"]),
+    ("Kia", "KIA", ["KİA", "\u{212a}IA"]),
+    ("ɐɐ", "ⱯⱯ", ["Ɐɐ"]),
+    ("ǅem", "ǄEM", ["ǅEM", "ǆem"]),
+    ("\u{fb01}t", "\u{fb01}T", ["FIT"]),
+    ("Cafe\u{301}", "CAFE\u{301}", ["CAFÉ", "CAFE"]),
+    ("\u{10428}x", "\u{10400}X", ["\u{10400}x"]),
+  )
+
+  (tagger, length) = (Tagger([listed(name, "X")]), name.char_count())
+  expect tagger.tag("{capitals} {name} {capitals}").tags.map(tag => (Int(tag.start), Int(tag.end)))
+    == List.filled_by(3, i => (i * (length + 1), i * (length + 1) + length))
+  for text in wrong { expect tagger.tag(text).tags.is_empty() }
 }
 
 // The tests below say what a reader sees, without asking which characters the tagger counts as a
