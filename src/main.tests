@@ -393,6 +393,96 @@ test "of two spellings on the list, the headline's own wins, or else the first t
   })
 }
 
+fn list_companies(desk: TestClient) {
+  list = list_of([
+    symbol("Apple", "AAPL"),
+    symbol("Apple Hospitality", "APLE"),
+    symbol("CAT", "CAT"),
+    symbol("Ford", "F"),
+    symbol("McDonald's", "MCD"),
+    symbol("Nestlé", "NESN"),
+    symbol("Nvidia", "NVDA"),
+  ])
+  expect desk.put("/symbols", list).status() == 204
+}
+
+test "a name in capitals is tagged, and no other change of case is" {
+  with_server(() => {
+    desk = log_in("desk")
+    feed = add_feed(desk, "wire")
+    list_companies(desk)
+    expect tags_in(desk, feed, "FORD RECALLS 90,000 TRUCKS") == "F 0-4"
+    expect tags_in(desk, feed, "NVIDIA and Apple sign") == "NVDA 0-6, AAPL 11-16"
+    expect tags_in(desk, feed, "APPLE HOSPITALITY FALLS AS APPLE RISES") == "APLE 0-17, AAPL 27-32"
+    expect tags_in(desk, feed, "STANFORD BUYS PINEAPPLES") == ""
+    expect tags_in(desk, feed, "MCDONALD\u{2019}S DROPS NESTLÉ") == "MCD 0-10, NESN 17-23"
+    expect tags_in(desk, feed, "NESTLE GAINS") == ""
+    expect tags_in(desk, feed, "ford, FOrd, apple, Cat and cat") == ""
+    expect tags_in(desk, feed, "CAT rises") == "CAT 0-3"
+
+    expect desk.post("/symbols", symbol("Weiß", "WSS")).status() == 200
+    expect tags_in(desk, feed, "WEIß GAINS") == "WSS 0-4"
+    expect tags_in(desk, feed, "WEISS GAINS") == ""
+  })
+}
+
+test "a name that fits as it's listed beats one in capitals, and of those the first wins" {
+  with_server(() => {
+    desk = log_in("desk")
+    feed = add_feed(desk, "wire")
+    list_companies(desk)
+    for (name, security) in [("Ross", "ROST"), ("ROSS", "ROSS"), ("eBay", "TWO"), ("Ebay", "ONE")] {
+      expect desk.post("/symbols", symbol(name, security)).status() == 200
+    }
+
+    expect tags_in(desk, feed, "Ross and ROSS") == "ROST 0-4, ROSS 9-13"
+    expect tags_in(desk, feed, "eBay and EBAY") == "TWO 0-4, ONE 9-13"
+    expect desk.delete("/symbols/ROSS").status() == 204
+    expect tags_in(desk, feed, "Ross and ROSS") == "ROST 0-4, ROST 9-13"
+  })
+}
+
+test "a headline in capitals reaches its security's list, and a watchlist's open tab" {
+  with_server(() => {
+    desk = log_in("desk")
+    (ann, feed) = (add_analyst(desk, "ann"), add_feed(desk, "wire"))
+    list_companies(desk)
+    expect watch(ann, ["F"]).status() == 200
+    version = between(ann.get("/?watchlist=true").body, `id="watched" data-version="`, `"`)
+    stream = ann.stream("/events")
+    expect stream.read_for(2s).size == 1
+
+    expect upload(feed, "FORD RECALLS 90,000 TRUCKS\nNVIDIA and Apple sign").status() == 201
+    found = ann.get("/headlines?security=F")
+    expect found.int_at("headlines.size") == 1
+    expect found.text_at("headlines.0.text") == "FORD RECALLS 90,000 TRUCKS"
+
+    expect stream.next(2s).header("event") == "changed"
+    added = ann.get("/rows?watchlist=true&version={version}").body
+    expect added.count("<tr ") == 1 and added.contains(">FORD</mark>")
+    expect added.contains(" RECALLS 90,000 TRUCKS")
+  })
+}
+
+// The stand-in has today's tagger, so it's given the list after the headline.
+test "a headline that was stored with no tag keeps none, and the stored list matches in capitals" {
+  with_earlier_release(() => {
+    desk = log_in("desk")
+    feed = add_feed(desk, "wire")
+    id = upload(feed, "FORD SLIPS").text_at("id")
+    list_companies(desk)
+
+    start(["RELEASE=this"])
+    list = desk.get("/symbols")
+    expect list.int_at("symbols.size") == 7 and list.json_at("symbols.3") == symbol("Ford", "F")
+    expect tags_in(desk, feed, "FORD SLIPS") == "F 0-4"
+    expect desk.get("/batches/{id}").json_at("headlines")
+      == `[{"line":1,"text":"FORD SLIPS","tags":[]}]`
+    expect desk.get("/headlines?security=F").int_at("headlines.size") == 1
+    expect desk.get("/symbols").body == list.body
+  })
+}
+
 test "batches are listed newest first, and both lists come in pages" {
   with_server(() => {
     desk = log_in("desk")
