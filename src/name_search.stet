@@ -29,8 +29,9 @@ spec fn lists_prefixes(indexes: [Size], names: [Text], name: [u8]) -> Bool {
 }
 
 // The searcher's tables take 4 bytes for each byte value that's used, for each byte of the names.
-// Keeping five bits leaves 32 values of the 256, and still tells the ASCII letters apart.
-fn blurred(bytes: [u8]) -> List<u8> { bytes.map(byte => byte & 0x1f) }
+// Keeping three bits leaves 8 values of the 256. With more, the costliest list leaves too little
+// memory for the densest uploads (test/memory.py).
+fn blurred(bytes: [u8]) -> List<u8> { bytes.map(byte => byte & 0x07) }
 
 fn compiled(names: [Text]) -> multi_search.Searcher? {
   needles = names.map(name => blurred(name.bytes))
@@ -83,10 +84,12 @@ fn prefixes_of(name: Str, by_name: Map<List<u8>, List<Size>>, names: [Text]) -> 
   indexes
 }
 
-// Whether the offset is between two ASCII letters or digits. No tag starts there, and skipping
-// those saves searching each name again from its second byte.
+// Whether the offset is inside a character, or between two ASCII letters or digits. No tag starts
+// there, and skipping those saves searching each name again from its second byte.
 pub fn is_mid_word(text: Str, at: Int) -> Bool {
-  0 < at < text.size and is_letter_or_digit(text[at - 1]) and is_letter_or_digit(text[at])
+  0 < at < text.size
+    and (not text.is_boundary(at)
+      or (is_letter_or_digit(text[at - 1]) and is_letter_or_digit(text[at])))
 }
 
 fn is_letter_or_digit(byte: u8) -> Bool { byte.is_letter() or byte.is_digit() }

@@ -2,7 +2,7 @@
 import json { Json }
 import unicode
 
-// The tables that search for the names take over a hundred bytes for each byte of them.
+// The tables that search for the names take up to about 100 bytes for each byte of them.
 pub const max_symbols = 50_000
 pub const max_name_bytes = 500_000  // for all the names together
 

@@ -6,6 +6,7 @@ It runs as run.py does, and uses its helpers.
 import itertools
 import random
 import string
+from concurrent.futures import ThreadPoolExecutor
 
 from run import DESK, call, costliest_names, set_symbols, start, stored, upload
 
@@ -41,10 +42,32 @@ def most_tags_and_securities(key):
         expect_every_word_tagged(upload(key, headlines), headlines, securities)
 
 
+def costliest_in_capitals(key):
+    """Four feeds at once send such a file in capitals, just after the list has changed.
+
+    The long names' letters grow by a byte in capitals, so those share nothing with the names as listed.
+    """
+    ones = list(string.ascii_lowercase + string.digits)
+    threes = ["".join(word) for word in itertools.product(ones, repeat=3)][:46_000]
+    growing = [c for c in map(chr, range(0x80, 0x800)) if len(c.upper()) == 1 and len(c.upper().encode()) == 3]
+    longs = ["".join(rng.choices(growing, k=50)) for _ in range(3_610)]
+    securities = set_names(ones + threes + longs + ["a" + string.punctuation])
+    headlines = []
+    for line in range(2_000):
+        words = threes[line::2_000]
+        headlines.append(" ".join(words + rng.choices(ones, k=499 - 2 * len(words))).upper())
+
+    headlines[0] = " ".join(longs[:6]).upper()
+    with ThreadPoolExecutor(4) as feeds:
+        ids = list(feeds.map(lambda _: upload(key, headlines), range(4)))
+    expect_every_word_tagged(ids[0], headlines, {name.upper(): security for name, security in securities.items()})
+
+
 server = start()
 try:
     call("POST", "/login", DESK)
     key = call("POST", "/feed-keys", {"label": "wire"})["key"]
     most_tags_and_securities(key)
+    costliest_in_capitals(key)
 finally:
     server.kill()
