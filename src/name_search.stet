@@ -146,8 +146,19 @@ pub fn NameSearch.find_all(self, text: Str) -> List<Occurrence> {
 fn NameSearch.names_that_begin(self, bytes: [u8]) -> [Size] {
   claim lists_prefixes(result, @names, bytes)
 
-  for size in reverse 1..bytes.size + 1 {
-    if @by_name.get(bytes[..size]) is some([longest, ..]) { return @prefixes[longest] }
+  for size in reverse 0..bytes.size + 1 {
+    invariant every name in @names {
+      if appears_at(bytes, name, 0) { name.size < size }
+    }
+
+    if @by_name.get(bytes[..size]) is some([longest, ..]) {
+      prove @names[longest].bytes == bytes[..size]
+      prove every name in @names {
+        appears_at(bytes, name, 0) == appears_at(@names[longest], name, 0)
+      }
+
+      return @prefixes[longest]
+    }
   }
 
   []

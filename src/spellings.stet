@@ -1,6 +1,6 @@
 // Decides which symbol a span stands for, since several on the list may look alike, or be
 // the same in capitals.
-import ./capitals { capitals }
+import ./capitals { plain_capitals }
 import ./code_points { text_of }
 import ./look_alikes { plain }
 import ./symbols { Symbol }
@@ -39,6 +39,22 @@ fn firsts(symbols: [Symbol], names: [Text]) -> Firsts {
   found
 }
 
+// `has_firsts`, for the one key that's looked up.
+proof fn looked_up(found: Firsts, symbols: [Symbol], names: [Text], name: Text, has_cashtag: Bool) {
+  require has_firsts(found, symbols, names)
+  claim every i, symbol in symbols {
+    if names[i].char_list() == name.char_list() and (has_cashtag or not symbol.common_word) {
+      found.get((name, has_cashtag)) is some(first) and first <= i
+    }
+  }
+
+  prove every other in names {
+    if other.char_list() == name.char_list() { other == name }
+  } by {
+    utf8_back(other, name)
+  }
+}
+
 fn names_of(symbols: [Symbol]) -> List<Text> { symbols.map(symbol => symbol.name) }
 
 fn plain_names_of(symbols: [Symbol]) -> List<Text> {
@@ -51,10 +67,10 @@ fn plain_names_of(symbols: [Symbol]) -> List<Text> {
 fn capital_names_of(symbols: [Symbol]) -> List<Text> {
   claim result.size == symbols.size
   claim every i, symbol in symbols {
-    result[i].char_list() == plain(capitals(symbol.name.char_list()))
+    result[i].char_list() == plain_capitals(symbol.name.char_list())
   }
 
-  symbols.map(symbol => text_of(plain(capitals(symbol.name.char_list()))))
+  symbols.map(symbol => text_of(plain_capitals(symbol.name.char_list())))
 }
 
 // A symbol list, by its names as they're spelled, by their plain forms, and by those in capitals.
@@ -83,12 +99,17 @@ spec fn fits_as_listed(symbol: Symbol, span: [Char], has_cashtag: Bool) -> Bool 
 }
 
 spec fn fits_in_capitals(symbol: Symbol, span: [Char], has_cashtag: Bool) -> Bool {
-  plain(capitals(symbol.name.char_list())) == plain(span)
-    and (has_cashtag or not symbol.common_word)
+  plain_capitals(symbol.name.char_list()) == plain(span) and (has_cashtag or not symbol.common_word)
+}
+
+// Whether the plain text is the symbol's name, as it's listed or in capitals.
+pub spec fn is_name_of(symbol: Symbol, text: [Char]) -> Bool {
+  opaque
+  plain(symbol.name.char_list()) == text or plain_capitals(symbol.name.char_list()) == text
 }
 
 pub spec fn fits(symbol: Symbol, span: [Char], has_cashtag: Bool) -> Bool {
-  fits_as_listed(symbol, span, has_cashtag) or fits_in_capitals(symbol, span, has_cashtag)
+  is_name_of(symbol, plain(span)) and (has_cashtag or not symbol.common_word)
 }
 
 // Whether this symbol fits as it's listed, and is either spelled as the span is, or else the first
@@ -105,14 +126,14 @@ spec fn wins_as_listed(symbols: [Symbol], index: Int, span: [Char], has_cashtag:
 spec fn wins_in_capitals(symbols: [Symbol], index: Int, span: [Char], has_cashtag: Bool) -> Bool {
   0 <= index < symbols.size
     and fits_in_capitals(symbols[index], span, has_cashtag)
+    and (every other in symbols { not fits_as_listed(other, span, has_cashtag) })
     and every i, other in symbols {
-      if fits(other, span, has_cashtag) {
-        index <= i and not fits_as_listed(other, span, has_cashtag)
-      }
+      if fits_in_capitals(other, span, has_cashtag) { index <= i }
     }
 }
 
 pub spec fn wins(symbols: [Symbol], index: Int, span: [Char], has_cashtag: Bool) -> Bool {
+  opaque
   wins_as_listed(symbols, index, span, has_cashtag)
     or wins_in_capitals(symbols, index, span, has_cashtag)
 }
@@ -124,34 +145,51 @@ pub fn Spellings.pick(self, span: [Char], has_cashtag: Bool) -> Size? {
     every symbol in @symbols { not fits(symbol, span, has_cashtag) }
   }
 
-  if @exact.get((text_of(span), has_cashtag)) is some(index) { return index }
+  spelled = (text_of(span), has_cashtag)
+  proof looked_up(@exact, @symbols, names_of(@symbols), spelled.0, has_cashtag)
+  if @exact.get(spelled) is some(index) { return index }
+
   key = (text_of(plain(span)), has_cashtag)
-  @alike.get(key) else @in_capitals.get(key)
+  proof looked_up(@alike, @symbols, plain_names_of(@symbols), key.0, has_cashtag)
+  prove every symbol in @symbols {
+    if fits_as_listed(symbol, span, has_cashtag) { symbol.name.char_list() != span }
+  }
+
+  if @alike.get(key) is some(index) {
+    prove wins_as_listed(@symbols, index, span, has_cashtag)
+    return index
+  }
+
+  prove every symbol in @symbols { not fits_as_listed(symbol, span, has_cashtag) }
+  proof looked_up(@in_capitals, @symbols, capital_names_of(@symbols), key.0, has_cashtag)
+  prove every i, symbol in @symbols {
+    if fits_in_capitals(symbol, span, has_cashtag) {
+      @in_capitals.get(key) is some(first) and first <= i
+    }
+  }
+
+  @in_capitals.get(key)
 }
 
 // What the names that look alike have in common, as they're listed or in capitals. It's a common
 // word only if each of them is.
 pub data PlainName { text: Text, common_word: Bool } where text.size > 0
 
-// Whether one of the names has that spelling, and can be tagged wherever the symbol can.
-spec fn offer(names: [PlainName], spelling: [Char], symbol: Symbol) -> Bool {
-  any name in names {
-    name.text.char_list() == plain(spelling) and (symbol.common_word or not name.common_word)
-  }
-}
-
 // Whether the names can be tagged in just the places where the symbols can.
 pub spec fn stand_for(names: [PlainName], symbols: [Symbol]) -> Bool {
   (every name in names {
     any symbol in symbols {
-      (name.text.char_list() == plain(symbol.name.char_list())
-          or name.text.char_list() == plain(capitals(symbol.name.char_list())))
-        and (name.common_word or not symbol.common_word)
+      is_name_of(symbol, name.text.char_list()) and (name.common_word or not symbol.common_word)
     }
   })
     and every symbol in symbols {
-      offer(names, symbol.name.char_list(), symbol)
-        and offer(names, capitals(symbol.name.char_list()), symbol)
+      every text: List<Char> {
+        if is_name_of(symbol, text) {
+          any name in names {
+            name.text.char_list() == text and (symbol.common_word or not name.common_word)
+          }
+        }
+      }
     }
 }
 
@@ -159,8 +197,8 @@ pub spec fn stand_for(names: [PlainName], symbols: [Symbol]) -> Bool {
 pub fn Spellings.plain_names(self) -> List<PlainName> {
   claim stand_for(result, @symbols)
 
-  keys = @alike.keys() + @in_capitals.keys().filter(key => not @alike.has(key))
-  texts = keys.filter(key => key.1).map(key => copy key.0)
+  keys = @alike.keys() + @in_capitals.keys()
+  texts = Set.of(keys.filter(key => key.1).map(key => copy key.0)).keys()
   names = texts.map(text => {
     PlainName {
       text,
@@ -168,12 +206,50 @@ pub fn Spellings.plain_names(self) -> List<PlainName> {
     }
   })
 
+  prove every key, _ in @alike { keys.has(key) }
+  prove every key, _ in @in_capitals { keys.has(key) }
+  prove every key in keys {
+    if key.1 { texts.has(key.0) }
+  }
+
   // Any symbol may be tagged after a cashtag sign, so those keys leave out no name.
   prove every text in plain_names_of(@symbols) { @alike.has((text, true)) }
   prove every text in plain_names_of(@symbols) { texts.has(text) }
   prove every i, symbol in @symbols {
     any name in names {
       name.text == plain_names_of(@symbols)[i] and (symbol.common_word or not name.common_word)
+    }
+  }
+
+  prove every text in capital_names_of(@symbols) { @in_capitals.has((text, true)) }
+  prove every text in capital_names_of(@symbols) { keys.has((text, true)) }
+  prove every text in capital_names_of(@symbols) { texts.has(text) }
+  prove every i, symbol in @symbols {
+    texts.has(capital_names_of(@symbols)[i])
+      and (symbol.common_word or @in_capitals.has((capital_names_of(@symbols)[i], false)))
+  }
+
+  prove every text in texts {
+    any name in names {
+      name.text == text and not (name.common_word and @in_capitals.has((text, false)))
+    }
+  }
+
+  prove every i, symbol in @symbols {
+    any name in names {
+      name.text == capital_names_of(@symbols)[i] and (symbol.common_word or not name.common_word)
+    }
+  }
+
+  prove every text in texts { @alike.has((text, true)) or @in_capitals.has((text, true)) }
+  prove every name in names {
+    @alike.has((name.text, name.common_word)) or @in_capitals.has((name.text, name.common_word))
+  }
+
+  prove every name in names {
+    any i, symbol in @symbols {
+      (name.text == plain_names_of(@symbols)[i] or name.text == capital_names_of(@symbols)[i])
+        and (name.common_word or not symbol.common_word)
     }
   }
 

@@ -110,6 +110,20 @@ pub fn Tagger.tag(self, text: Str) -> Headline {
     }
   }
 
+  prove every span in found {
+    any tag in tags { tag.start == span.start and tag.end == span.end }
+  }
+
+  prove every symbol in @list.symbols {
+    every end in 0..=chars.size {
+      every start in 0..end {
+        if is_candidate(chars, start, end, symbol) {
+          any span in found { spans.prevails(span, start, end) }
+        }
+      }
+    }
+  }
+
   Headline { text, tags }
 }
 
