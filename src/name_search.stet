@@ -6,9 +6,8 @@ import extra/multi_search
 pub data Occurrence { start: Size, index: Size }
 
 // The searcher is given blurred names and text, so it only says where a name may be, and `by_name`
-// says whether one is. It only proves that it finds the longest at each start. Any other name that
-// starts there is a prefix of that one, so `prefixes` lists those for each name, with the name
-// itself.
+// says which is the longest that's really there. Any other name that starts there is a prefix of
+// that one, so `prefixes` lists those for each name, with the name itself.
 pub type NameSearch {
   pub readonly names: List<Text>,
   searcher: multi_search.Searcher,
@@ -110,10 +109,6 @@ pub fn NameSearch.find_all(self, text: Str) -> List<Occurrence> {
   blurred_text = blurred(text.bytes)
   var all = List<Occurrence>(), from: Size = 0
   while from < text.size and @searcher.find(blurred_text, from) is some(likely) {
-    invariant every found in all {
-      found.index < @names.size and appears_at(text, @names[found.index], found.start)
-    }
-
     invariant every index, name in @names {
       every start in 0..from {
         if appears_at(text, name, start) and not is_mid_word(text, start) {
@@ -151,14 +146,7 @@ fn NameSearch.names_that_begin(self, bytes: [u8]) -> [Size] {
       if appears_at(bytes, name, 0) { name.size < size }
     }
 
-    if @by_name.get(bytes[..size]) is some([longest, ..]) {
-      prove @names[longest].bytes == bytes[..size]
-      prove every name in @names {
-        appears_at(bytes, name, 0) == appears_at(@names[longest], name, 0)
-      }
-
-      return @prefixes[longest]
-    }
+    if @by_name.get(bytes[..size]) is some([longest, ..]) { return @prefixes[longest] }
   }
 
   []

@@ -155,10 +155,7 @@ pub fn Spellings.pick(self, span: [Char], has_cashtag: Bool) -> Size? {
     if fits_as_listed(symbol, span, has_cashtag) { symbol.name.char_list() != span }
   }
 
-  if @alike.get(key) is some(index) {
-    prove wins_as_listed(@symbols, index, span, has_cashtag)
-    return index
-  }
+  if @alike.get(key) is some(index) { return index }
 
   prove every symbol in @symbols { not fits_as_listed(symbol, span, has_cashtag) }
   proof looked_up(@in_capitals, @symbols, capital_names_of(@symbols), key.0, has_cashtag)
@@ -206,8 +203,6 @@ pub fn Spellings.plain_names(self) -> List<PlainName> {
     }
   })
 
-  prove every key, _ in @alike { keys.has(key) }
-  prove every key, _ in @in_capitals { keys.has(key) }
   prove every key in keys {
     if key.1 { texts.has(key.0) }
   }
@@ -222,26 +217,13 @@ pub fn Spellings.plain_names(self) -> List<PlainName> {
   }
 
   prove every text in capital_names_of(@symbols) { @in_capitals.has((text, true)) }
-  prove every text in capital_names_of(@symbols) { keys.has((text, true)) }
   prove every text in capital_names_of(@symbols) { texts.has(text) }
   prove every i, symbol in @symbols {
     texts.has(capital_names_of(@symbols)[i])
       and (symbol.common_word or @in_capitals.has((capital_names_of(@symbols)[i], false)))
   }
 
-  prove every text in texts {
-    any name in names {
-      name.text == text and not (name.common_word and @in_capitals.has((text, false)))
-    }
-  }
-
-  prove every i, symbol in @symbols {
-    any name in names {
-      name.text == capital_names_of(@symbols)[i] and (symbol.common_word or not name.common_word)
-    }
-  }
-
-  prove every text in texts { @alike.has((text, true)) or @in_capitals.has((text, true)) }
+  // And each name, with its mark, comes from some symbol's key.
   prove every name in names {
     @alike.has((name.text, name.common_word)) or @in_capitals.has((name.text, name.common_word))
   }

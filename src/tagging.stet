@@ -110,6 +110,7 @@ pub fn Tagger.tag(self, text: Str) -> Headline {
     }
   }
 
+  // So each lost to a span or is one, and each span has its tag.
   prove every span in found {
     any tag in tags { tag.start == span.start and tag.end == span.end }
   }
