@@ -34,6 +34,16 @@ Offsets count Unicode code points, `end` is exclusive, and a cashtag sign is out
 Curly and plain apostrophes match each other, and so do no-break and plain spaces and hyphens, so one
 spelling of "McDonald's" is enough.
 
+A name also matches when it's written wholly in capitals, whether or not the rest of the headline is,
+so "Nestlé" tags "NESTLÉ". A letter with no single capital, such as ß, stays as it is. No other change
+of case matches, so "Ford" doesn't tag "ford" or "FOrd", and "CAT" doesn't tag "Cat". The longest match
+wins as usual. On the very same span, a name that fits without being put in capitals beats one that
+needs it, and among those that need it, the first in `GET /symbols` wins. Batches that were stored
+before this rule keep their tags.
+
+A name that's also an ordinary word matches in capitals too, so "Target" tags "PRICE TARGET CUT" unless
+it's marked as a common word. Marking just "TARGET" doesn't stop that.
+
 Mark one-letter tickers as common words. A dot or an apostrophe ends a word, so otherwise "U.S." is
 tagged with U and S, and "DON'T" with T.
 
@@ -78,8 +88,8 @@ earlier release won't open it afterward.
 
 An upload may have 2 MB and 10,000 headlines, of 1,000 bytes each. The list may have 50,000 symbols,
 whose names have 100 bytes each and 500,000 in all. At those sizes, allow at least 1 GB of memory.
-Allow 1.5 GB if such a list changes while feeds are sending such files, or if the files have hundreds
-of tags in every headline. Otherwise an upload may get a 500, a 503 or a 507.
+Allow 1.5 GB if such a list changes while feeds are sending such files. Otherwise an upload may get a
+500, a 503 or a 507.
 
 ## What's proved, and what isn't
 
@@ -88,14 +98,16 @@ and take the store's word for how its tables behave.
 
 **Proved of the tagger** (rules 1 to 4 and 8, src/tagging.stet), for every headline and compiled list:
 - It never panics, it returns the headline's text unchanged, and every tag lies within it.
-- Every tag covers a listed name, or a look-alike of it, and has its security. If the symbol is marked
-  as a common word, the tag comes straight after a `$`.
+- Every tag covers just a listed name, as it's listed or wholly in capitals, or a look-alike of either,
+  and has its security. If the symbol is marked as a common word, the tag comes straight after a `$`.
 - Where several names may be tagged on one span, the headline's own spelling wins, or else the first
-  on the list.
+  on the list that fits without being put in capitals, or else the first that needs it.
+- Putting a name in capitals keeps its length, and in ASCII it changes just a to z, into A to Z. Other
+  letters' capitals come from Stet's Unicode tables, and only some of those are tested here.
 - The look-alikes are just the three groups in NOTES.md, and swapping them in a headline never
   changes which spans are tagged.
 - No two tags overlap, and none begins or ends inside a word.
-- No name is missed. Wherever a listed name or a look-alike of it occurs at word boundaries, with a
+- No name is missed. Wherever a listed name occurs in any of those ways, at word boundaries and with a
   `$` if it needs one, it's tagged or else overlaps a tag that's longer, or as long and starts no later.
 - In ASCII, a word's characters are the letters, the digits and `_`. What counts as a word in other
   text, with its accents, joiners and emoji, is only tested. So is that a list within the limits
@@ -144,6 +156,10 @@ begins with `key:` for a feed.
 on, and that the symbol list is within its limits.
 
 **Only tested:**
+- That a headline with no name in capitals is tagged as it was before capitals matched (rule 12),
+  against a model of the earlier rule.
+- That files with a million tags are stored in 1 GB, against the costliest lists, and four at once
+  (test/memory.py).
 - That an acknowledged batch survives crashes, power cuts and a failing disk (rule 5).
 - That an open page gets each headline once and in order (rule 6), while uploads race or fail, and
   when the clock has been set back.
