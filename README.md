@@ -94,7 +94,8 @@ Allow 1.5 GB if such a list changes while feeds are sending such files. Otherwis
 ## What's proved, and what isn't
 
 The numbers are those of the rules in NOTES.md. The proofs rely on the claims of Stet's libraries,
-and take the store's word for how its tables behave.
+and take the store's word for how its tables behave. That each route hands the right request to the
+proved code, and sends back its answer, is only tested.
 
 **Proved of the tagger** (rules 1 to 4 and 8, src/tagging.stet), for every headline and compiled list:
 - It never panics, it returns the headline's text unchanged, and every tag lies within it.
@@ -102,8 +103,9 @@ and take the store's word for how its tables behave.
   and has its security. If the symbol is marked as a common word, the tag comes straight after a `$`.
 - Where several names may be tagged on one span, the headline's own spelling wins, or else the first
   on the list that fits without being put in capitals, or else the first that needs it.
-- Putting a name in capitals keeps its length, and in ASCII it changes just a to z, into A to Z. Other
-  letters' capitals come from Stet's Unicode tables, and only some of those are tested here.
+- Putting a name in capitals keeps its length, and in ASCII it changes just a to z, into A to Z. What
+  it does to a name's other characters is only tested, on samples. So the proofs don't show that
+  "Nestlé" matches "NESTLÉ", or that a name listed with a curly apostrophe matches in capitals.
 - The look-alikes are just the three groups in NOTES.md, and swapping them in a headline never
   changes which spans are tagged.
 - No two tags overlap, and none begins or ends inside a word.
@@ -114,43 +116,47 @@ and take the store's word for how its tables behave.
   compiles, and fits in memory.
 
 **Proved of an upload** (rules 4 and 5):
-- A UTF-8 file's lines are accepted exactly when it has 1 to 10,000 headlines of up to 1,000 bytes,
-  and no line has a zero byte. Each line that isn't blank becomes a headline, once, in order and
-  unchanged. Which error a refused file gets is only tested.
-- Each headline is tagged, and stored under its line's number. The list that's read from the store
-  for the tagger has every symbol, as it's stored.
-- The route that joins those steps is only tested. So are the form's other fields, that a symbol
-  is stored as the desk sent it, and that the cached tagger is for the current list.
+- A UTF-8 file passes the check of its lines exactly when it has 1 to 10,000 headlines of up to 1,000
+  bytes, and no zero byte. Its upload can still fail, if it's over 2 MB with its fields, or the server
+  runs short of memory or time.
+- Each line that isn't blank becomes a headline, once, in order and unchanged. It's tagged, and stored
+  under its line's number.
+- The tagger is built from every stored symbol. That a symbol is stored as the desk sent it, and that
+  an upload gets the tagger for the latest list, is only tested. So are `source`, `time`, and which
+  error a refused file gets.
 
 **Proved of the filters** (rule 10, src/headline_index.stet):
 - Storing a batch puts each of its tags in the index. Indexing a batch adds nothing but its tags, and
   leaves the other batches' entries alone.
 - A search gives only headlines that the index has for one of its securities, once each and in order.
 - That a search misses none, and keeps to its page, is only tested, against a model that reads every
-  headline. So are the routes that use it, and that every old batch is indexed, whatever fails.
+  headline. So is that every old batch is indexed, whatever fails.
 
 **Proved of a watchlist** (rules 9 and 11, src/watchlists.stet):
 - A change leaves just the securities that were asked for, in order and without repeats. Adding or
   removing one leaves the others as they were.
-- That step is refused exactly when it would leave over 200, and then changes nothing.
-- Reading one for a signed-in person gives their own. The table is private to that module. That
-  nobody else can tell what's in it, or that it changed, is only tested.
+- A change with valid securities is refused exactly when it would leave over 200, and then changes
+  nothing.
+- Reading a watchlist for a signed-in person gives their own. That nobody else can tell what's in it,
+  or that it changed, is only tested.
 - The unlisted securities are just those that no symbol stands for.
 
 **Proved of every route,** including any that's added later (rules 5, 7 and 11, src/state.stet). The
 store also checks each of these at every change.
 - A watchlist is only changed on its owner's behalf: by them, or when their account is removed.
-- Only the desk changes the symbol list, and only a feed adds a batch. The proof for a feed rests on
-  the route's own test of its caller, which runs on every call.
+- Only the desk changes the symbol list, and only a feed adds a batch. For a feed, that holds because
+  the route checks its caller on every call.
 - A batch is stored in one change with as many headlines as it says it has. None is added later, and
   no stored batch or headline is edited or removed.
 - Each headline that's stored has tags that lie within its text and don't overlap.
 
-It's also proved that `database.read` and `database.state` are only used for a caller who's signed
-in and isn't a feed (src/main.stet, src/readers.stet). That leaves out the tagger's cache, the event
-stream's counts of changes, the check for unindexed batches at the start, and what a change reads.
-All of these proofs believe the library's sign-in about who the caller is, and take a caller whose id
-begins with `key:` for a feed.
+It's also proved that the usual ways to read the stored data, `database.read` and `database.state`, are
+only used for someone who's signed in and isn't a feed (src/main.stet, src/readers.stet). That leaves
+out what's read while saving a change, building the tagger, telling pages of changes, or looking for
+old batches to index.
+
+These proofs trust the library's sign-in about who the caller is, and take a caller whose id begins
+with `key:` for a feed. Who can get an account, the desk's role or a feed's key is only tested.
 
 **Checked at run time:** that a new batch's id is greater than every stored one, which rule 6 rests
 on, and that the symbol list is within its limits.
@@ -159,7 +165,7 @@ on, and that the symbol list is within its limits.
 - That a headline with no name in capitals is tagged as it was before capitals matched (rule 12),
   against a model of the earlier rule.
 - That files with a million tags are stored in 1 GB, against the costliest lists, and four at once
-  (test/memory.py).
+  (test/memory.py). With a dozen or more at once, some can fail (REVIEWS.md).
 - That an acknowledged batch survives crashes, power cuts and a failing disk (rule 5).
 - That an open page gets each headline once and in order (rule 6), while uploads race or fail, and
   when the clock has been set back.
