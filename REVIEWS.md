@@ -56,3 +56,55 @@ backslashes can't be deleted by itself, as NOTES.md says only of slashes.
   largest replies, read during a dense upload.
 
 The page's script was only read, and wasn't run. A full or failing disk wasn't tried.
+
+## 2027-01-07, at 13cb5fe
+A second look at the same code, where the first didn't go: the page's script, the disk, sessions, and
+changes during other work. One new bug, which delays headlines on the page and loses none. The bug
+above wasn't tried again.
+
+### Bug: a watchlist's tab gets no headlines while the desk adds symbols one by one, and says "Live"
+- **Input.** The list has Ford (F) and 4,999 other symbols, and ann's watchlist is just F. She has `/`,
+  `/?security=F` and `/?watchlist=true` in view, running the page's script in test/tab.mjs at normal
+  speed, with 30 ms added to each request. A script of the desk's adds N0, N1, N2 and so on by
+  `POST /symbols`, with 20 ms between them, for 70 seconds. After the first second, a feed uploads
+  "Ford recalls trucks".
+- **Right answer.** All three tabs show it within 3 seconds, as NOTES.md says of "any mix of views".
+  None of the new symbols is on her watchlist, and `GET /headlines?watchlist=true` has it at once.
+- **What it did.** The other two tabs showed it in 0.03 seconds. The watchlist's took 69 seconds, until
+  just after the desk's script ended. It said "Live" throughout, so ann would think there was no news.
+- **How far it goes.** It lasted as long as the desk's script in all five runs where symbols were added
+  faster than the tab's round trip. One had a list of just Ford to begin with, and one had only 2 ms
+  added. With no delay added and 40,000 symbols, the headline took 2.7 and 7.2 seconds. Five new
+  symbols a second did no harm, nor did sending symbols again unchanged.
+
+### For the owner to decide
+Each was seen.
+- **The end of a large batch can take over 3 seconds to show.** The last of 10,000 headlines took 4.2
+  seconds with twelve tabs and a 30 ms round trip, and 5.3 with one tab and 100 ms. With no delay
+  added, twelve tabs took 1 second. NOTES.md's 3 seconds names no batch size or network.
+- **A journal that's cut short after a crash is taken for an unfinished write.** After `kill -9` and
+  cutting `state.1` to half its contents, as a broken copy might, the server started with 14 of 30
+  acknowledged batches. Its log said only that some incomplete bytes were removed. After a clean stop,
+  it refuses such a file. This is the store's way, and README.md doesn't say how to take a backup.
+- **Serving other machines takes a setting that README.md doesn't give.** With `HOSTS=desk.example.com`
+  the server won't start until `STET_BEHIND_PROXY` is set. Its error does say so.
+- **Names in links and addresses are tagged,** as in "https://x.com/Ford/Apple" and "a@Ford.com".
+- **"Sign out" in a tab whose session has ended shows raw JSON,** a 401 `bad_key`, and no sign-in form.
+
+### What was tried, and was right
+- Writes that fail, by three limits on file size. Uploads got 507, reads went on, and each retry was
+  stored once, with no restart. A table file or the journal halved, removed or with one bit changed,
+  after a clean stop: the server refused to start, or the read got 500 `damaged`.
+- A second server on the same data, which is refused, and data reached through a link.
+- A form cut at every byte, connections that end early, a form inside the file, a file that has the
+  form's boundary, gzip, and byte order marks in later lines.
+- While large uploads waited: a revoked key (401), SIGTERM (all eight stored), and feeds that hung up
+  and retried (each stored once). Two feeds with the same idempotency key.
+- Signing out and changing a password. The old sessions read nothing more, though an open stream
+  still got a bare `changed`.
+- In 1 GB: 210 files like case 7's in a row, to 3.7 GB of data, and then a restart. 64 files of 185 KB
+  at once. 60 feeds at once, while a list of 45,000 changed ten times a second.
+- Full-size Cyrillic and Chinese lists and files, which took about a second. The slowest file that I
+  could contrive took 25 seconds: 2 MB of "a.a.a.", against 199 names that are pieces of that.
+
+A real browser and a disk that's really full weren't tried.
