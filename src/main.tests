@@ -442,6 +442,54 @@ test "a name that fits as it's listed beats one in capitals, and of those the fi
   })
 }
 
+fn list_common_words(desk: TestClient) {
+  list = list_of([
+    symbol("Snap", "SNAP"),
+    symbol("Gap", "GAP"),
+    symbol("Gap Inc", "GAP"),
+    symbol("Lowe's", "LOW"),
+    symbol("Target", "TGT"),
+    symbol("Ford", "F"),
+    symbol("SNAP", "SNAP", common_word: true),
+    symbol("GAP", "GAP", common_word: true),
+    symbol("LOWE'S", "LOW", common_word: true),
+  ])
+  expect desk.put("/symbols", list).status() == 204
+}
+
+test "a common word needs its cashtag sign, even if it's another name's capitals" {
+  with_server(() => {
+    desk = log_in("desk")
+    feed = add_feed(desk, "wire")
+    list_common_words(desk)
+    expect tags_in(desk, feed, "Senate votes to cut SNAP benefits") == ""
+    expect tags_in(desk, feed, "TRADE GAP WIDENS") == ""
+    expect tags_in(desk, feed, "LOWE\u{2019}S FALLS") == ""
+    expect tags_in(desk, feed, "Snap beats") == "SNAP 0-4"
+    expect tags_in(desk, feed, "$SNAP beats") == "SNAP 1-5"
+    expect tags_in(desk, feed, "Lowe\u{2019}s falls") == "LOW 0-6"
+    expect tags_in(desk, feed, "GAP INC AND FORD FALL") == "GAP 0-7, F 12-16"
+  })
+}
+
+test "marking a name's capitals as a common word stops them in new uploads, until it's removed" {
+  with_server(() => {
+    desk = log_in("desk")
+    feed = add_feed(desk, "wire")
+    list_common_words(desk)
+    stored = "/batches/{upload(feed, "PRICE TARGET CUT").text_at("id")}"
+
+    expect desk.post("/symbols", symbol("TARGET", "TGT", common_word: true)).status() == 200
+    expect tags_in(desk, feed, "PRICE TARGET CUT") == ""
+    expect desk.get(stored).json_at("headlines.0.tags") == `[{"start":6,"end":12,"security":"TGT"}]`
+    expect tags_in(desk, feed, "Target cuts prices") == "TGT 0-6"
+    expect tags_in(desk, feed, "$TARGET falls") == "TGT 1-7"
+
+    expect desk.delete("/symbols/TARGET").status() == 204
+    expect tags_in(desk, feed, "PRICE TARGET CUT") == "TGT 6-12"
+  })
+}
+
 test "a headline in capitals reaches its security's list, and a watchlist's open tab" {
   with_server(() => {
     desk = log_in("desk")
