@@ -46,6 +46,14 @@ spec fn has_right_security(headline: [Char], tag: Tag, symbols: [Symbol]) -> Boo
   }
 }
 
+// Whether the list has this word, or a look-alike of it, and marks each of those as a common word.
+spec fn is_only_common_word(symbols: [Symbol], word: [Char]) -> Bool {
+  (any symbol in symbols { plain(symbol.name.char_list()) == plain(word) })
+    and every symbol in symbols {
+      if plain(symbol.name.char_list()) == plain(word) { symbol.common_word }
+    }
+}
+
 // Whether the tag overlaps that span, and is longer, or is as long and starts no later.
 spec fn prevails(tag: Tag, start: Int, end: Int) -> Bool {
   (length, other_length) = (tag.end - tag.start, end - start)
@@ -64,6 +72,13 @@ pub fn Tagger.tag(self, text: Str) -> Headline {
   }
 
   claim every tag in result.tags { has_right_security(chars, tag, @list.symbols) }
+
+  // Whatever else is on the list, a common word is never tagged without its cashtag sign.
+  claim every tag in result.tags {
+    if is_only_common_word(@list.symbols, chars[tag.start..tag.end]) {
+      spans.has_cashtag(chars, tag.start)
+    }
+  }
 
   claim every j in 0..result.tags.size {
     every i in 0..j { result.tags[i].end <= result.tags[j].start }

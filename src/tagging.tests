@@ -112,9 +112,12 @@ fn model_tags(list: [Symbol], text: Str, matches_capitals: Bool = true) -> List<
       allowed = list.filter(symbol => not symbol.common_word or line[..start].last() == '$')
       alike = allowed.filter(symbol => model_matches(symbol.name.char_list(), span))
       exact = alike.filter(symbol => symbol.name.char_list() == span)
-      in_capitals = allowed.filter(
-        symbol => matches_capitals and model_matches(model_capitals(symbol.name), span)
-      )
+      is_common_word =
+        list.any(symbol => symbol.common_word and model_matches(symbol.name.char_list(), span))
+      in_capitals = allowed.filter(symbol => {
+        matches_capitals and not is_common_word and model_matches(model_capitals(symbol.name), span)
+      })
+
       winner = exact.first() else alike.first() else in_capitals.first() else continue
       tags.push(Tag { start, end, security: winner.security })
     }
@@ -292,12 +295,21 @@ test "each way to list and mark four cases of a name gives the model's tags" {
   expect Tagger(list).tag(text).tags == model_tags(list, text)
 }
 
-test "a common word needs its cashtag sign in capitals too, and holds no other name back" {
+test "a common word needs its cashtag sign in capitals too, and holds back another name's" {
   marked = Tagger([listed("Gap", "NAME", common_word: true)])
   expect marked.tag("GAP $GAP").tags == [Tag { start: 5, end: 8, security: "NAME" }]
 
   both = Tagger([listed("GAP", "TICKER", common_word: true), listed("Gap", "NAME")])
-  expect both.tag("GAP $GAP").tags.map(tag => tag.security) == ["NAME", "TICKER"]
+  expect both.tag("GAP $GAP").tags.map(tag => tag.security) == ["TICKER"]
+}
+
+test "a common word that isn't tagged hides no name on another span" {
+  tagger = Tagger([
+    listed("GAP INC", "WORDS", common_word: true),
+    listed("Gap Inc", "LONG"),
+    listed("Gap", "SHORT"),
+  ])
+  expect tagger.tag("GAP INC").tags == [Tag { start: 0, end: 3, security: "SHORT" }]
 }
 
 // Some of these capitals have more bytes than their small letters, and some have fewer.
