@@ -1,16 +1,16 @@
 # Notes
 
 ## Open questions
-- **Should a common word hold back another name that's spelled like it in capitals?** We say no, since
-  the mark is per name. So with "Gap" on the list, and "GAP" marked as a common word, "TRADE GAP
-  WIDENS" gets Gap's tag. Marking "Gap" too stops that, but then "Gap" also needs a `$`.
+None.
 
 ## Rules that must always hold
 1. A tag begins and ends at a word boundary, and covers just the name of a symbol on the desk's list,
    as it's listed or wholly in capitals, or a look-alike of either. It has that symbol's security.
 2. No two tags in a headline overlap. Where candidates overlap, the longest wins, and a tie goes to
-   the leftmost. A mention is left untagged only if it lost to a tag in that way.
-3. A symbol marked as a common word is tagged only when `$` comes immediately before it.
+   the leftmost. A mention that rule 3 allows is left untagged only if it lost to a tag in that way.
+3. A symbol marked as a common word is tagged only when `$` comes immediately before it. A word that's
+   listed only as a common word is never tagged by itself without a `$`, whichever other names have it
+   as their capitals.
 4. Tagging never changes a headline's text, and every tag's offsets lie within it.
 5. A batch is stored whole or not at all, and once it's acknowledged it's never lost or changed.
 6. An analyst's open page gets every new headline of its view once, in order, even if it has to
@@ -34,6 +34,10 @@
   So ß stays, i and ı both become I, ǅ becomes Ǆ and ⅱ becomes Ⅱ. A common word needs its `$` in
   capitals too.
 - The common-word mark is per name, so "ALL" can need a cashtag sign while "Allstate" doesn't.
+- Where a span is a marked name as it's listed, or a look-alike of that, no other name matches that
+  very span by being put in capitals. Other spans compete as usual, so marking "GAP" doesn't stop
+  "Gap Inc" from tagging "GAP INC". A marked name's own capitals hold nothing back, so with "Ebay"
+  marked, "eBay" still tags "EBAY".
 - A candidate that lost beats nobody. If A overlaps a longer B, which loses to a still longer C that
   A doesn't touch, then A and C are both tagged.
 - Old batches aren't retagged. A batch keeps the tags that it got when it arrived.

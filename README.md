@@ -41,8 +41,9 @@ wins as usual. On the very same span, a name that fits without being put in capi
 needs it, and among those that need it, the first in `GET /symbols` wins. Batches that were stored
 before this rule keep their tags.
 
-A name that's also an ordinary word matches in capitals too, so "Target" tags "PRICE TARGET CUT" unless
-it's marked as a common word. Marking just "TARGET" doesn't stop that.
+A name that's also an ordinary word matches in capitals too, so "Target" tags "PRICE TARGET CUT". To
+stop that, add "TARGET" and mark it as a common word. "Target cuts prices" and "$TARGET falls" are still
+tagged, and stored batches keep their tags.
 
 Mark one-letter tickers as common words. A dot or an apostrophe ends a word, so otherwise "U.S." is
 tagged with U and S, and "DON'T" with T.
@@ -101,6 +102,8 @@ proved code, and sends back its answer, is only tested.
 - It never panics, it returns the headline's text unchanged, and every tag lies within it.
 - Every tag covers just a listed name, as it's listed or wholly in capitals, or a look-alike of either,
   and has its security. If the symbol is marked as a common word, the tag comes straight after a `$`.
+- A word that's listed only as a common word is never a tag by itself without a `$`, whatever else is
+  on the list.
 - Where several names may be tagged on one span, the headline's own spelling wins, or else the first
   on the list that fits without being put in capitals, or else the first that needs it.
 - Putting a name in capitals keeps its length, and in ASCII it changes just a to z, into A to Z. What
@@ -111,6 +114,7 @@ proved code, and sends back its answer, is only tested.
 - No two tags overlap, and none begins or ends inside a word.
 - No name is missed. Wherever a listed name occurs in any of those ways, at word boundaries and with a
   `$` if it needs one, it's tagged or else overlaps a tag that's longer, or as long and starts no later.
+  That leaves out a name's capitals where they're listed as a common word.
 - In ASCII, a word's characters are the letters, the digits and `_`. What counts as a word in other
   text, with its accents, joiners and emoji, is only tested. So is that a list within the limits
   compiles, and fits in memory.

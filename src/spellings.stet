@@ -102,14 +102,23 @@ spec fn fits_in_capitals(symbol: Symbol, span: [Char], has_cashtag: Bool) -> Boo
   plain_capitals(symbol.name.char_list()) == plain(span) and (has_cashtag or not symbol.common_word)
 }
 
-// Whether the plain text is the symbol's name, as it's listed or in capitals.
-pub spec fn is_name_of(symbol: Symbol, text: [Char]) -> Bool {
-  opaque
-  plain(symbol.name.char_list()) == text or plain_capitals(symbol.name.char_list()) == text
+// Whether the plain text is a name, as it's listed, that's marked as a common word.
+spec fn is_common_word(symbols: [Symbol], text: [Char]) -> Bool {
+  any symbol in symbols {
+    symbol.common_word and plain(symbol.name.char_list()) == text
+  }
 }
 
-pub spec fn fits(symbol: Symbol, span: [Char], has_cashtag: Bool) -> Bool {
-  is_name_of(symbol, plain(span)) and (has_cashtag or not symbol.common_word)
+// Whether the plain text is the symbol's name as it's listed, or else in capitals that aren't one
+// of the list's common words.
+pub spec fn is_name_of(symbols: [Symbol], symbol: Symbol, text: [Char]) -> Bool {
+  opaque
+  plain(symbol.name.char_list()) == text
+    or (plain_capitals(symbol.name.char_list()) == text and not is_common_word(symbols, text))
+}
+
+pub spec fn fits(symbols: [Symbol], symbol: Symbol, span: [Char], has_cashtag: Bool) -> Bool {
+  is_name_of(symbols, symbol, plain(span)) and (has_cashtag or not symbol.common_word)
 }
 
 // Whether this symbol fits as it's listed, and is either spelled as the span is, or else the first
@@ -122,10 +131,12 @@ spec fn wins_as_listed(symbols: [Symbol], index: Int, span: [Char], has_cashtag:
     })
 }
 
-// Whether this symbol is the first that fits in capitals, and none fits as it's listed.
+// Whether this symbol is the first that fits in capitals, none fits as it's listed, and the span
+// isn't a common word.
 spec fn wins_in_capitals(symbols: [Symbol], index: Int, span: [Char], has_cashtag: Bool) -> Bool {
   0 <= index < symbols.size
     and fits_in_capitals(symbols[index], span, has_cashtag)
+    and not is_common_word(symbols, plain(span))
     and (every other in symbols { not fits_as_listed(other, span, has_cashtag) })
     and every i, other in symbols {
       if fits_in_capitals(other, span, has_cashtag) { index <= i }
@@ -142,7 +153,7 @@ pub spec fn wins(symbols: [Symbol], index: Int, span: [Char], has_cashtag: Bool)
 pub fn Spellings.pick(self, span: [Char], has_cashtag: Bool) -> Size? {
   claim if result is some(index) { wins(@symbols, index, span, has_cashtag) }
   claim if result is none {
-    every symbol in @symbols { not fits(symbol, span, has_cashtag) }
+    every symbol in @symbols { not fits(@symbols, symbol, span, has_cashtag) }
   }
 
   spelled = (text_of(span), has_cashtag)
@@ -158,6 +169,12 @@ pub fn Spellings.pick(self, span: [Char], has_cashtag: Bool) -> Size? {
   if @alike.get(key) is some(index) { return index }
 
   prove every symbol in @symbols { not fits_as_listed(symbol, span, has_cashtag) }
+
+  // A name that's listed like this is a common word, and no other's capitals may take its place.
+  proof looked_up(@alike, @symbols, plain_names_of(@symbols), key.0, true)
+  prove @alike.has((key.0, true)) == is_common_word(@symbols, plain(span))
+  if @alike.has((key.0, true)) { return none }
+
   proof looked_up(@in_capitals, @symbols, capital_names_of(@symbols), key.0, has_cashtag)
   prove every i, symbol in @symbols {
     if fits_in_capitals(symbol, span, has_cashtag) {
@@ -169,19 +186,20 @@ pub fn Spellings.pick(self, span: [Char], has_cashtag: Bool) -> Size? {
 }
 
 // What the names that look alike have in common, as they're listed or in capitals. It's a common
-// word only if each of them is.
+// word if each of them is, where capitals only count if no name is listed like that.
 pub data PlainName { text: Text, common_word: Bool } where text.size > 0
 
 // Whether the names can be tagged in just the places where the symbols can.
 pub spec fn stand_for(names: [PlainName], symbols: [Symbol]) -> Bool {
   (every name in names {
     any symbol in symbols {
-      is_name_of(symbol, name.text.char_list()) and (name.common_word or not symbol.common_word)
+      is_name_of(symbols, symbol, name.text.char_list())
+        and (name.common_word or not symbol.common_word)
     }
   })
     and every symbol in symbols {
       every text: List<Char> {
-        if is_name_of(symbol, text) {
+        if is_name_of(symbols, symbol, text) {
           any name in names {
             name.text.char_list() == text and (symbol.common_word or not name.common_word)
           }
@@ -190,18 +208,42 @@ pub spec fn stand_for(names: [PlainName], symbols: [Symbol]) -> Bool {
     }
 }
 
+// Whether each symbol that this plain text may stand for is marked as a common word.
+fn Spellings.needs_cashtag(self, text: Text) -> Bool {
+  claim result == every symbol in @symbols {
+    if is_name_of(@symbols, symbol, text.char_list()) { symbol.common_word }
+  }
+
+  proof looked_up(@alike, @symbols, plain_names_of(@symbols), text, true)
+  proof looked_up(@alike, @symbols, plain_names_of(@symbols), text, false)
+  if @alike.has((text, true)) { return not @alike.has((text, false)) }
+
+  proof looked_up(@in_capitals, @symbols, capital_names_of(@symbols), text, false)
+  prove not is_common_word(@symbols, text.char_list())
+  not @in_capitals.has((text, false))
+}
+
+// Capitals that don't count are a common word, and so they're still some symbol's name.
+proof fn key_is_a_name(list: Spellings, text: Text) {
+  require list.alike.has((text, true)) or list.in_capitals.has((text, true))
+  claim any symbol in list.symbols { is_name_of(list.symbols, symbol, text.char_list()) }
+
+  if list.alike.get((text, true)) is some(i) {
+    prove is_name_of(list.symbols, list.symbols[i], text.char_list())
+  } else if list.in_capitals.get((text, true)) is some(i) {
+    looked_up(list.alike, list.symbols, plain_names_of(list.symbols), text, true)
+    prove not is_common_word(list.symbols, text.char_list())
+    prove is_name_of(list.symbols, list.symbols[i], text.char_list())
+  }
+}
+
 // Each is listed once, so that the search costs no more for a name with thousands of spellings.
 pub fn Spellings.plain_names(self) -> List<PlainName> {
   claim stand_for(result, @symbols)
 
   keys = @alike.keys() + @in_capitals.keys()
   texts = Set.of(keys.filter(key => key.1).map(key => copy key.0)).keys()
-  names = texts.map(text => {
-    PlainName {
-      text,
-      common_word: not @alike.has((text, false)) and not @in_capitals.has((text, false)),
-    }
-  })
+  names = texts.map(text => PlainName { text, common_word: @needs_cashtag(text) })
 
   prove every key in keys {
     if key.1 { texts.has(key.0) }
@@ -210,29 +252,22 @@ pub fn Spellings.plain_names(self) -> List<PlainName> {
   // Any symbol may be tagged after a cashtag sign, so those keys leave out no name.
   prove every text in plain_names_of(@symbols) { @alike.has((text, true)) }
   prove every text in plain_names_of(@symbols) { texts.has(text) }
-  prove every i, symbol in @symbols {
-    any name in names {
-      name.text == plain_names_of(@symbols)[i] and (symbol.common_word or not name.common_word)
-    }
-  }
-
   prove every text in capital_names_of(@symbols) { @in_capitals.has((text, true)) }
   prove every text in capital_names_of(@symbols) { texts.has(text) }
-  prove every i, symbol in @symbols {
-    texts.has(capital_names_of(@symbols)[i])
-      and (symbol.common_word or @in_capitals.has((capital_names_of(@symbols)[i], false)))
-  }
-
-  // And each name, with its mark, comes from some symbol's key.
-  prove every name in names {
-    @alike.has((name.text, name.common_word)) or @in_capitals.has((name.text, name.common_word))
-  }
-
-  prove every name in names {
-    any i, symbol in @symbols {
-      (name.text == plain_names_of(@symbols)[i] or name.text == capital_names_of(@symbols)[i])
-        and (name.common_word or not symbol.common_word)
+  prove every symbol in @symbols {
+    every chars: List<Char> {
+      if is_name_of(@symbols, symbol, chars) {
+        any text in texts { text.char_list() == chars }
+      }
     }
+  }
+
+  // And each text comes from some symbol's key.
+  prove every text in texts { @alike.has((text, true)) or @in_capitals.has((text, true)) }
+  prove every text in texts {
+    any symbol in @symbols { is_name_of(@symbols, symbol, text.char_list()) }
+  } by {
+    key_is_a_name(self, text)
   }
 
   names

@@ -25,10 +25,17 @@ pub fn Tagger.new(take symbols: List<Symbol>) -> Tagger {
 }
 
 // Whether the symbol's name is there, as it's listed or in capitals, or a look-alike of either, at
-// word boundaries, and after a cashtag sign if it needs one.
-spec fn is_candidate(headline: [Char], start: Int, end: Int, symbol: Symbol) -> Bool {
+// word boundaries, and after a cashtag sign if it needs one. Capitals that are a common word on the
+// list don't count.
+spec fn is_candidate(
+  headline: [Char],
+  start: Int,
+  end: Int,
+  symbols: [Symbol],
+  symbol: Symbol,
+) -> Bool {
   0 <= start < end <= headline.size
-    and spellings.fits(symbol, headline[start..end], spans.has_cashtag(headline, start))
+    and spellings.fits(symbols, symbol, headline[start..end], spans.has_cashtag(headline, start))
     and not spans.splits_word(headline, start)
     and not spans.splits_word(headline, end)
 }
@@ -88,7 +95,7 @@ pub fn Tagger.tag(self, text: Str) -> Headline {
   claim every symbol in @list.symbols {
     every end in 0..=chars.size {
       every start in 0..end {
-        if is_candidate(chars, start, end, symbol) {
+        if is_candidate(chars, start, end, @list.symbols, symbol) {
           any tag in result.tags { prevails(tag, start, end) }
         }
       }
@@ -105,7 +112,9 @@ pub fn Tagger.tag(self, text: Str) -> Headline {
 
   // Some symbol fits each span, so `pick` always finds one.
   prove every span in found {
-    any symbol in @list.symbols { is_candidate(headline, span.start, span.end, symbol) }
+    any symbol in @list.symbols {
+      is_candidate(headline, span.start, span.end, @list.symbols, symbol)
+    }
   }
 
   tags = found.map(span => {
@@ -118,7 +127,7 @@ pub fn Tagger.tag(self, text: Str) -> Headline {
   prove every symbol in @list.symbols {
     every end in 0..=chars.size {
       every start in 0..end {
-        if is_candidate(chars, start, end, symbol) {
+        if is_candidate(chars, start, end, @list.symbols, symbol) {
           any name in @finder.names { span_finder.is_candidate(plain(chars), start, end, name) }
         }
       }
@@ -133,7 +142,7 @@ pub fn Tagger.tag(self, text: Str) -> Headline {
   prove every symbol in @list.symbols {
     every end in 0..=chars.size {
       every start in 0..end {
-        if is_candidate(chars, start, end, symbol) {
+        if is_candidate(chars, start, end, @list.symbols, symbol) {
           any span in found { spans.prevails(span, start, end) }
         }
       }
