@@ -501,4 +501,69 @@ await viewsScene("someone else signs in while the last person's tabs are open", 
   await expectWatching(tabs.slice(-1), ["FORD"], storiesAbout("Ford"));
 });
 
+// In the scenes below the desk edits its list, while ann's requests each take 30 ms longer.
+await signIn(desk);
+const deskCookie = cookie;
+await signIn({ name: "ann", password: "her first password" });
+await put("/watchlist", { securities: ["F", "GM"] });
+
+async function asDesk(method, path, body) {
+  const options = { method, headers: { ...json, cookie: deskCookie }, body: JSON.stringify(body) };
+  const reply = await fetch(process.env.URL + path, options);
+  assert.ok(reply.ok, `${path} answered ${reply.status}`);
+  await reply.text();
+}
+
+const symbol = (name, security) => ({ name, security, common_word: false });
+const addSymbol = (name, security) => asDesk("POST", "/symbols", symbol(name, security));
+const removeSymbol = (name) => asDesk("DELETE", `/symbols/${name}`);
+
+// Runs `steps` on a tab of each view, with Ford and 4,999 other symbols on the list.
+async function editingScene(title, steps) {
+  console.log(title);
+  const others = Array.from({ length: 4_999 }, (_, i) => symbol(`Other${i}`, `O${i}`));
+  await asDesk("PUT", "/symbols", { symbols: [symbol("Ford", "F"), ...others] });
+  const browser = new Browser((path, options) => sleep(30).then(() => get(path, options)), 1);
+  const tabs = await Promise.all(["/", "/?security=F", "/?watchlist=true"].map((path) => openTab(browser, false, path)));
+  await until("each tab is live", () => tabs.every((tab) => tab.connection.textContent === "Live"), 3_000);
+  await steps(tabs);
+  for (const tab of tabs) tab.crash();
+}
+
+// Calls `step` again and again, with a pause after each call, for as long as `work` takes.
+async function repeatDuring(step, pause, work) {
+  let isDone = false;
+  async function repeat() {
+    for (let i = 0; !isDone; i++) await step(i).then(() => sleep(pause));
+  }
+
+  await Promise.all([repeat(), work().finally(() => (isDone = true))]);
+}
+
+// Expects a new headline to be added to each tab within 3 seconds, with no other change to its rows.
+async function expectNewsToReach(tabs) {
+  const expected = tabs.map((tab) => [...tab.headlines(), "Ford recalls trucks"]);
+  await uploadLines(["Ford recalls trucks"]);
+  await until("each tab has the headline", () => isDeepStrictEqual(tabs.map((tab) => tab.headlines()), expected), 3_000);
+}
+
+async function expectMarksOfReload(tab) {
+  const marks = (await new Browser(get, 1).load("/?watchlist=true")).watched();
+  await until(`the tab names ${marks}`, () => isDeepStrictEqual(tab.watched(), marks), 3_000);
+}
+
+const edits = {
+  "adds symbols": (i) => addSymbol(`N${i}`, `N${i}`),
+  "removes symbols": (i) => removeSymbol(`Other${i}`),
+  "adds names for a watched security": (i) => addSymbol(`Ford${i}`, "F"),
+  "adds and removes a watched security": (i) => (i % 2 === 0 ? addSymbol("GM", "GM") : removeSymbol("GM")),
+};
+
+for (const [what, edit] of Object.entries(edits)) {
+  await editingScene(`a headline reaches each view while the desk ${what}`, async (tabs) => {
+    await repeatDuring(edit, 20, () => sleep(1_000).then(() => expectNewsToReach(tabs)));
+    await expectMarksOfReload(tabs[2]);
+  });
+}
+
 process.exit(0);
