@@ -317,9 +317,10 @@ await tabsScene("twelve tabs get the largest batch", { count: 12 }, async (tabs)
   await expectShownWithin(30_000, tabs);
 });
 
+let seed = 1;
+const below = (limit) => (seed = (seed * 48_271) % 2_147_483_647) % limit;
+
 await tabsScene("tabs are opened, hidden, shown and closed, or crash", { count: 12 }, async (tabs, browser) => {
-  let seed = 1;
-  const below = (limit) => (seed = (seed * 48_271) % 2_147_483_647) % limit;
   const remove = (tab) => tabs.splice(tabs.indexOf(tab), 1)[0];
 
   // Each returns how long the tabs in view may then take to show a new headline.
@@ -565,5 +566,43 @@ for (const [what, edit] of Object.entries(edits)) {
     await expectMarksOfReload(tabs[2]);
   });
 }
+
+// A tab needs nothing but `/rows` for its headlines, so what becomes of its other requests can't matter.
+await editingScene("no mix of changes to the list, and of trouble with the marks, holds a headline back", async (tabs) => {
+  const changes = [
+    (i) => addSymbol(`N${i}`, ["F", "GM", "N"][below(3)]),
+    () => addSymbol("GM", "GM").then(() => removeSymbol("GM")),
+    () => asDesk("PUT", "/symbols", { symbols: [symbol("Ford", "F")] }),
+  ];
+
+  const { browser } = tabs[0];
+  const troubles = [() => {}, () => sleep(500), badReplies["is lost"], (options) => neverReply(null, options)];
+  for (const trouble of troubles) {
+    const latency = below(100);
+    browser.get = async (path, options) => {
+      await sleep(latency);
+      if (!/^\/(rows|events)/.test(path)) await trouble(options);
+      return get(path, options);
+    };
+
+    await repeatDuring((i) => changes[below(changes.length)](i), below(30), async () => {
+      for (let i = 0; i < 3; i++) await sleep(200 + below(200)).then(() => expectNewsToReach(tabs));
+    });
+  }
+
+  browser.get = get;
+  tabs[2].passMinute();
+  await addSymbol("GM", "GM");
+  await expectWatching([tabs[2]], ["F", "GM"], tabs[2].headlines(), 5_000);
+});
+
+await editingScene("the marks follow the list while headlines keep coming", async (tabs) => {
+  await repeatDuring(() => upload(1, "Ford "), 0, async () => {
+    for (const change of [() => addSymbol("GM", "GM"), () => removeSymbol("GM")]) {
+      await sleep(200).then(change);
+      await expectMarksOfReload(tabs[2]);
+    }
+  });
+});
 
 process.exit(0);

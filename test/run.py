@@ -152,6 +152,21 @@ def changing_the_costliest_list(key):
             assert list(feeds.map(lambda _: securities_in(key, names[0]), range(4))) == [securities] * 4
 
 
+def uploads_share_a_changing_list(key):
+    """Feeds that upload together don't each wait for one more compiling of a list that keeps changing."""
+    names = costliest_names()
+    set_symbols(dict.fromkeys(names, "FIRST"))
+    with ThreadPoolExecutor(40) as feeds:
+        uploads = [feeds.submit(upload, key, [names[0]]) for _ in range(40)]
+        for change in itertools.count():
+            call("POST", "/symbols", {"name": names[0], "security": str(change), "common_word": False})
+            if all(sent.done() for sent in uploads):
+                break
+
+    lists_used = {stored(sent.result())[0]["tags"][0]["security"] for sent in uploads}
+    assert len(lists_used) <= 10, f"the list was compiled {len(lists_used)} times"
+
+
 def most_spellings(key):
     """A file of 2 MB that's full of one name, which the list has in 19,682 other spellings."""
     names = sorted("A" + "".join(marks) for marks in itertools.product("'\u2018\u2019", repeat=9))[1:]
@@ -175,6 +190,7 @@ def main():
         assert len(call("GET", "/batches")["batches"]) == 6, "a batch is lost"
         assert [len(row["tags"]) for row in stored(dense_id)] == [500] * 1_997
         changing_the_costliest_list(key)
+        uploads_share_a_changing_list(key)
         most_spellings(key)
 
         server.terminate()
