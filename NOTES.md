@@ -15,7 +15,7 @@ None.
 5. A batch is stored whole or not at all, and once it's acknowledged it's never lost or changed.
 6. An analyst's open page gets every new headline of its view once, in order, even if it has to
    reconnect, and however many tabs are open. So each new batch's id is greater than every stored
-   one, whatever the clock does.
+   one, whatever the clock does. Changes to the symbol list never hold those headlines back.
 7. Only the desk changes the symbol list, only its feeds upload, and only its people read.
 8. Swapping a character of a headline for a look-alike never changes which spans are tagged.
 9. A refused file, symbol or watchlist changes nothing.
@@ -93,11 +93,11 @@ None.
   one that's there, or removing one that isn't, changes nothing. A refusal is explained on the page,
   and someone whose session has ended is asked to sign in.
 - Within 3 seconds of a change to a watchlist, its owner's watchlist tabs in view show what a reload
-  would. A change to the symbol list updates their marks, and leaves their rows. A page of older
+  would. A change to the symbol list updates their marks as soon, and leaves their rows. A page of older
   headlines isn't live.
-- If its stream breaks, or a request for rows fails or takes a minute, the page says so, tries again
-  after 3 seconds and catches up. It also replaces its stream every 30 seconds, in case that has gone
-  silent.
+- If its stream breaks, or a request for rows or marks fails or takes a minute, the page says so, tries
+  again after 3 seconds and catches up. It also replaces its stream every 30 seconds, in case that has
+  gone silent.
 - With up to twelve tabs in view in one browser, in any mix of views, each loads, and shows a new
   headline within 3 seconds. Closing one leaves the others behind for 5 seconds at most. They share
   one event stream.

@@ -76,6 +76,7 @@ earlier release won't open it afterward.
 | A feed | `POST /batches` | Tags and stores a UTF-8 `file` with a headline on each line, from `source` at `time` (RFC 3339) |
 | Analysts and the desk | `GET /` | The page, with the newest headline first. Pass `security`, or `watchlist=true` |
 | | `GET /events`, `GET /rows?after=` | A server-sent `changed` event when batches are stored, or the symbols or your watchlist change, and the rows of HTML that the page then adds |
+| | `GET /panel?version=` | The HTML that names your watchlist's securities on the page, if it has changed |
 | | `GET /headlines` | The headlines, newest first. Pass `security` or `watchlist=true`, and `limit` and `from` as for batches |
 | | `GET` and `PUT /watchlist` | Reads or replaces your own watchlist, of up to 200 securities |
 | | `POST /watchlist/add`, `/watchlist/remove` | The page's forms, which each take one `security` |
@@ -176,7 +177,8 @@ on, and that the symbol list is within its limits.
 - The page's script. test/live_page.sh runs it against the built server, with replies that are late,
   lost or wrong, streams that go silent, and a server that's killed. It also runs dozens of tabs on
   six connections, while they're hidden, shown, closed or crash, and a mix of views while the
-  watchlist changes. It needs Node 20, as `nodejs` or in `NODE`, and is skipped without it.
+  watchlist changes or the desk keeps editing its list. It needs Node 20, as `nodejs` or in `NODE`, and
+  is skipped without it.
 - That a filter's first hundred headlines come within a quarter of a second, with a million stored
   (test/filters.py).
 - That a watchlist outlasts a restart, and is deleted with its account.

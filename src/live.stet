@@ -1,5 +1,5 @@
 // Keeps the desk's open pages up to date. A page is told when something that it may show has
-// changed, and then asks for the rows after its newest.
+// changed, and then asks for the rows after its newest, and for its watchlist's panel.
 import markup
 import server/http { Anyone, Request, Response, SignedIn }
 import server/page
@@ -20,6 +20,7 @@ pub fn add_routes(edit router: http.Router<Text>) {
   router.read("GET /live.js", (_: Anyone) => http.asset("text/javascript", script))
   router.stream("GET /events", watch)
   router.read("GET /rows", next_rows)
+  router.read("GET /panel", newer_panel)
 }
 
 // A browser's tabs share one stream, so it serves every view. Batches are never removed, so their
@@ -40,7 +41,7 @@ fn watch(caller: SignedIn<Text>, edit out: http.Stream, request: Request) {
 }
 
 // `after` is the newest row that the page has, and is empty if it has none. The watchlist's view
-// also sends its panel's `version`.
+// also sends its rows' `version`. A tab from before `GET /panel` sends its panel's instead.
 data Wanted is http.Query { after: Text?, version: Text? }
 
 // Sends the rows that go directly above the page's, or 204 if it has them all. Keys rise in the
@@ -57,9 +58,8 @@ fn next_rows(
   if wanted.after is some(position) { search.after = rows.read_position(position) }
 
   reader.read(request, state => {
-    if wanted.version is some(seen) and seen != watchlist_panel.version(state, reader) {
-      return http.empty(205)
-    }
+    current = [filter.version(state, reader), watchlist_panel.version(state, reader)]
+    if wanted.version is some(seen) and not current.has(seen) { return http.empty(205) }
 
     found = filter.find(state, reader, search)
     if found.is_empty() { return http.empty(204) }
@@ -67,5 +67,16 @@ fn next_rows(
       200,
       Html.join(found.reversed().map(((key, headline)) => rows.render(state, key, headline))),
     )
+  })
+}
+
+data Seen is http.Query { version: Text? }
+
+// Sends the watchlist's panel, or 204 if the page has this version of it.
+fn newer_panel(caller: SignedIn<Text>, request: Request, seen: Seen) -> Response {
+  reader = Reader(caller)
+  reader.read(request, state => {
+    if seen.version == watchlist_panel.version(state, reader) { return http.empty(204) }
+    page.html(200, watchlist_panel.render(state, reader, problem: ""))
   })
 }

@@ -1318,7 +1318,9 @@ test "the watchlist's view is told when it's out of date, and nobody else's is" 
     // The second step undoes the first, and the third changes only which securities are listed.
     for step in 0..3 {
       version = between(ann.get("/?watchlist=true").body, `id="watched" data-version="`, `"`)
-      rows_path = "/rows?watchlist=true&version={version}"
+      (rows_path, panel_path) =
+        ("/rows?watchlist=true&version={version}", "/panel?version={version}")
+      expect ann.get(panel_path).status() == 204 and named(bob.get(panel_path).body).is_empty()
       expect ann.get(rows_path).status() is 200 | 204 and bob.get(rows_path).status() == 205
       _ = match step {
         0 => watch(ann, ["F"])
@@ -1327,8 +1329,28 @@ test "the watchlist's view is told when it's out of date, and nobody else's is" 
       }
 
       expect hers.next(2s).header("event") == "changed" and ann.get(rows_path).status() == 205
+      expect ann.get(panel_path).status() == 200
       expect his.read_for(2s).is_empty() == (step < 2)
     }
+  })
+}
+
+test "a change to the list puts a watchlist's panel out of date, but not its rows" {
+  with_server(() => {
+    office = Office()
+    Office { desk, ann, bob, .. } = office
+    expect watch(ann, ["F"]).status() == 200
+    html = ann.get("/?watchlist=true").body
+    rows_version = between(between(html, `id="headlines"`, ">"), `data-version="`, `"`)
+    rows_path = "/rows?watchlist=true&version={rows_version}"
+    panel_path = "/panel?version={between(html, `id="watched" data-version="`, `"`)}"
+
+    expect desk.delete("/symbols/Ford").status() == 204
+    expect named(ann.get(panel_path).body) == ["F?"]
+    expect office.shown(ann.get(rows_path).body) == ["B1", "A3"]
+
+    expect bob.get(rows_path).status() == 205
+    expect watch(ann, ["AAPL"]).status() == 200 and ann.get(rows_path).status() == 205
   })
 }
 
@@ -1388,7 +1410,9 @@ test "nobody else can tell that a watchlist has changed, not even the desk" {
     _ = worlds.secretly(owner: ann, outsiders: [desk, bob, feed, anonymous()], () => watch(ann, [
       "F",
     ]))
-    worlds.also_get(["/?watchlist=true", "/headlines?watchlist=true", "/rows?watchlist=true"])
+    worlds.also_get([
+      "/?watchlist=true", "/headlines?watchlist=true", "/rows?watchlist=true", "/panel",
+    ])
   })
 }
 

@@ -398,8 +398,13 @@ await viewsScene("each of twelve tabs gets just its view's headlines", mixedView
   ]);
 });
 
+// Gives the fault the tab's next reply from a path that begins like this.
+function faultAt(tab, start, fault) {
+  tab.faults.push((reply, options, path) => (path.startsWith(start) ? fault(reply, options) : faultAt(tab, start, fault)));
+}
+
 await viewsScene("filtered views catch up after a lost reply and a crash", mixedViews, async (all, apple, watchlist) => {
-  for (const tab of [...apple, ...watchlist]) tab.faults.push(badReplies["is lost"]);
+  for (const tab of [...apple, ...watchlist]) faultAt(tab, "/rows?", badReplies["is lost"]);
   await upload(2, "Ford ");
   await until("each has lost its reply", () => [...apple, ...watchlist].every((tab) => tab.faults.length === 0));
   server.kill("SIGKILL");
@@ -467,28 +472,28 @@ await viewsScene("a change to the symbols moves the marks, and drops no rows", [
 
 await viewsScene("a change to the watchlist isn't missed by a tab that's held up", ["/?watchlist=true"], async (tabs) => {
   const [hidden, slow, unlucky, ...others] = tabs;
-  let release;
+  const held = [];
   hidden.setHidden(true);
   await sleep(200);
 
-  // One gets its new page after the watchlist has changed again, and another's is lost.
-  const onPage = (tab, fault) => {
-    const check = (reply) => void tab.faults.push(reply.status === 205 ? fault : check);
-    tab.faults.push(check);
-  };
-
-  onPage(slow, () => new Promise((resolve) => (release = resolve)));
-  onPage(unlucky, badReplies["is lost"]);
+  // One gets its new page after the watchlist has changed again, and another its new panel. Two more
+  // lose theirs.
+  const [slowPanel, unluckyPanel] = others.splice(0, 2);
+  const hold = () => new Promise((resolve) => held.push(resolve));
+  faultAt(slow, "/?", hold);
+  faultAt(slowPanel, "/panel?", hold);
+  faultAt(unlucky, "/?", badReplies["is lost"]);
+  faultAt(unluckyPanel, "/panel?", badReplies["is lost"]);
   await put("/watchlist", { securities: ["FORD"] });
-  await until("the script asks for a new page", () => release);
+  await until("the scripts ask for a new page and a new panel", () => held.length === 2);
   await put("/watchlist", { securities: ["APPLE"] });
   await upload(2, "Apple ");
   await expectWatching(others, ["APPLE"], storiesAbout("Apple"));
 
-  release();
+  for (const release of held) release();
   hidden.setHidden(false);
-  await expectWatching([hidden, slow], ["APPLE"], storiesAbout("Apple"));
-  await expectWatching([unlucky], ["APPLE"], storiesAbout("Apple"), 5_000);
+  await expectWatching([hidden, slow, slowPanel], ["APPLE"], storiesAbout("Apple"));
+  await expectWatching([unlucky, unluckyPanel], ["APPLE"], storiesAbout("Apple"), 5_000);
 });
 
 await viewsScene("someone else signs in while the last person's tabs are open", ["/"], async (tabs) => {

@@ -290,7 +290,7 @@ class Tab {
     try {
       const reply = await this.browser.fetch(path, options);
       assert.equal(reply.headers.get("cache-control"), "no-store");
-      return (await this.faults.shift()?.(reply, options)) ?? reply;
+      return (await this.faults.shift()?.(reply, options, path)) ?? reply;
     } finally {
       this.requestsOpen--;
     }

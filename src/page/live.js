@@ -4,7 +4,7 @@ const { filter } = document.getElementById("headlines").dataset; // the start of
 const maxRows = 10000; // The largest batch fits.
 const trouble = "Reconnecting. If this lasts, reload the page.";
 
-// `replaceStaleParts` may replace the page's other elements, so they're looked up at each use.
+// `replaceSection` may replace the page's other elements, so they're looked up at each use.
 const byId = (id) => document.getElementById(id);
 
 function addRows(html) {
@@ -18,15 +18,12 @@ function addRows(html) {
   byId("older").hidden = false;
 }
 
-// Takes whatever has changed in the watchlist's view from a new copy of the page. A reload would lose
-// what's being typed, and if it failed there'd be no script left to try again.
-function replaceStaleParts(html) {
-  const fresh = new DOMParser().parseFromString(html, "text/html");
-  for (const id of ["headlines", "watched"]) {
-    const part = fresh.getElementById(id);
-    if (!part) throw new Error("nobody is signed in");
-    if (part.dataset.version !== byId(id).dataset.version) byId(id).replaceWith(part);
-  }
+// Takes a section of the watchlist's view from a new copy. A reload would lose what's being typed,
+// and if it failed there'd be no script left to try again.
+function replaceSection(id, html) {
+  const fresh = new DOMParser().parseFromString(html, "text/html").getElementById(id);
+  if (!fresh) throw new Error("nobody is signed in");
+  byId(id).replaceWith(fresh);
 }
 
 async function get(path) {
@@ -36,40 +33,66 @@ async function get(path) {
   return { status: reply.status, html: await reply.text() };
 }
 
-async function catchUp() {
+async function catchUpRows() {
   for (;;) {
     const after = byId("rows").firstElementChild?.id ?? "";
-    const version = byId("watched")?.dataset.version ?? "";
+    const { version } = byId("headlines").dataset;
     const { status, html } = await get(`/rows?${filter}after=${after}&version=${version}`);
     if (status === 204) return;
-    if (status === 205) replaceStaleParts((await get(`/?${filter}`)).html);
+    if (status === 205) replaceSection("headlines", (await get(`/?${filter}`)).html);
     else addRows(html);
   }
 }
 
-// How the browser's stream is doing, and whether this tab's last request for rows failed.
-let streamStatus = "";
-let hasFailed = false;
-
-function showStatus() {
-  const status = hasFailed ? trouble : streamStatus;
-  if (connection.textContent !== status) connection.textContent = status;
+async function catchUpPanel() {
+  const { status, html } = await get(`/panel?version=${byId("watched").dataset.version}`);
+  if (status !== 204) replaceSection("watched", html);
 }
 
-async function keepTrying() {
-  for (;;) {
-    hasFailed = await catchUp().then(() => false, () => true);
-    showStatus();
-    if (!hasFailed) return;
-    await new Promise((resolve) => setTimeout(resolve, 3000));
+// Keeps one section of the page up to date.
+class Updater {
+  hasFailed = false;
+  #isQueued = false;
+  #queue = Promise.resolve();
+
+  constructor(catchUp) {
+    this.catchUp = catchUp;
+  }
+
+  // Each catch-up waits for the one before it, or both would add the same rows. One that has yet to
+  // start will do for any number of changes.
+  update() {
+    if (this.#isQueued) return;
+    this.#isQueued = true;
+    this.#queue = this.#queue.then(() => this.#keepTrying());
+  }
+
+  async #keepTrying() {
+    this.#isQueued = false;
+    for (;;) {
+      this.hasFailed = await this.catchUp().then(() => false, () => true);
+      showStatus();
+      if (!this.hasFailed) return;
+      await new Promise((resolve) => setTimeout(resolve, 3000));
+    }
   }
 }
 
-// Each catch-up waits for the one before it, or both would add the same rows.
-let queue = Promise.resolve();
+// The panel changes with the symbol list, and the rows with the feeds. Neither waits for the other,
+// since either may change faster than it can be fetched.
+const updaters = [new Updater(catchUpRows)];
+if (byId("watched")) updaters.push(new Updater(catchUpPanel));
 
 function update() {
-  queue = queue.then(keepTrying);
+  for (const updater of updaters) updater.update();
+}
+
+// How the browser's stream is doing.
+let streamStatus = "";
+
+function showStatus() {
+  const status = updaters.some((updater) => updater.hasFailed) ? trouble : streamStatus;
+  if (connection.textContent !== status) connection.textContent = status;
 }
 
 // Holds one step at most, so setting it cancels the last.
