@@ -25,21 +25,22 @@ pub locked port Taggers = Cache { at_least, keep, clear }
 
 // Returns a tagger for the symbol list, with every change that was saved before this call.
 pub fn current(request: Request) -> Frozen<Tagger> {
-  if Taggers.at_least(database.state().symbols_version) is some(tagger) { return tagger }
+  wanted = database.state().symbols_version
+  if Taggers.at_least(wanted) is some(tagger) { return tagger }
 
-  // One upload compiles the list, and the others wait for it.
-  slots.run_when_free("compile symbols", () => 1, 20s, () => refresh(request))
+  // One upload compiles the list, and the others wait for it. They don't need changes that are
+  // saved while they wait.
+  slots.run_when_free("compile symbols", () => 1, 20s, () => refresh(request, wanted))
     else fail error.unavailable("the symbol list is being compiled")
 }
 
-fn refresh(request: Request) -> Frozen<Tagger> {
-  saved = database.state()
-  version = saved.symbols_version
-  if Taggers.at_least(version) is some(tagger) { return tagger }
+fn refresh(request: Request, wanted: Int) -> Frozen<Tagger> {
+  if Taggers.at_least(wanted) is some(tagger) { return tagger }
 
   // No new upload may use the old tagger, and there may not be memory for it and the new one.
   Taggers.clear()
+  saved = database.state()
   tagger = request.compute(() => Frozen.of(Tagger(saved.symbol_list())))
-  Taggers.keep(version, tagger)
+  Taggers.keep(saved.symbols_version, tagger)
   tagger
 }
