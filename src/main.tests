@@ -583,6 +583,44 @@ test "a file with a zero byte is refused at its first such line, and adds no bat
   })
 }
 
+// Uploads "Ford recalls trucks" as a proper file, beside another part. `multipart.encode` won't
+// write an empty file name.
+fn upload_beside(feed: TestClient, disposition: Str, content: Str, is_first: Bool) -> Reply {
+  var parts: List<(Text, Text)> = [
+    (`name="source"`, "wire"),
+    (`name="time"`, "2027-01-07T09:30:00Z"),
+    (`name="file"; filename="b.txt"`, "Ford recalls trucks"),
+  ]
+  parts.insert(if is_first { 0 } else { parts.size }, (disposition, content))
+  body =
+    parts.map(((head, text)) => "--B\r\ncontent-disposition: form-data; {head}\r\n\r\n{text}\r\n")
+  feed.with_header("content-type", "multipart/form-data; boundary=B")
+    .call_with_bytes("POST", "/batches", body.join("") + "--B--\r\n")
+}
+
+test "a second part called file is refused, even with no file name" {
+  (disposition, is_first) = (each(`name="file"`, `name="file"; filename=""`), each(false, true))
+  with_server(() => {
+    desk = log_in("desk")
+    refused = upload_beside(add_feed(desk, "wire"), disposition, "Apple falls", is_first)
+    expect refused.status() == 400 and refused.text_at("message") == "send only one file"
+    expect desk.get("/batches").int_at("batches.size") == 0
+  })
+}
+
+test "an empty part called file is ignored, and so is an unknown field" {
+  (disposition, content): (Str, Str) =
+    each((`name="file"`, ""), (`name="file"; filename=""`, ""), (`name="note"`, "Apple falls"))
+  is_first = each(false, true)
+  with_server(() => {
+    desk = log_in("desk")
+    expect upload_beside(add_feed(desk, "wire"), disposition, content, is_first).status() == 201
+    stored = desk.get("/headlines")
+    expect stored.int_at("headlines.size") == 1
+    expect stored.text_at("headlines.0.text") == "Ford recalls trucks"
+  })
+}
+
 test "each change to the list applies to the next upload" {
   with_server(() => {
     desk = log_in("desk")
