@@ -21,6 +21,11 @@ pub fn read(form: multipart.Form) -> Upload {
       and result.lines == headlines_in(sent)
   }
 
+  // Nothing else was sent as the file. A part with no file name is among the fields.
+  claim if succeeds {
+    every field in form.fields.all { field.0 != "file" or field.1.is_empty() }
+  }
+
   source = error.check_field(
     "source",
     Source.of(form.fields.get("source") else ""),

@@ -47,6 +47,44 @@ test "a form with a part that's missing, wrong or repeated is refused" {
   }
 }
 
+table FileName | parameter: Str             | is_given: Bool {
+  missing      | ""                         | false
+  empty        | `; filename=""`            | false
+  plain        | `; filename="b.txt"`       | true
+  encoded      | "; filename*=UTF-8''b.txt" | true
+}
+
+data SentPart { is_called_file: Bool, file_name: FileName, has_bytes: Bool }
+type SentParts = List<SentPart> where it.size <= 4
+
+fn SentPart.has_headline(self) -> Bool { @has_bytes and (@is_called_file or @file_name.is_given) }
+
+test "a form is refused, or else every headline that it sends is read" (others: SentParts, at: u8) {
+  var parts: List<SentPart> = others
+  parts.insert(Int(at) % (parts.size + 1), SentPart {
+    is_called_file: true,
+    file_name: :plain,
+    has_bytes: true,
+  })
+
+  header = "--B\r\ncontent-disposition: form-data; name="
+  var body = "{header}source\r\n\r\nwire\r\n{header}time\r\n\r\n2027-01-07T09:30:00Z\r\n"
+  var sent = List<Text>()
+  for i, part in parts {
+    name = if part.is_called_file { "file" } else { "note" }
+    content = if part.has_bytes { "story {i}" } else { "" }
+    body.add("{header}{name}{part.file_name.parameter}\r\n\r\n{content}\r\n")
+    if part.has_headline() { sent.push(content) }
+  }
+
+  form = multipart.read_with_files("multipart/form-data; boundary=B", body + "--B--\r\n")
+  if others.any(part => part.has_headline() or part.file_name.is_given) {
+    expect read(form) fails error.Error { status: 400, .. }
+  } else {
+    expect read(form).lines.map(line => line.text) == sent
+  }
+}
+
 test "of the control characters, only a zero byte refuses a file" {
   c = Char(u8(each(0..32)))
   text = "one{c}two"
