@@ -12,7 +12,8 @@ None.
    listed only as a common word is never tagged by itself without a `$`, whichever other names have it
    as their capitals.
 4. Tagging never changes a headline's text, and every tag's offsets lie within it.
-5. A batch is stored whole or not at all, and once it's acknowledged it's never lost or changed.
+5. A batch is stored whole or not at all, and once it's acknowledged it's never lost or changed. An
+   upload that gets 201 has every headline that it sent stored, and one that gets 400 or 503 has none.
 6. An analyst's open page gets every new headline of its view once, in order, even if it has to
    reconnect, and however many tabs are open. So each new batch's id is greater than every stored
    one, whatever the clock does. Changes to the symbol list never hold those headlines back.
@@ -61,7 +62,9 @@ None.
   mark U+FE0F at its end, is listed, and doesn't match the plain word.
 - Lines end with LF or CR LF. Blank lines and a byte order mark are skipped, and nothing is trimmed.
   A headline keeps its line's number, and is stored even if it has no tags.
-- One bad line refuses the whole upload. So does a file with no headlines, or a second file.
+- One bad line refuses the whole upload. So does a file with no headlines, or a second file. Another
+  part called `file` counts as one if it has any bytes, even with no file name. An empty one with no
+  file name is ignored, as are text fields with unknown names.
 - Of the uploads of 200 KB or more, two are tagged and saved at a time, and the others wait their turn.
 - In 1 GB of memory, a file with a million tags over 50,000 securities is stored, even against the
   costliest list.

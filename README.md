@@ -124,6 +124,7 @@ proved code, and sends back its answer, is only tested.
 - A UTF-8 file passes the check of its lines exactly when it has 1 to 10,000 headlines of up to 1,000
   bytes, and no zero byte. Its upload can still fail, if it's over 2 MB with its fields, or the server
   runs short of memory or time.
+- A form is refused if it has a second file, or bytes in another part called `file`.
 - Each line that isn't blank becomes a headline, once, in order and unchanged. It's tagged, and stored
   under its line's number.
 - The tagger is built from every stored symbol. That a symbol is stored as the desk sent it, and that

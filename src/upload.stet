@@ -42,7 +42,13 @@ pub fn read(form: multipart.Form) -> Upload {
     "send the headlines as a file, in the field \"file\"",
     code: "no_file",
   )
-  error.check(form.files.size == 1, "send only one file", code: "too_many_files")
+  has_nameless_file =
+    form.fields.all.any(((name, value)) => name == "file" and not value.is_empty())
+  error.check(
+    form.files.size == 1 and not has_nameless_file,
+    "send only one file",
+    code: "too_many_files",
+  )
   text = file.content.utf8() else fail error.bad_request("the file isn't UTF-8", code: "not_utf8")
   Upload { source, time: sent_at, lines: headlines_in(text) }
 }
