@@ -4,11 +4,16 @@
 It runs as run.py does, and uses its helpers.
 """
 import itertools
+import json
 import random
 import string
+import time
+import urllib.error
+import urllib.request
+from collections import Counter
 from concurrent.futures import ThreadPoolExecutor
 
-from run import DESK, call, costliest_names, set_symbols, start, stored, upload
+from run import DESK, URL, call, costliest_names, feed, form_for, set_symbols, start, stored, upload
 
 rng = random.Random(1)
 ONES = list(string.ascii_letters + string.digits)
@@ -29,17 +34,46 @@ def expect_every_word_tagged(batch_id, headlines, securities):
         assert found == [(word, securities[word]) for word in row["text"].split()]
 
 
-def most_tags_and_securities(key):
-    """About a million tags over 46,362 securities, against a list that has almost every byte value."""
+def batch_ids():
+    return {batch["id"] for batch in call("GET", "/batches?limit=1000")["batches"]}
+
+
+def burst(forms):
+    """Sends the forms at once, and returns their statuses. Each 201 has to add a batch, and nothing else may."""
+
+    def send(form):
+        try:
+            reply = feed.open(urllib.request.Request(URL + "/batches", *form), timeout=120)
+            return reply.status, json.load(reply)["id"]
+        except urllib.error.HTTPError as refusal:
+            return refusal.status, None
+
+    before, began = batch_ids(), time.monotonic()
+    with ThreadPoolExecutor(len(forms)) as feeds:
+        statuses, ids = zip(*feeds.map(send, forms))
+    print(f"{time.monotonic() - began:5.2f} s  {len(forms)} at once: {dict(Counter(statuses))}")
+    assert set(statuses) <= {201, 503}, Counter(statuses)
+    assert sorted(batch_ids() - before) == sorted(filter(None, ids))
+    return statuses
+
+
+def densest_file():
+    """Sets a list that has almost every byte value, and returns a million tags over 46,362 of its securities."""
     threes = rng.sample(["".join(word) for word in itertools.product(ONES, repeat=3)], 46_300)
     securities = set_names(ONES + threes + costliest_names()[:3_600])
     headlines = []
     for line in range(2_000):
         words = threes[line::2_000]
         headlines.append(" ".join(words + rng.choices(ONES, k=499 - 2 * len(words))))
+    return headlines, securities
 
+
+def most_tags_and_securities(key):
+    """The densest file is sent twice in a row, and then by sixteen feeds at once."""
+    headlines, securities = densest_file()
     for _ in range(2):
         expect_every_word_tagged(upload(key, headlines), headlines, securities)
+    assert burst([form_for(key, headlines)] * 16) == (201,) * 16
 
 
 def costliest_in_capitals(key):
@@ -63,11 +97,16 @@ def costliest_in_capitals(key):
     expect_every_word_tagged(ids[0], headlines, {name.upper(): security for name, security in securities.items()})
 
 
-server = start()
-try:
-    call("POST", "/login", DESK)
-    key = call("POST", "/feed-keys", {"label": "wire"})["key"]
-    most_tags_and_securities(key)
-    costliest_in_capitals(key)
-finally:
-    server.kill()
+def with_server(*checks):
+    server = start()
+    try:
+        call("POST", "/login", DESK)
+        key = call("POST", "/feed-keys", {"label": "wire"})["key"]
+        for check in checks:
+            check(key)
+    finally:
+        server.kill()
+
+
+if __name__ == "__main__":
+    with_server(most_tags_and_securities, costliest_in_capitals)

@@ -44,8 +44,8 @@ def call(method, path, body=None):
     return json.loads(send(desk, method, path, data, {"content-type": "application/json"}).read() or "null")
 
 
-def upload(key, headlines):
-    """Uploads a batch, and returns its id."""
+def form_for(key, headlines):
+    """Returns the body and the headers of an upload."""
     parts = [
         ('name="source"', "wire"),
         ('name="time"', "2027-01-07T09:30:00Z"),
@@ -53,7 +53,12 @@ def upload(key, headlines):
     ]
     form = "".join(f"--==\r\ncontent-disposition: form-data; {head}\r\n\r\n{body}\r\n" for head, body in parts)
     headers = {"authorization": f"Bearer {key}", "content-type": 'multipart/form-data; boundary="=="'}
-    return json.load(send(feed, "POST", "/batches", f"{form}--==--\r\n".encode(), headers))["id"]
+    return f"{form}--==--\r\n".encode(), headers
+
+
+def upload(key, headlines):
+    """Uploads a batch, and returns its id."""
+    return json.load(send(feed, "POST", "/batches", *form_for(key, headlines)))["id"]
 
 
 def stored(batch_id):
