@@ -76,8 +76,8 @@ def most_tags_and_securities(key):
     assert burst([form_for(key, headlines)] * 16) == (201,) * 16
 
 
-def costliest_in_capitals(key):
-    """Four feeds at once send such a file in capitals, just after the list has changed.
+def densest_file_in_capitals():
+    """Sets a list that costs more still, and returns such a file in capitals.
 
     The long names' letters grow by a byte in capitals, so those share nothing with the names as listed.
     """
@@ -92,9 +92,15 @@ def costliest_in_capitals(key):
         headlines.append(" ".join(words + rng.choices(ones, k=499 - 2 * len(words))).upper())
 
     headlines[0] = " ".join(longs[:6]).upper()
+    return headlines, {name.upper(): security for name, security in securities.items()}
+
+
+def costliest_in_capitals(key):
+    """Four feeds at once send that file, just after the list has changed."""
+    headlines, securities = densest_file_in_capitals()
     with ThreadPoolExecutor(4) as feeds:
         ids = list(feeds.map(lambda _: upload(key, headlines), range(4)))
-    expect_every_word_tagged(ids[0], headlines, {name.upper(): security for name, security in securities.items()})
+    expect_every_word_tagged(ids[0], headlines, securities)
 
 
 def with_server(*checks):
