@@ -65,7 +65,13 @@ None.
 - One bad line refuses the whole upload. So does a file with no headlines, or a second file. Another
   part called `file` counts as one if it has any bytes, even with no file name. An empty one with no
   file name is ignored, as are text fields with unknown names.
-- Of the uploads of 200 KB or more, two are tagged and saved at a time, and the others wait their turn.
+- Uploads wait their turn. One of 200 KB or more, or that doesn't give its length, waits up to 30
+  seconds to be read, while twelve of the largest may be in memory. So twelve feeds that stall in
+  mid-upload hold back other large files, until a minute of silence cuts them off.
+- Once it's read, an upload waits up to 45 seconds to be checked, tagged and saved. The densest files
+  go one at a time, and ordinary ones of 2 MB two at a time. Those under 200 KB have their own queue.
+- An upload that waits too long gets 503, and the others go on being stored. In 1 GB, none in a burst
+  of up to 100 gets a 500 or a 507.
 - In 1 GB of memory, a file with a million tags over 50,000 securities is stored, even against the
   costliest list.
 - A file with a zero byte, as in UTF-16, gets 400 `zero_byte` with the first such line's number. Other

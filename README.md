@@ -93,6 +93,10 @@ whose names have 100 bytes each and 500,000 in all. At those sizes, allow at lea
 Allow 1.5 GB if such a list changes while feeds are sending such files. Otherwise an upload may get a
 500, a 503 or a 507.
 
+In 1 GB, up to 100 uploads may arrive at once, and they wait their turn. One that can't get through in
+time gets 503, and nothing of it is stored. **A feed should send an upload again after a 503,** and may
+use the same `idempotency-key`. It should allow 105 seconds for a reply.
+
 ## What's proved, and what isn't
 
 The numbers are those of the rules in NOTES.md. The proofs rely on the claims of Stet's libraries,
@@ -170,8 +174,10 @@ on, and that the symbol list is within its limits.
 **Only tested:**
 - That a headline with no name in capitals is tagged as it was before capitals matched (rule 12),
   against a model of the earlier rule.
-- That files with a million tags are stored in 1 GB, against the costliest lists, and four at once
-  (test/memory.py). With a dozen or more at once, some can fail (REVIEWS.md).
+- That files with a million tags are stored in 1 GB, against the costliest lists, and sixteen at once
+  (test/memory.py).
+- That in a burst of 100, each upload gets 201 and is stored, or gets 503 and isn't. That takes minutes,
+  so run slow/bursts.py by hand.
 - That an acknowledged batch survives crashes, power cuts and a failing disk (rule 5).
 - That an open page gets each headline once and in order (rule 6), while uploads race or fail, and
   when the clock has been set back.

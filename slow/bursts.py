@@ -55,12 +55,13 @@ def files_of_every_shape(key):
     dense, securities = densest_file_in_capitals()
     words = [name for name in securities if len(name) == 3]
     wide = [" ".join(words[line::10_000]) for line in range(10_000)]  # the most securities in the fewest bytes
-    shapes = [dense, dense[:1_000], dense[:201], dense[:199], wide, wide + ["\n" * 1_800_000], words[:10_000]]
+    half = [line[:490].ljust(990, "Q") for line in dense[1:]]  # two of these are stored at a time
+    shapes = [dense, half, dense[:201], dense[:199], wide, wide + ["\n" * 1_800_000], words[:10_000]]
     forms = [form_for(key, headlines) for headlines in shapes]
 
     # A body that's given in pieces is sent without its length.
     forms += [([body], headers) for body, headers in forms]
-    for choices in [[forms[3]], [forms[0], forms[3]], [forms[len(shapes)]], forms]:
+    for choices in [[forms[3]], [forms[0], forms[3]], [forms[1]], [forms[len(shapes)]], forms]:
         densest_file_in_capitals()
         expect_others_served_during(key, rng.choices(choices, k=100))
 

@@ -3,7 +3,6 @@ import error
 import json { Json }
 import multipart
 import server/http { Created, Reply, Request, Response, SignedIn }
-import server/slots
 import server/verbs { Verbs }
 import ./readers { Reader }
 import ./state { Batch, database, is_feed }
@@ -11,13 +10,16 @@ import ./tagged_upload { TaggedUpload }
 import ./tagger_cache
 import ./tagging { Tag }
 import ./upload { Upload }
+import ./upload_turns
 
-// Only a feed's key is accepted. The memory is for compiling the largest symbol list.
+// Only a feed's key is accepted. The memory is for compiling the largest symbol list. An upload
+// that has waited its longest for a turn still has time to finish.
 const uploads = http.Options {
   caller_kinds: ["team_key"],
-  max_body: 2_000_000,
+  max_body: upload_turns.max_upload_bytes,
   memory: 1 << 30,
   cpu: 30s,
+  time_limit: 75s,
 }
 
 pub fn add_routes(edit router: http.Router<Text>) {
@@ -39,19 +41,17 @@ fn summary(id: Str, batch: Batch) -> Summary {
   Summary { id, source, time, received_at, headline_count }
 }
 
-const large_upload_bytes = 200_000
-
-// A file's tags can take fifty times its size in memory, and saving them with their index takes far
-// more. So one large upload is tagged while another is saved, and the rest wait with just their
-// text.
-fn create(feed: SignedIn<Text>, request: Request, form: multipart.Form) -> Response {
-  sent = upload.read(form)
-  if sent.lines.sum(line => line.text.size) < large_upload_bytes {
-    return tag_and_store(feed, request, sent)
-  }
-
-  slots.run_when_free("large upload", () => 2, forever, () => tag_and_store(feed, request, sent))
-    else fail error.unavailable("other uploads are being stored")
+// The form is read once it's this upload's turn, so that it waits with just its body in memory.
+fn create(
+  feed: SignedIn<Text>,
+  request: Request,
+  body: http.Body,
+  form: http.Later<multipart.Form>,
+) -> Response {
+  upload_turns.store_in_turn(
+    body.bytes,
+    () => tag_and_store(feed, request, upload.read(form.read())),
+  )
 }
 
 fn tag_and_store(feed: SignedIn<Text>, request: Request, sent: Upload) -> Response {

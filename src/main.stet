@@ -21,6 +21,7 @@ import ./readers
 import ./state { database, desk_role }
 import ./symbol_list
 import ./tagger_cache { Taggers }
+import ./upload_turns
 import ./watchlist_forms
 import ./watchlist_routes
 
@@ -78,6 +79,7 @@ fn main() {
         respond_to_failure,
         add_routes,
         store: database.upkeep(),
+        order: upload_turns.ReadInTurn {},
       )
     })
   }

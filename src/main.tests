@@ -670,6 +670,49 @@ test "whatever fails, an acknowledged batch is kept whole, and a retry doesn't s
   })
 }
 
+// One headline, and a blank line that takes the form almost to its limit.
+fn large_file() -> Text { "one\n" + " ".repeat(1_999_000) }
+
+test "a slow feed's upload is stored, and doesn't hold up a burst" {
+  set_time_limit(2m)
+  with_server(() => {
+    desk = log_in("desk")
+    feed = add_feed(desk, "wire")
+    slow = feed.with_slow_body(90s).with_timeout(2m)
+    replies = tasks.map_index(20, i => {
+      upload(if i < 4 { slow } else { feed.with_timeout(10s) }, large_file())
+    })
+
+    expect replies.all(reply => reply.end is :status(201))
+    expect desk.get("/batches").int_at("batches.size") == 20
+  })
+}
+
+test "a large upload that gets no turn gets 503 and can be sent again, and others don't wait" {
+  set_time_limit(2m)
+  with_server(() => {
+    desk = log_in("desk")
+    feed = add_feed(desk, "wire")
+    late = feed.with_header("idempotency-key", "late")
+    replies = tasks.map_index(16, i => {
+      if i < 12 { return upload(feed.with_slow_body(50s), large_file()) }
+      wait(1s)
+      match i {
+        12 => upload(late, large_file(), source: "late")
+        13 => upload(feed.with_timeout(5s), "small")
+        14 => upload(anonymous().with_timeout(5s), large_file())
+        else => upload(feed.with_timeout(5s), large_file() + " ".repeat(1_000))
+      }
+    })
+
+    expect replies.map(reply => reply.status()) == List.filled(12, 201) + [503, 201, 401, 413]
+    stored = desk.get("/batches")
+    expect stored.int_at("batches.size") == 13 and not stored.contains("late")
+    expect upload(late, large_file(), source: "late").status() == 201
+    expect upload(late, "another file").text_at("error") == "already_done"
+  })
+}
+
 // With `only: []` there are no faults, and just the order of the server's tasks changes.
 test "uploads that race with a change to the list don't leave the old list in use" {
   with_server(() => {

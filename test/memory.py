@@ -112,6 +112,7 @@ def with_server(*checks):
             check(key)
     finally:
         server.kill()
+        server.wait()
 
 
 if __name__ == "__main__":

@@ -1,0 +1,60 @@
+// Has uploads take turns, so that a burst of them fits in memory. One waits to be read, and then to
+// be stored. If either wait is too long, it gets 503 before anything has been saved.
+import error
+import server/http { Response }
+import server/slots
+
+pub const max_upload_bytes = 2_000_000
+const large_upload_bytes = 200_000
+
+// The server reads a body before it calls the handler, so the first wait has to come before both.
+// There's room for several bodies, so that a slow feed doesn't hold up the others.
+pub data ReadInTurn {}
+
+pub ReadInTurn is http.Order<Text> {
+  fn answer(self, edit arrived: http.Arrived<Text>, steps: http.OrderSteps<Text>) -> Response {
+    usual = http.UsualOrder {}
+    bytes = large_upload_size(edit arrived) else return usual.answer(edit arrived, steps)
+    room = 12 * max_upload_bytes
+    slots.run_when_free_by_size(
+      "read uploads",
+      bytes,
+      room,
+      30s,
+      () => usual.answer(edit arrived, steps),
+    ) else fail too_busy()
+  }
+}
+
+// Returns none for any other request, and for one that's about to be refused for its size or its
+// caller. A body that doesn't give its size may have the largest.
+fn large_upload_size(edit arrived: http.Arrived<Text>) -> Size? {
+  request = arrived.request()
+  if request.method != "POST" or request.path != "/batches" { return none }
+  bytes = request.header("content-length")?.to_int() else max_upload_bytes
+  if large_upload_bytes <= bytes <= max_upload_bytes and arrived.caller() is not none {
+    bytes
+  } else {
+    none
+  }
+}
+
+// A tag takes about 400 bytes of memory until it's saved, so 1 GB has room for a million, which one
+// file can have. Small files have room of their own, and don't wait behind large ones.
+pub fn store_in_turn(body: [u8], store: fn() -> Response fails error.Error) -> Response {
+  (queue, room): (Str, Size) = if body.size < large_upload_bytes {
+    ("small uploads", 250_000)
+  } else {
+    ("large uploads", 1_000_000)
+  }
+
+  slots.run_when_free_by_size(queue, tags_to_allow_for(body), room, 45s, store) else fail too_busy()
+}
+
+// Tags end at word boundaries, so there are no more than the bytes that could end a word. Text with
+// few of those takes memory too.
+fn tags_to_allow_for(body: [u8]) -> Size {
+  max(body.count(byte => not byte.is_letter() and not byte.is_digit()), body.size / 4)
+}
+
+fn too_busy() -> error.Error { error.unavailable("other uploads are being stored") }
