@@ -70,8 +70,9 @@ None.
   mid-upload hold back other large files, until a minute of silence cuts them off.
 - Once it's read, an upload waits up to 45 seconds to be checked, tagged and saved. The densest files
   go one at a time, and ordinary ones of 2 MB two at a time. Those under 200 KB have their own queue.
-- An upload that waits too long gets 503, and the others go on being stored. In 1 GB, none in a burst
-  of up to 100 gets a 500 or a 507.
+- An upload that waits too long gets 503, and the others go on being stored. So does one that finds no
+  memory left to be saved in, and the log says so. In 1 GB, none in a burst of up to 100 gets a 500 or
+  a 507, unless the list changes or the disk is full.
 - In 1 GB of memory, a file with a million tags over 50,000 securities is stored, even against the
   costliest list.
 - A file with a zero byte, as in UTF-16, gets 400 `zero_byte` with the first such line's number. Other

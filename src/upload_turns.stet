@@ -30,7 +30,7 @@ pub ReadInTurn is http.Order<Text> {
 // caller. A body that doesn't give its size may have the largest.
 fn large_upload_size(edit arrived: http.Arrived<Text>) -> Size? {
   request = arrived.request()
-  if request.method != "POST" or request.path != "/batches" { return none }
+  if not is_upload(request) { return none }
   bytes = request.header("content-length")?.to_int() else max_upload_bytes
   if large_upload_bytes <= bytes <= max_upload_bytes and arrived.caller() is not none {
     bytes
@@ -58,3 +58,17 @@ fn tags_to_allow_for(body: [u8]) -> Size {
 }
 
 fn too_busy() -> error.Error { error.unavailable("other uploads are being stored") }
+
+// The store's own work takes memory too, which comes and goes. So an upload that was stopped for
+// lack of it, with nothing saved, is one to send again.
+pub fn busy_if_short_of_memory(request: http.Request, failure: error.Error) -> error.Error {
+  if is_upload(request) and failure.server_kind() is :over_memory and failure.had_no_effect() {
+    too_busy()
+  } else {
+    failure
+  }
+}
+
+fn is_upload(request: http.Request) -> Bool {
+  request.method == "POST" and request.path == "/batches"
+}

@@ -6,6 +6,7 @@ It runs as run.py does, and uses its helpers.
 import itertools
 import json
 import random
+import shutil
 import string
 import time
 import urllib.error
@@ -103,8 +104,15 @@ def costliest_in_capitals(key):
     expect_every_word_tagged(ids[0], headlines, securities)
 
 
-def with_server(*checks):
-    server = start()
+def short_of_memory(key):
+    """A file that there's no memory to save gets 503, with nothing stored, and the next upload has its turn."""
+    headlines, _ = densest_file()
+    assert burst([form_for(key, headlines)]) == (503,)
+    assert burst([form_for(key, headlines[:300])]) == (201,)
+
+
+def with_server(*checks, memory="1G"):
+    server = start(memory)
     try:
         call("POST", "/login", DESK)
         key = call("POST", "/feed-keys", {"label": "wire"})["key"]
@@ -117,3 +125,5 @@ def with_server(*checks):
 
 if __name__ == "__main__":
     with_server(most_tags_and_securities, costliest_in_capitals)
+    shutil.rmtree("data")
+    with_server(short_of_memory, memory="550M")

@@ -22,9 +22,9 @@ desk = urllib.request.build_opener(direct, urllib.request.HTTPCookieProcessor(ht
 feed = urllib.request.build_opener(direct)
 
 
-def start():
-    """Starts the server with the memory that README.md advises, and waits until it says that it's ready."""
-    env = dict(os.environ, DESK_NAME=DESK["name"], DESK_PASSWORD=DESK["password"], STET_MEMORY="1G")
+def start(memory="1G"):
+    """Starts the server, by default with the memory that README.md advises, and waits until it says that it's ready."""
+    env = dict(os.environ, DESK_NAME=DESK["name"], DESK_PASSWORD=DESK["password"], STET_MEMORY=memory)
     server = subprocess.Popen([os.environ["PROGRAM"]], env=env, stdout=subprocess.PIPE)
     assert server.stdout.readline(), "the server didn't start"
     return server
