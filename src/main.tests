@@ -767,6 +767,28 @@ test "the page shows headlines only while someone is signed in" {
   })
 }
 
+test "signing out leads to the sign-in form, even if the session has already ended" {
+  is_removed = each(false, true)
+  with_server(() => {
+    desk = log_in("desk")
+    _ = add_analyst(desk, "ann")
+    var tab = anonymous().with_cookies()
+    expect tab.post("/sign-in", "name=ann&password=ann+password").contains("Sign out")
+
+    if is_removed {
+      expect desk.delete("/people/{desk.get("/people").text_at("people.1.id")}").status() == 204
+    } else {
+      expect tab.post("/sign-out", "").body == anonymous().get("/").body
+    }
+
+    landed = tab.post("/sign-out", "")
+    expect landed.status() == 200 and landed.body == anonymous().get("/").body and tab.path == "/"
+
+    refused = anonymous().post("/logout", "")
+    expect refused.status() == 401 and refused.text_at("error") == "bad_key"
+  })
+}
+
 test "the page has the newest 200 headlines, and a link to the older ones" {
   with_server(() => {
     desk = log_in("desk")
