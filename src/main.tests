@@ -1393,6 +1393,58 @@ test "the page explains a refusal, which changes nothing" {
   })
 }
 
+type Ending = signed_out | logged_out | password_changed | removed | expired
+
+// This finds the forms and the links by itself, including any that's added later.
+test "however a session has ended, each form and link in an old tab leads to the sign-in form" {
+  set_time_limit(2m)
+  ending = each(Ending.all)
+  with_server(() => {
+    Office { desk, ann, .. } = Office()
+    expect watch(ann, ["F"]).status() == 200
+    var tab = anonymous().with_cookies()
+    _ = tab.post("/sign-in", "name=ann&password=ann+password")
+    html = ["/", "/?security=F", "/?watchlist=true"].map(path => copy tab.get(path).body).join("")
+
+    var other_tab = copy tab
+    match ending {
+      :signed_out => _ = other_tab.post("/sign-out", "")
+      :logged_out => _ = other_tab.post("/logout", "")
+      :password_changed => {
+        _ = ann.post("/password", `{"old_password":"ann password","password":"ann's own secret"}`)
+      }
+      :removed => _ = desk.delete("/people/{desk.get("/people").text_at("people.1.id")}")
+      :expired => wait(31 * 24h, jumps: 2)
+    }
+
+    for element in html.split('<') {
+      if not element.starts_with("form ") and not element.starts_with("a ") { continue }
+      path = between(element, if element.starts_with("a ") { `href="` } else { `action="` }, `"`)
+      var old_tab = copy tab
+      landed = if element.contains(`method="post"`) {
+        old_tab.post(path, "security=F")
+      } else {
+        old_tab.get(path.replace("&amp;", "&"))
+      }
+
+      expect landed.body.contains(`<form method="post" action="/sign-in">`)
+    }
+  })
+}
+
+test "tabs that sign out together are both sent to the sign-in form" {
+  set_time_limit(2m)
+  with_server(() => {
+    ann = add_analyst(log_in("desk"), "ann")
+    replies = simulate(only: [], () => tasks.map_index(2, _ => ann.post("/sign-out", "", :form)))
+    for reply in replies {
+      expect reply.status() == 303 and reply.header("location") == "/"
+    }
+
+    expect ann.get("/symbols").status() == 401
+  })
+}
+
 test "tabs that change a watchlist together lose none of the changes, and can't overfill it" {
   set_time_limit(5m)
   with_server(() => {
