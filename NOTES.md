@@ -102,6 +102,8 @@ None.
 - Adding or removing a security on the page changes only that one, however old the tab is. Adding
   one that's there, or removing one that isn't, changes nothing. A refusal is explained on the page,
   and someone whose session has ended is asked to sign in.
+- "Sign out" leads to the sign-in form, even in a tab whose session has ended. `POST /logout` with no
+  session gets 401, in JSON.
 - Within 3 seconds of a change to a watchlist, its owner's watchlist tabs in view show what a reload
   would. A change to the symbol list updates their marks as soon, and leaves their rows. A page of older
   headlines isn't live.

@@ -192,6 +192,7 @@ on, and that the symbol list is within its limits.
 - Who may use each route, and that a guest or a feed can't tell what's on the list or that another
   feed has uploaded (rule 7).
 - Which names and securities are refused, and that a refused file or symbol changes nothing (rule 9).
+- That each of the page's forms and links leads to the sign-in form once a session has ended.
 - The JSON and the HTML that are sent.
 
 **Not tested:** the page in a real browser. The script's test stands in for the document, the event

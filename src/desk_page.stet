@@ -29,7 +29,7 @@ fn layout(title: Str, body: Html) -> Html {
     """
 }
 
-pub fn sign_in_form(problem: Str) -> Html {
+fn sign_in_form(problem: Str) -> Html {
   layout(
     "Headlines",
     """
@@ -56,6 +56,20 @@ fn sign_in(_: Anyone<NoLimit>, request: Request) -> Response {
 
 fn sign_out(caller: SignedIn<Text>, request: Request) -> Response {
   members.log_out(request, caller, database, http.redirect("/"))
+}
+
+// An old tab may outlast its session. The library then refuses its forms with a 401.
+pub fn explain_signed_out(request: Request, failure: error.Error) -> Response? {
+  if failure.status != 401 { return none }
+
+  // The library keeps the 401 unless the browser sends sec-fetch-mode, which over plain HTTP it may
+  // not. So the redirect has the form in it too.
+  if request.path == "/sign-out" {
+    return page.html(303, sign_in_form("")).header("location", "/")
+  }
+
+  if not request.path.starts_with("/watchlist/") { return none }
+  page.html(401, sign_in_form("Your watchlist wasn't changed. Sign in, and try again."))
 }
 
 data Wanted is http.Query { before: Text? }

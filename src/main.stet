@@ -52,7 +52,7 @@ fn sign_in(request: http.SignInRequest) -> auth.SignIn<Text> {
 }
 
 fn respond_to_failure(request: http.Request, failure: error.Error) -> http.Response {
-  watchlist_forms.explain_signed_out(request, failure)
+  desk_page.explain_signed_out(request, failure)
     else http.coded_errors(request, upload_turns.busy_if_short_of_memory(request, failure))
 }
 

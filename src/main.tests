@@ -784,6 +784,7 @@ test "signing out leads to the sign-in form, even if the session has already end
     landed = tab.post("/sign-out", "")
     expect landed.status() == 200 and landed.body == anonymous().get("/").body and tab.path == "/"
 
+    expect anonymous().post("/sign-out", "").body == landed.body
     refused = anonymous().post("/logout", "")
     expect refused.status() == 401 and refused.text_at("error") == "bad_key"
   })
@@ -1435,7 +1436,7 @@ test "however a session has ended, each form and link in an old tab leads to the
 test "tabs that sign out together are both sent to the sign-in form" {
   set_time_limit(2m)
   with_server(() => {
-    ann = add_analyst(log_in("desk"), "ann")
+    ann = add_analyst(log_in("desk"), "ann").with_header("sec-fetch-mode", "navigate")
     replies = simulate(only: [], () => tasks.map_index(2, _ => ann.post("/sign-out", "", :form)))
     for reply in replies {
       expect reply.status() == 303 and reply.header("location") == "/"

@@ -44,9 +44,3 @@ fn refuse(caller: SignedIn<Text>, request: Request, problem: Str) -> Response {
     page.html(400, desk_page.view(state, reader, :watchlist, problem: problem))
   })
 }
-
-// An old tab may outlast its session. The library then refuses its form before the handler runs.
-pub fn explain_signed_out(request: Request, failure: error.Error) -> Response? {
-  if failure.status != 401 or not request.path.starts_with("/watchlist/") { return none }
-  page.html(401, desk_page.sign_in_form("Your watchlist wasn't changed. Sign in, and try again."))
-}
