@@ -162,10 +162,6 @@ pub fn Spellings.pick(self, span: [Char], has_cashtag: Bool) -> Size? {
 
   key = (text_of(plain(span)), has_cashtag)
   proof looked_up(@alike, @symbols, plain_names_of(@symbols), key.0, has_cashtag)
-  prove every symbol in @symbols {
-    if fits_as_listed(symbol, span, has_cashtag) { symbol.name.char_list() != span }
-  }
-
   if @alike.get(key) is some(index) { return index }
 
   prove every symbol in @symbols { not fits_as_listed(symbol, span, has_cashtag) }
@@ -219,7 +215,6 @@ fn Spellings.needs_cashtag(self, text: Text) -> Bool {
   if @alike.has((text, true)) { return not @alike.has((text, false)) }
 
   proof looked_up(@in_capitals, @symbols, capital_names_of(@symbols), text, false)
-  prove not is_common_word(@symbols, text.char_list())
   not @in_capitals.has((text, false))
 }
 
@@ -228,12 +223,9 @@ proof fn key_is_a_name(list: Spellings, text: Text) {
   require list.alike.has((text, true)) or list.in_capitals.has((text, true))
   claim any symbol in list.symbols { is_name_of(list.symbols, symbol, text.char_list()) }
 
-  if list.alike.get((text, true)) is some(i) {
-    prove is_name_of(list.symbols, list.symbols[i], text.char_list())
-  } else if list.in_capitals.get((text, true)) is some(i) {
+  if not list.alike.has((text, true)) {
     looked_up(list.alike, list.symbols, plain_names_of(list.symbols), text, true)
     prove not is_common_word(list.symbols, text.char_list())
-    prove is_name_of(list.symbols, list.symbols[i], text.char_list())
   }
 }
 
