@@ -105,8 +105,8 @@ None.
 - "Sign out" leads to the sign-in form, even in a tab whose session has ended. `POST /logout` with no
   session gets 401, in JSON.
 - Within 3 seconds of a change to a watchlist, its owner's watchlist tabs in view show what a reload
-  would. A change to the symbol list updates their marks as soon, and leaves their rows. A page of older
-  headlines isn't live.
+  would. A change to the symbol list updates their marks in that time too, and leaves their rows. A
+  page of older headlines isn't live.
 - If its stream breaks, or a request for rows or marks fails or takes a minute, the page says so, tries
   again after 3 seconds and catches up. It also replaces its stream every 30 seconds, in case that has
   gone silent.

@@ -178,7 +178,8 @@ on, and that the symbol list is within its limits.
   (test/memory.py).
 - That in a burst of 100, each upload gets 201 and is stored, or gets 503 and isn't. That takes minutes,
   so run slow/bursts.py by hand.
-- That an acknowledged batch survives crashes, power cuts and a failing disk (rule 5).
+- That an acknowledged batch survives crashes, power cuts and a failing disk, and that whatever fails,
+  an upload that got 503 isn't stored (rule 5).
 - That an open page gets each headline once and in order (rule 6), while uploads race or fail, and
   when the clock has been set back.
 - The page's script. test/live_page.sh runs it against the built server, with replies that are late,

@@ -650,6 +650,7 @@ test "whatever fails, an acknowledged batch is kept whole, and a retry doesn't s
     stored = desk.get("/batches")
     for i, reply in replies {
       if reply.end is :status(201) { expect stored.contains(reply.text_at("id")) }
+      if reply.end is :status(503) { expect not stored.contains("source {i}") }
 
       // The library doesn't keep its response to a multipart form, so it can't send that again.
       retry = upload(feeds[i], "one\ntwo", "source {i}")
