@@ -36,10 +36,7 @@ spelling of "McDonald's" is enough.
 
 A name also matches when it's written wholly in capitals, whether or not the rest of the headline is,
 so "Nestlé" tags "NESTLÉ". A letter with no single capital, such as ß, stays as it is. No other change
-of case matches, so "Ford" doesn't tag "ford" or "FOrd", and "CAT" doesn't tag "Cat". The longest match
-wins as usual. On the very same span, a name that fits without being put in capitals beats one that
-needs it, and among those that need it, the first in `GET /symbols` wins. Batches that were stored
-before this rule keep their tags.
+of case matches, so "Ford" doesn't tag "ford" or "FOrd", and "CAT" doesn't tag "Cat".
 
 A name that's also an ordinary word matches in capitals too, so "Target" tags "PRICE TARGET CUT". To
 stop that, add "TARGET" and mark it as a common word. "Target cuts prices" and "$TARGET falls" are still
@@ -64,10 +61,6 @@ typo. A list is `{"headlines":[…],"next":…}`, and each headline has its `bat
 
 The page has the same views, at `/?security=APLE` and `/?watchlist=true`. The second has forms to
 add and remove securities.
-
-The first start on data from before these filters indexes the stored headlines, and serves nobody
-until that's done, which takes about 15 seconds for a million. Back the data up first, since the
-earlier release won't open it afterward.
 
 ## Routes
 
@@ -96,6 +89,14 @@ Allow 1.5 GB if such a list changes while feeds are sending such files. Otherwis
 In 1 GB, up to 100 uploads may arrive at once, and they wait their turn. One that can't get through in
 time gets 503, and nothing of it is stored. **A feed should send an upload again after a 503,** and may
 use the same `idempotency-key`. It should allow 105 seconds for a reply.
+
+## Older data
+
+A batch keeps the tags that it got when it arrived, whichever release stored it, and the filters find
+it by those. If the data is from a release that had no filters, the first start indexes it, and serves
+nobody until that's done, which takes about 15 seconds for a million headlines. Back the data up first,
+since that release won't open it afterward. A symbol that was stored with an invisible format character
+at an end still works and can be deleted, but a `PUT /symbols` that sends it back is refused.
 
 ## What's proved, and what isn't
 
@@ -172,8 +173,8 @@ with `key:` for a feed. Who can get an account, the desk's role or a feed's key 
 on, and that the symbol list is within its limits.
 
 **Only tested:**
-- That a headline with no name in capitals is tagged as it was before capitals matched (rule 12),
-  against a model of the earlier rule.
+- That matching capitals makes no difference to a headline that has no name in capitals, against a
+  model that doesn't match them.
 - That files with a million tags are stored in 1 GB, against the costliest lists, and sixteen at once
   (test/memory.py).
 - That in a burst of 100, each upload gets 201 and is stored, or gets 503 and isn't. That takes minutes,
