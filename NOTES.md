@@ -53,8 +53,8 @@ None.
   or a space or a format character (Unicode's Cf) at either end, and gets a 400 that names the field if
   it does. Other invisible characters are accepted, so a name with U+200B inside it, or with the mark
   U+FE0F at its end, is listed, and doesn't match the plain word.
-- A name with `.` or `..` as a part between slashes, such as "../A", can only be removed by replacing
-  the list.
+- A name with `.` or `..` as a part between slashes or backslashes, such as "../A", can only be removed
+  by replacing the list.
 
 ### Uploads
 - Lines end with LF or CR LF, so a short file whose lines end in CR alone is one headline. Blank lines
@@ -88,7 +88,8 @@ None.
   `watchlist=false`, filters nothing. Both filters together get 400.
 - The page's boxes take a security exactly as it's typed. There "aapl" finds nothing and is added as
   an unlisted security, and " F" finds nothing and is refused.
-- A `from` that can't be read gets the first page.
+- A `from` that can't be read gets the first page. A made-up one that has the shape of a reply's `next`
+  is taken as a place in `GET /headlines`, and may get no headlines.
 - Each analyst and desk account has one watchlist, which is empty at first, and is deleted with the
   account. Its securities are all different, each is one that `POST /symbols` would accept, and they're
   listed in code point order. A bad security, or too many, gets a 400 that names the field, though a
@@ -101,10 +102,13 @@ None.
 - Adding or removing a security on the page changes only that one, however old the tab is. Adding
   one that's there, or removing one that isn't, changes nothing. A refusal is explained on the page.
 - In a tab whose session has ended, each form and link leads to the sign-in form, and so does "Sign
-  out".
+  out". Its open stream may still be told that something changed, but not what, for up to 30 seconds.
 - With up to twelve tabs in view in one browser, in any mix of views, each loads, and shows a new
   headline within 3 seconds. Closing one leaves the others behind for 5 seconds at most. They share
   one event stream. A tab that's out of view gets no headlines, and catches up when it's shown.
+- A tab fetches 200 rows at a time, so the end of a large batch can take longer than that to show. The
+  last of 10,000 headlines takes about 4 seconds with twelve tabs and a 30 ms round trip, and 5 with one
+  tab and 100 ms.
 - Within 3 seconds of a change to a watchlist, its owner's watchlist tabs in view show what a reload
   would. A change to the symbol list updates their marks in that time too, and leaves their rows.
 - If its stream breaks, or a request for rows or marks fails or takes a minute, the page says so, tries

@@ -45,6 +45,13 @@ tagged, and stored batches keep their tags.
 Mark one-letter tickers as common words. A dot or an apostrophe ends a word, so otherwise "U.S." is
 tagged with U and S, and "DON'T" with T.
 
+The tagger goes by spelling alone, and knows nothing of what the words mean:
+- Any `$` counts as a cashtag sign, so "Sales (US$M)" is tagged M even if that's a common word.
+- Names in links and addresses are tagged, as in "x.com/Ford/Apple" and "a@Ford.com".
+- Capitals don't follow a language's own habits, so "Türkiye" misses "TÜRKİYE", and "Ελλάς" misses
+  "ΕΛΛΑΣ". "Nestlé" also misses the same word with a combining accent. Nothing warns of these, so list
+  each such spelling as a name of its own.
+
 ## Following securities
 
 Look a security up, or put some on your watchlist and list their headlines:
@@ -81,14 +88,37 @@ add and remove securities.
 | | `GET` and `POST /people`, `DELETE /people/:id` | Lists, adds and removes analysts |
 | | `GET` and `POST /feed-keys`, `DELETE /feed-keys/:id` | Lists, makes and revokes the feeds' keys |
 
-An upload may have 2 MB and 10,000 headlines, of 1,000 bytes each. The list may have 50,000 symbols,
+An upload may have 10,000 headlines of 1,000 bytes each, and 2 MB in all. The 2 MB counts the whole
+form, so 2,000 headlines of 999 bytes get 413. The list may have 50,000 symbols,
 whose names have 100 bytes each and 500,000 in all. At those sizes, allow at least 1 GB of memory.
 Allow 1.5 GB if such a list changes while feeds are sending such files. Otherwise an upload may get a
 500, a 503 or a 507.
 
 In 1 GB, up to 100 uploads may arrive at once, and they wait their turn. One that can't get through in
 time gets 503, and nothing of it is stored. **A feed should send an upload again after a 503,** and may
-use the same `idempotency-key`. It should allow 105 seconds for a reply.
+use the same `idempotency-key`. It should allow 105 seconds for a reply. The slowest file that's
+known, 2 MB of "a.a.a." against 199 names that are pieces of it, takes about 25 seconds by itself.
+
+## Serving other machines
+
+To serve under a host name, give that name in `HOSTS`, and set `STET_BEHIND_PROXY` too, or the server
+won't start. Behind a proxy that handles TLS, use `HOSTS=desk.example.com STET_BEHIND_PROXY=https`. For
+plain HTTP, which sends passwords and sessions unencrypted, the value is `http` behind a proxy, and
+`none` without one. If the proxy or the callers are on other machines, also set `HOST` to an address
+that they can reach.
+
+## Backing up and restoring
+
+1. Stop the server with SIGTERM, and wait until it has ended.
+2. Copy its data folder whole, as in `cp -a data /backups/data`, and start the server again.
+3. To restore, copy that folder back, or to a new place that you name in `DATA`, and start the server.
+   It has the same symbols, batches, accounts and watchlists, and the feeds' keys still work.
+
+Only copy the folder after a clean stop, since the server can then tell if a file was cut short. It
+refuses to start on such a copy, or answers 500 `damaged` for what it can't read. **After a crash, a copy
+that's cut short can start with batches missing,** and the log only says that some incomplete bytes were
+removed. So after a crash, start the server and stop it again before you copy. Only one server can use a
+folder at a time.
 
 ## Older data
 
