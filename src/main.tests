@@ -15,8 +15,8 @@ import ./tagged_upload { TaggedUpload }
 import ./tagging { Tagger }
 import ./upload as uploads
 import server/scenarios {
-  OpenStream, Reply, TestClient, anonymous, as_user, count_files_containing, kill, move_clock,
-  power_loss, send_sigterm, start, wait,
+  BrowserClient, OpenStream, Reply, TestClient, anonymous, as_user, count_files_containing, kill,
+  move_clock, power_loss, send_sigterm, start, wait,
 }
 
 with scenarios
@@ -30,10 +30,28 @@ fn log_in(name: Str) -> TestClient {
     .with_login(anonymous().post("/login", "name={name}&password={name}+password", :form))
 }
 
+// Sends the page's form from a client that keeps cookies, and returns the page that it lands on.
+fn sign_in_on_page(edit tab: BrowserClient, name: Str) -> Reply {
+  tab.post("/sign-in", "name={name}&password={name}+password")
+}
+
 fn add_analyst(desk: TestClient, name: Str) -> TestClient {
   login = json.object().put("name", name).put("password", "{name} password").finish()
   expect desk.post("/people", login).status() == 201
   log_in(name)
+}
+
+fn id_of(desk: TestClient, name: Str) -> Text {
+  reply = desk.get("/people")
+  for i in 0..reply.int_at("people.size") {
+    if reply.text_at("people.{i}.name") == name { return reply.text_at("people.{i}.id") }
+  }
+
+  panic("nobody has that name")
+}
+
+fn remove_analyst(desk: TestClient, name: Str) {
+  expect desk.delete("/people/{id_of(desk, name)}").status() == 204
 }
 
 fn add_feed(desk: TestClient, name: Str) -> TestClient {
@@ -62,15 +80,6 @@ fn upload(
   }
 
   feed.with_header("content-type", form.content_type).call_with_bytes("POST", "/batches", form.body)
-}
-
-// Uploads one headline, and returns the securities that it was stored with.
-fn securities_in(desk: TestClient, feed: TestClient, headline: Str) -> List<Text> {
-  stored = desk.get("/batches/{upload(feed, headline).text_at("id")}")
-  List.filled_by(
-    stored.int_at("headlines.0.tags.size"),
-    i => stored.text_at("headlines.0.tags.{i}.security"),
-  )
 }
 
 test "a symbol replaces the one that has its name, and survives a crash" {
@@ -625,15 +634,15 @@ test "each change to the list applies to the next upload" {
   with_server(() => {
     desk = log_in("desk")
     feed = add_feed(desk, "wire")
-    expect securities_in(desk, feed, "CAT up").is_empty()
+    expect tags_in(desk, feed, "CAT up") == ""
     expect desk.post("/symbols", symbol("CAT", "CAT")).status() == 200
-    expect securities_in(desk, feed, "CAT up") == ["CAT"]
+    expect tags_in(desk, feed, "CAT up") == "CAT 0-3"
     expect desk.post("/symbols", symbol("CAT", "CAT", common_word: true)).status() == 200
-    expect securities_in(desk, feed, "CAT up").is_empty()
+    expect tags_in(desk, feed, "CAT up") == ""
     expect desk.put("/symbols", list_of([symbol("CAT", "CAT.N")])).status() == 204
-    expect securities_in(desk, feed, "CAT up") == ["CAT.N"]
+    expect tags_in(desk, feed, "CAT up") == "CAT.N 0-3"
     expect desk.delete("/symbols/CAT").status() == 204
-    expect securities_in(desk, feed, "CAT up").is_empty()
+    expect tags_in(desk, feed, "CAT up") == ""
   })
 }
 
@@ -724,17 +733,17 @@ test "uploads that race with a change to the list don't leave the old list in us
       _ = tasks.map_index(3, i => {
         if i == 0 {
           expect desk.post("/symbols", symbol("CAT", "NEW")).status() == 200
-          expect securities_in(desk, feed, "CAT") == ["NEW"]
+          expect tags_in(desk, feed, "CAT") == "NEW 0-3"
         } else {
-          expect securities_in(desk, feed, "CAT CAT").join(" ") is "OLD OLD" | "NEW NEW"
+          expect tags_in(desk, feed, "CAT CAT") is "OLD 0-3, OLD 4-7" | "NEW 0-3, NEW 4-7"
         }
       })
     })
 
-    expect securities_in(desk, feed, "CAT") == ["NEW"]
+    expect tags_in(desk, feed, "CAT") == "NEW 0-3"
     kill()
     start([])
-    expect securities_in(desk, feed, "CAT") == ["NEW"]
+    expect tags_in(desk, feed, "CAT") == "NEW 0-3"
   })
 }
 
@@ -743,6 +752,18 @@ fn between(text: Str, start: Str, end: Str) -> Text {
   rest = text.cut_text(start).1 else panic("the page doesn't have that")
   rest.cut_text(end).0
 }
+
+// A row of the page's table. Its id is its headline's position.
+data Row { id: Text, headline_html: Text }
+
+// Returns the rows in a page, or in a reply from `GET /rows`, from top to bottom.
+fn rows_in(html: Str) -> List<Row> {
+  html.split_text("<tr ").list()[1..].map(row => {
+    Row { id: between(row, `id="`, `"`), headline_html: between(row, `class="headline">`, "</td>") }
+  })
+}
+
+fn hides_older_link(html: Str) -> Bool { between(html, `id="older"`, ">").contains("hidden") }
 
 test "the page shows headlines only while someone is signed in" {
   with_server(() => {
@@ -758,7 +779,7 @@ test "the page shows headlines only while someone is signed in" {
     wrong = browser.post("/sign-in", "name=ann&password=a+guess")
     expect wrong.status() == 401 and wrong.contains("That name or password is wrong.")
 
-    shown = browser.post("/sign-in", "name=ann&password=ann+password").body
+    shown = sign_in_on_page(edit browser, "ann").body
     expect shown.contains(`2027-01-07 14:30:00</td><td>&lt;i&gt;wire</td>`)
     expect shown.contains(`</mark> sues <mark title="AAPL">Apple</mark>`)
     expect between(shown, `class="securities">`, "</td>") == `<a href="/?security=AAPL">AAPL</a> `
@@ -774,10 +795,10 @@ test "signing out leads to the sign-in form, even if the session has already end
     desk = log_in("desk")
     _ = add_analyst(desk, "ann")
     var tab = anonymous().with_cookies()
-    expect tab.post("/sign-in", "name=ann&password=ann+password").contains("Sign out")
+    expect sign_in_on_page(edit tab, "ann").contains("Sign out")
 
     if is_removed {
-      expect desk.delete("/people/{desk.get("/people").text_at("people.1.id")}").status() == 204
+      remove_analyst(desk, "ann")
     } else {
       expect tab.post("/sign-out", "").body == anonymous().get("/").body
     }
@@ -798,12 +819,12 @@ test "the page has the newest 200 headlines, and a link to the older ones" {
       == 201
 
     newest = desk.get("/").body
-    expect newest.count("story") == 200 and between(newest, `class="headline">`, "<") == "story 200"
-    expect not between(newest, `id="older"`, ">").contains("hidden")
+    expect newest.count("story") == 200 and rows_in(newest)[0].headline_html == "story 200"
+    expect not hides_older_link(newest)
 
-    older = desk.get(between(newest, `id="older" href="`, `"`)).body
-    expect older.count("story") == 1 and between(older, `class="headline">`, "<") == "story 0"
-    expect between(older, `id="older"`, ">").contains("hidden")
+    older = desk.get(older_link(newest)).body
+    expect older.count("story") == 1 and rows_in(older)[0].headline_html == "story 0"
+    expect hides_older_link(older)
     expect desk.get("/?before=nonsense").status() == 400
   })
 }
@@ -822,10 +843,9 @@ fn OpenPage.arriving(edit self) -> List<Text> {
   loop {
     reply = @client.get("/rows?after={@newest}")
     if reply.status() == 204 { return added }
-    @newest = between(reply.body, `<tr id="`, `"`)
-    for row in reverse reply.body.split_text("<tr ").list()[1..] {
-      added.push(between(row, `class="headline">`, "</td>"))
-    }
+    new_rows = rows_in(reply.body)
+    @newest = new_rows[0].id
+    for row in reverse new_rows { added.push(row.headline_html) }
   }
 }
 
@@ -839,7 +859,7 @@ test "an open page gets what came after its newest row, and resumes after a cras
     expect shown.contains("/live.js") and ann.get("/live.js").contains("EventSource")
 
     _ = upload(feed, "while connecting")
-    var open = OpenPage(ann, between(shown.body, `<tr id="`, `"`))
+    var open = OpenPage(ann, rows_in(shown.body)[0].id)
     expect open.arriving() == ["while connecting"]
     expect open.stream.read_for(5s).is_empty()
     _ = upload(feed, "IBM up")
@@ -864,7 +884,7 @@ test "a batch comes after the stored ones, even if the clock has been set back" 
     feed = add_feed(desk, "wire")
     move_clock(3h)
     first = upload(feed, "first")
-    newest = between(desk.get("/").body, `<tr id="`, `"`)
+    newest = rows_in(desk.get("/").body)[0].id
 
     match stop {
       :keeps_running => {}
@@ -913,7 +933,7 @@ test "feeds that upload together reach every page once, in the order that they w
 fn row_ids_after(client: TestClient, position: Str) -> List<Text> {
   reply = client.get("/rows?after={position}")
   if reply.end is not :status(200) { return [] }
-  reply.body.split_text(`<tr id="`).list()[1..].reversed().map(row => copy row.cut('"').0)
+  rows_in(reply.body).reversed().map(row => row.id)
 }
 
 // A page that saw a batch before an earlier one, or before it was safely on disk, would go on to
@@ -946,7 +966,7 @@ test "a removed analyst's open page gets nothing more" {
     (ann, feed) = (add_analyst(desk, "ann"), add_feed(desk, "wire"))
     var open = OpenPage(ann, "")
     expect open.arriving().is_empty()
-    expect desk.delete("/people/{desk.get("/people").text_at("people.1.id")}").status() == 204
+    remove_analyst(desk, "ann")
     expect open.stream.next(35s).end is :truncated
 
     _ = upload(feed, "news")
@@ -992,7 +1012,7 @@ fn Office.name_of(self, batch: Str, line: Int, text: Str) -> Text {
 }
 
 // Names the headlines in a reply from `GET /headlines`.
-fn Office.listed(self, reply: Reply) -> List<Text> {
+fn Office.headlines_in_json(self, reply: Reply) -> List<Text> {
   List.filled_by(reply.int_at("headlines.size"), i => {
     at = "headlines.{i}"
     @name_of(reply.text_at("{at}.batch"), reply.int_at("{at}.line"), reply.text_at("{at}.text"))
@@ -1003,7 +1023,7 @@ test "headlines are listed with the last one stored first, and each has its batc
   with_server(() => {
     office = Office()
     all = office.ann.get("/headlines")
-    expect office.listed(all) == ["B3", "B2", "B1", "A3", "A2", "A1"]
+    expect office.headlines_in_json(all) == ["B3", "B2", "B1", "A3", "A2", "A1"]
     expect all.json_at("next") == "null"
     expect all.json_at("headlines.3")
       == `{"batch":"`
@@ -1020,10 +1040,11 @@ test "headlines come in pages, as batches do" {
   with_server(() => {
     office = Office()
     first = office.ann.get("/headlines?limit=3")
-    expect office.listed(first) == ["B3", "B2", "B1"]
+    expect office.headlines_in_json(first) == ["B3", "B2", "B1"]
     _ = upload(office.feed, List.filled(101, "later").join("\n"))
     second = office.ann.get("/headlines?limit=3&from={first.text_at("next")}")
-    expect office.listed(second) == ["A3", "A2", "A1"] and second.json_at("next") == "null"
+    expect office.headlines_in_json(second) == ["A3", "A2", "A1"]
+      and second.json_at("next") == "null"
     expect office.ann.get("/headlines").int_at("headlines.size") == 100
 
     for path in ["/batches", "/headlines"] {
@@ -1038,20 +1059,21 @@ test "headlines come in pages, as batches do" {
   })
 }
 
-fn Office.found(self, client: TestClient, query: Str) -> List<Text> {
-  @listed(client.get("/headlines?{query}"))
+// Calls `GET /headlines` with the query, and names the headlines that it gets.
+fn Office.get_headlines(self, client: TestClient, query: Str) -> List<Text> {
+  @headlines_in_json(client.get("/headlines?{query}"))
 }
 
 test "a security's headlines are those with a tag for exactly that security" {
   with_server(() => {
     office = Office()
     ann = office.ann
-    expect office.found(ann, "security=AAPL") == ["A3", "A1"]
+    expect office.get_headlines(ann, "security=AAPL") == ["A3", "A1"]
     expect ann.get("/headlines?security=AAPL").json_at("headlines.0")
       == ann.get("/headlines").json_at("headlines.3")
-    expect office.found(ann, "security=ALL") == ["B1"]
-    expect office.found(ann, "security=BF%2FB") == ["B2"]
-    expect office.found(ann, "security=").size == 6
+    expect office.get_headlines(ann, "security=ALL") == ["B1"]
+    expect office.get_headlines(ann, "security=BF%2FB") == ["B2"]
+    expect office.get_headlines(ann, "security=").size == 6
     for unknown in ["aapl", "A", "AAPL+", "Apple", "F%00", "F".repeat(30_000)] {
       expect ann.get("/headlines?security={unknown}").body == `{"headlines":[],"next":null}`
     }
@@ -1062,11 +1084,11 @@ test "an upload between a security's pages causes no repeat and no gap" {
   with_server(() => {
     office = Office()
     first = office.ann.get("/headlines?security=F&limit=1")
-    expect office.listed(first) == ["B1"]
+    expect office.headlines_in_json(first) == ["B1"]
     _ = upload(office.feed, "Ford recalls trucks")
     second = office.ann.get("/headlines?security=F&limit=1&from={first.text_at("next")}")
-    expect office.listed(second) == ["A3"] and second.json_at("next") == "null"
-    expect office.found(office.ann, "security=F&limit=1") == ["Ford recalls trucks"]
+    expect office.headlines_in_json(second) == ["A3"] and second.json_at("next") == "null"
+    expect office.get_headlines(office.ann, "security=F&limit=1") == ["Ford recalls trucks"]
   })
 }
 
@@ -1082,10 +1104,10 @@ test "headlines that an earlier release stored are found, by the tags that it ga
     expect office.desk.put("/symbols", list_of([symbol("Tesla", "F")])).status() == 204
 
     start(["RELEASE=this"])
-    expect office.found(office.ann, "security=APLE") == ["A2"]
+    expect office.get_headlines(office.ann, "security=APLE") == ["A2"]
     _ = upload(office.feed, "Tesla slides")
     for _ in 0..2 {
-      expect office.found(office.ann, "security=F")
+      expect office.get_headlines(office.ann, "security=F")
         == ["Tesla slides", "Ford recalls trucks", "B1", "A3"]
       kill()
       start([])
@@ -1100,11 +1122,11 @@ test "whatever fails while old batches are indexed, none is left out" {
     simulate(() => {
       start(["RELEASE=this"])
       reply = office.ann.get("/headlines?security=F")
-      if reply.end is :status(200) { expect office.listed(reply) == ["B1", "A3"] }
+      if reply.end is :status(200) { expect office.headlines_in_json(reply) == ["B1", "A3"] }
     })
 
     start(["RELEASE=this"])
-    expect office.found(office.ann, "security=F") == ["B1", "A3"]
+    expect office.get_headlines(office.ann, "security=F") == ["B1", "A3"]
   })
 }
 
@@ -1112,7 +1134,7 @@ fn watch(client: TestClient, securities: [Text]) -> Reply {
   client.put("/watchlist", json.object().put("securities", securities).finish())
 }
 
-fn watched(client: TestClient) -> Text { client.get("/watchlist").json_at("securities") }
+fn get_watchlist(client: TestClient) -> Text { client.get("/watchlist").json_at("securities") }
 
 fn numbered_securities(count: Size) -> List<Text> { List.filled_by(count, i => "S{i.zero_pad(3)}") }
 
@@ -1124,9 +1146,9 @@ test "each person has a watchlist of their own, which outlasts a restart" {
     expect put.status() == 200 and put.body == expected
     for _ in 0..2 {
       expect office.ann.get("/watchlist").body == expected
-      expect office.found(office.ann, "watchlist=true") == ["B1", "A3", "A1"]
+      expect office.get_headlines(office.ann, "watchlist=true") == ["B1", "A3", "A1"]
       for other in [office.bob, office.desk] {
-        expect office.found(other, "watchlist=true").is_empty()
+        expect office.get_headlines(other, "watchlist=true").is_empty()
         expect other.get("/watchlist").body == `{"securities":[],"unlisted":[]}`
       }
 
@@ -1136,7 +1158,7 @@ test "each person has a watchlist of their own, which outlasts a restart" {
 
     // In UTF-16, the last two would be the other way round.
     _ = watch(office.desk, ["\u{20000}", "a", "\u{ff21}", "Z"])
-    expect watched(office.desk) == "[\"Z\",\"a\",\"\u{ff21}\",\"\u{20000}\"]"
+    expect get_watchlist(office.desk) == "[\"Z\",\"a\",\"\u{ff21}\",\"\u{20000}\"]"
     expect office.ann.get("/watchlist").body == expected
   })
 }
@@ -1160,7 +1182,7 @@ test "a watchlist with a bad security, or too many, is refused and changes nothi
       expect outsider.get("/watchlist").status() == 401 and watch(outsider, []).status() == 401
     }
 
-    expect watched(ann) == `["F"]`
+    expect get_watchlist(ann) == `["F"]`
   })
 }
 
@@ -1168,10 +1190,10 @@ test "a watchlist is deleted with its account" {
   with_server(() => {
     Office { desk, ann, bob, .. } = Office()
     expect watch(ann, ["ANNS.PICK"]).status() == 200 and watch(bob, ["BOBS.PICK"]).status() == 200
-    expect desk.delete("/people/{desk.get("/people").text_at("people.1.id")}").status() == 204
+    remove_analyst(desk, "ann")
     expect watch(ann, ["F"]).status() == 401
-    expect watched(add_analyst(desk, "ann")) == "[]"
-    expect watched(bob) == `["BOBS.PICK"]`
+    expect get_watchlist(add_analyst(desk, "ann")) == "[]"
+    expect get_watchlist(bob) == `["BOBS.PICK"]`
 
     // The store erases what was removed from its files within a day.
     wait(25h)
@@ -1185,9 +1207,9 @@ test "a list has one filter at most" {
     ann = office.ann
     expect watch(ann, ["APLE"]).status() == 200
     expect ann.get("/headlines?security=F&watchlist=true").status() == 400
-    expect office.found(ann, "security=F&watchlist=false") == ["B1", "A3"]
-    expect office.found(ann, "security=&watchlist=true") == ["A2"]
-    expect office.found(ann, "watchlist=false").size == 6
+    expect office.get_headlines(ann, "security=F&watchlist=false") == ["B1", "A3"]
+    expect office.get_headlines(ann, "security=&watchlist=true") == ["A2"]
+    expect office.get_headlines(ann, "watchlist=false").size == 6
   })
 }
 
@@ -1197,12 +1219,12 @@ test "a watchlist's pages have each headline once, whatever their size" {
     expect watch(office.ann, ["AAPL", "ALL", "BF/B", "F"]).status() == 200
     for limit in 1..=5 {
       var reply = office.ann.get("/headlines?watchlist=true&limit={limit}")
-      var found = office.listed(reply)
+      var found = office.headlines_in_json(reply)
       while reply.json_at("next") != "null" {
         reply =
           office.ann.get("/headlines?watchlist=true&limit={limit}&from={reply.text_at("next")}")
         expect reply.int_at("headlines.size") > 0
-        found += office.listed(reply)
+        found += office.headlines_in_json(reply)
       }
 
       expect found == ["B2", "B1", "A3", "A1"]
@@ -1217,19 +1239,19 @@ test "when a ticker changes, old headlines keep the old one, and a watchlist say
     expect watch(ann, ["F"]).json_at("unlisted") == "[]"
     expect office.desk.post("/symbols", symbol("Ford", "FORD")).status() == 200
     _ = upload(office.feed, "Ford again")
-    expect office.found(ann, "security=F") == ["B1", "A3"]
-    expect office.found(ann, "security=FORD") == ["Ford again"]
-    expect office.found(ann, "watchlist=true") == ["B1", "A3"]
+    expect office.get_headlines(ann, "security=F") == ["B1", "A3"]
+    expect office.get_headlines(ann, "security=FORD") == ["Ford again"]
+    expect office.get_headlines(ann, "watchlist=true") == ["B1", "A3"]
     expect ann.get("/watchlist").body == `{"securities":["F"],"unlisted":["F"]}`
-    expect named(ann.get("/?watchlist=true").body) == ["F?"]
+    expect securities_in_panel(ann.get("/?watchlist=true").body) == ["F?"]
   })
 }
 
 // Names the headlines in some rows of HTML, from top to bottom.
-fn Office.shown(self, html: Str) -> List<Text> {
-  html.split_text(`<tr id="`).list()[1..].map(row => {
-    (batch, line) = rows.read_position(row.cut('"').0) catch _ { panic("a row's id is a position") }
-    pieces = between(row, `class="headline">`, "</td>").split('<').list()
+fn Office.headlines_in_html(self, html: Str) -> List<Text> {
+  rows_in(html).map(row => {
+    (batch, line) = rows.read_position(row.id) catch _ { panic("a row's id is a position") }
+    pieces = row.headline_html.split('<').list()
     @name_of(batch, line, pieces.map(piece => copy piece.cut_last('>').1 else piece).join(""))
   })
 }
@@ -1255,7 +1277,8 @@ test "each view has its heading, its own headlines, a box to look a security up,
       ("security=%3CTSLA", "Headlines about &lt;TSLA", ""),
     ] {
       html = office.ann.get("/?{query}").body
-      expect between(html, "<h2>", "</h2>") == heading and office.shown(html).join(" ") == names
+      expect between(html, "<h2>", "</h2>") == heading
+        and office.headlines_in_html(html).join(" ") == names
       expect html.contains("no headlines") == names.is_empty()
       expect html.contains("/live.js") != query.contains("before")
       nav = between(html, "<nav>", "</nav>")
@@ -1280,15 +1303,15 @@ test "a view's older headlines keep its filter" {
     _ = upload(office.feed, stories.map(story => "{story}\nMarkets are quiet\n").join(""))
 
     newest = office.ann.get("/?{query}").body
-    expect office.shown(newest) == stories[50..].reversed()
-    expect not between(newest, `id="older"`, ">").contains("hidden")
+    expect office.headlines_in_html(newest) == stories[50..].reversed()
+    expect not hides_older_link(newest)
     older = office.ann.get(older_link(newest)).body
-    expect office.shown(older) == stories[..50].reversed() + ["B1", "A3"]
-    expect between(older, `id="older"`, ">").contains("hidden")
+    expect office.headlines_in_html(older) == stories[..50].reversed() + ["B1", "A3"]
+    expect hides_older_link(older)
 
     // A page that opened before the upload gets the oldest of them first.
     added = office.ann.get("/rows?{query}&after={office.b}-1").body
-    expect office.shown(added) == stories[..200].reversed()
+    expect office.headlines_in_html(added) == stories[..200].reversed()
   })
 }
 
@@ -1309,24 +1332,25 @@ test "a security's links lead to its view, whatever characters it has" {
       expect office.desk.post("/symbols", symbol("Acme", security)).status() == 200
       _ = upload(office.feed, "Acme {i}\nAcme up")
       html = office.ann.get(link_in(office.ann.get("/").body, `class="securities">`)).body
-      expect office.shown(html) == ["Acme up", "Acme {i}"]
+      expect office.headlines_in_html(html) == ["Acme up", "Acme {i}"]
 
       filter = between(html, `data-filter="`, `"`).replace("&amp;", "&")
-      expect office.shown(office.ann.get("/rows?{filter}after=").body) == ["Acme up", "Acme {i}"]
+      expect office.headlines_in_html(office.ann.get("/rows?{filter}after=").body)
+        == ["Acme up", "Acme {i}"]
       expect older_link(html).starts_with("/?{filter}before=")
     }
   })
 }
 
 // Returns the securities that the watchlist's view names, with a "?" after each that's marked.
-fn named(html: Str) -> List<Text> {
+fn securities_in_panel(html: Str) -> List<Text> {
   html.split_text("<li>").list()[1..].map(rest => {
     item = rest.cut_text("</li>").0
     between(item, `">`, "</a>") + if item.contains("(unlisted)") { "?" } else { "" }
   })
 }
 
-fn submit(client: TestClient, action: Str, security: Str) -> Reply {
+fn submit_on_panel(client: TestClient, action: Str, security: Str) -> Reply {
   client.post("/watchlist/{action}", "security={security.percent_encode()}", :form)
 }
 
@@ -1334,23 +1358,25 @@ test "the page adds or removes just one security, whatever the watchlist had whe
   with_server(() => {
     office = Office()
     var tab = anonymous().with_cookies()
-    _ = tab.post("/sign-in", "name=ann&password=ann+password")
+    _ = sign_in_on_page(edit tab, "ann")
     empty = tab.get("/?watchlist=true").body
-    expect named(empty).is_empty() and empty.contains(`action="/watchlist/add"`)
+    expect securities_in_panel(empty).is_empty() and empty.contains(`action="/watchlist/add"`)
 
     expect watch(office.ann, ["F", "APPL"]).status() == 200
     added = tab.post("/watchlist/add", "security=AAPL").body
-    expect named(added) == ["AAPL", "APPL?", "F"] and office.shown(added) == ["B1", "A3", "A1"]
+    expect securities_in_panel(added) == ["AAPL", "APPL?", "F"]
+      and office.headlines_in_html(added) == ["B1", "A3", "A1"]
     expect between(added, `action="/watchlist/remove"`, "</form>").count(`<button name="security"`)
       == 3
 
     expect watch(office.ann, ["F", "AAPL", "APLE"]).status() == 200
-    expect named(tab.post("/watchlist/remove", "security=F").body) == ["AAPL", "APLE"]
-    expect named(tab.post("/watchlist/remove", "security=APPL").body) == ["AAPL", "APLE"]
-    expect named(tab.post("/watchlist/add", "security=AAPL").body) == ["AAPL", "APLE"]
+    expect securities_in_panel(tab.post("/watchlist/remove", "security=F").body) == ["AAPL", "APLE"]
+    expect securities_in_panel(tab.post("/watchlist/remove", "security=APPL").body)
+      == ["AAPL", "APLE"]
+    expect securities_in_panel(tab.post("/watchlist/add", "security=AAPL").body) == ["AAPL", "APLE"]
 
     expect tab.post_cross_site("/watchlist/add", "security=F").status() == 403
-    expect watched(office.ann) == `["AAPL","APLE"]` and watched(office.bob) == "[]"
+    expect get_watchlist(office.ann) == `["AAPL","APLE"]` and get_watchlist(office.bob) == "[]"
   })
 }
 
@@ -1358,11 +1384,11 @@ test "any security can be added and removed on the page" {
   with_server(() => {
     ann = Office().ann
     for security in odd_securities {
-      expect submit(ann, "add", security).status() == 303
+      expect submit_on_panel(ann, "add", security).status() == 303
       expect ann.get("/watchlist").text_at("securities.0") == security
       escaped: Html = "{security}"
       expect between(ann.get("/?watchlist=true").body, ` value="`, `"`) == escaped.text()
-      expect submit(ann, "remove", security).status() == 303 and watched(ann) == "[]"
+      expect submit_on_panel(ann, "remove", security).status() == 303 and get_watchlist(ann) == "[]"
     }
   })
 }
@@ -1372,21 +1398,21 @@ test "the page explains a refusal, which changes nothing" {
     Office { ann, feed, .. } = Office()
     expect watch(ann, numbered_securities(199)).status() == 200
     for bad in ["", " F", "X".repeat(33), "F\u{200b}"] {
-      refused = submit(ann, "add", bad)
-      expect refused.status() == 400 and named(refused.body).size == 199
+      refused = submit_on_panel(ann, "add", bad)
+      expect refused.status() == 400 and securities_in_panel(refused.body).size == 199
       expect between(refused.body, `role="alert">`, "<").contains("1 to 32 bytes")
     }
 
-    for _ in 0..2 { expect submit(ann, "add", "F").status() == 303 }
+    for _ in 0..2 { expect submit_on_panel(ann, "add", "F").status() == 303 }
     full = ann.get("/watchlist").body
-    refused = submit(ann, "add", "AAPL")
-    expect refused.status() == 400 and named(refused.body).size == 200
+    refused = submit_on_panel(ann, "add", "AAPL")
+    expect refused.status() == 400 and securities_in_panel(refused.body).size == 200
     expect between(refused.body, `role="alert">`, "<").contains("200 securities at most")
 
     expect ann.post("/logout", "").status() == 204
     for outsider in [ann, anonymous(), feed] {
       for action in ["add", "remove"] {
-        reply = submit(outsider, action, "F")
+        reply = submit_on_panel(outsider, action, "F")
         expect reply.status() == 401 and reply.contains("Sign in, and try again")
       }
     }
@@ -1405,7 +1431,7 @@ test "however a session has ended, each form and link in an old tab leads to the
     Office { desk, ann, .. } = Office()
     expect watch(ann, ["F"]).status() == 200
     var tab = anonymous().with_cookies()
-    _ = tab.post("/sign-in", "name=ann&password=ann+password")
+    _ = sign_in_on_page(edit tab, "ann")
     html = ["/", "/?security=F", "/?watchlist=true"].map(path => copy tab.get(path).body).join("")
 
     var other_tab = copy tab
@@ -1415,7 +1441,7 @@ test "however a session has ended, each form and link in an old tab leads to the
       :password_changed => {
         _ = ann.post("/password", `{"old_password":"ann password","password":"ann's own secret"}`)
       }
-      :removed => _ = desk.delete("/people/{desk.get("/people").text_at("people.1.id")}")
+      :removed => remove_analyst(desk, "ann")
       :expired => wait(31 * 24h, jumps: 2)
     }
 
@@ -1454,14 +1480,14 @@ test "tabs that change a watchlist together lose none of the changes, and can't 
     expect watch(ann, ["ALL", "F"]).status() == 200
     expect watch(bob, numbered_securities(199)).status() == 200
     replies = simulate(only: [], () => tasks.map_index(5, i => match i {
-      0 => submit(ann, "add", "AAPL")
-      1 => submit(ann, "add", "APLE")
-      2 => submit(ann, "remove", "F")
-      else => submit(bob, "add", "B{i}")
+      0 => submit_on_panel(ann, "add", "AAPL")
+      1 => submit_on_panel(ann, "add", "APLE")
+      2 => submit_on_panel(ann, "remove", "F")
+      else => submit_on_panel(bob, "add", "B{i}")
     }))
 
     expect replies.map(reply => reply.status()).sorted() == [303, 303, 303, 303, 400]
-    expect watched(ann) == `["AAPL","ALL","APLE"]`
+    expect get_watchlist(ann) == `["AAPL","ALL","APLE"]`
     expect bob.get("/watchlist").int_at("securities.size") == 200
   })
 }
@@ -1477,11 +1503,12 @@ test "the watchlist's view is told when it's out of date, and nobody else's is" 
       version = between(ann.get("/?watchlist=true").body, `id="watched" data-version="`, `"`)
       (rows_path, panel_path) =
         ("/rows?watchlist=true&version={version}", "/panel?version={version}")
-      expect ann.get(panel_path).status() == 204 and named(bob.get(panel_path).body).is_empty()
+      expect ann.get(panel_path).status() == 204
+        and securities_in_panel(bob.get(panel_path).body).is_empty()
       expect ann.get(rows_path).status() is 200 | 204 and bob.get(rows_path).status() == 205
       _ = match step {
         0 => watch(ann, ["F"])
-        1 => submit(ann, "remove", "F")
+        1 => submit_on_panel(ann, "remove", "F")
         else => desk.delete("/symbols/Ford")
       }
 
@@ -1503,8 +1530,8 @@ test "a change to the list puts a watchlist's panel out of date, but not its row
     panel_path = "/panel?version={between(html, `id="watched" data-version="`, `"`)}"
 
     expect desk.delete("/symbols/Ford").status() == 204
-    expect named(ann.get(panel_path).body) == ["F?"]
-    expect office.shown(ann.get(rows_path).body) == ["B1", "A3"]
+    expect securities_in_panel(ann.get(panel_path).body) == ["F?"]
+    expect office.headlines_in_html(ann.get(rows_path).body) == ["B1", "A3"]
 
     expect bob.get(rows_path).status() == 205
     expect watch(ann, ["AAPL"]).status() == 200 and ann.get(rows_path).status() == 205
