@@ -3,12 +3,19 @@ import json
 import markup
 import multipart
 import tasks
-import unicode
 import server/access_test { Customer }
 import server/request_search
 import server/two_worlds
 import server/verbs { Verbs }
-import ./rows
+import ./scenes/clients {
+  add_analyst, add_feed, format_characters, get_watchlist, list_companies, list_of, log_in,
+  numbered_securities, odd_securities, remove_analyst, sign_in_on_page, submit_on_panel, symbol,
+  tags_in, upload, watch,
+}
+import ./scenes/html {
+  between, hides_older_link, link_in, older_link, rows_in, securities_in_panel,
+}
+import ./scenes/office { Office }
 import ./state { Batch, Listing }
 import ./symbols { Symbol }
 import ./tagged_upload { TaggedUpload }
@@ -23,63 +30,6 @@ with scenarios
 
 fn with_server(scene: fn()) {
   scenarios.run(main, settings: ["DESK_NAME=desk", "DESK_PASSWORD=desk password"], scene)
-}
-
-fn log_in(name: Str) -> TestClient {
-  as_user(name)
-    .with_login(anonymous().post("/login", "name={name}&password={name}+password", :form))
-}
-
-// Sends the page's form from a client that keeps cookies, and returns the page that it lands on.
-fn sign_in_on_page(edit tab: BrowserClient, name: Str) -> Reply {
-  tab.post("/sign-in", "name={name}&password={name}+password")
-}
-
-fn add_analyst(desk: TestClient, name: Str) -> TestClient {
-  login = json.object().put("name", name).put("password", "{name} password").finish()
-  expect desk.post("/people", login).status() == 201
-  log_in(name)
-}
-
-fn id_of(desk: TestClient, name: Str) -> Text {
-  reply = desk.get("/people")
-  for i in 0..reply.int_at("people.size") {
-    if reply.text_at("people.{i}.name") == name { return reply.text_at("people.{i}.id") }
-  }
-
-  panic("nobody has that name")
-}
-
-fn remove_analyst(desk: TestClient, name: Str) {
-  expect desk.delete("/people/{id_of(desk, name)}").status() == 204
-}
-
-fn add_feed(desk: TestClient, name: Str) -> TestClient {
-  key = desk.post("/feed-keys", json.object().put("label", name).finish())
-  as_user(name).with_login(key, token_at: "key")
-}
-
-fn symbol(name: Str, security: Str, common_word: Bool = false) -> Text {
-  json.object().put("name", name).put("security", security).put("common_word", common_word).finish()
-}
-
-fn list_of(symbols: [Text]) -> Text { "\{\"symbols\":[{symbols.join(",")}]}" }
-
-fn upload(
-  feed: TestClient,
-  headlines: Str,
-  source: Str = "wire",
-  time: Str = "2027-01-07T09:30:00-05:00",
-) -> Reply {
-  form = multipart.encode([
-    :field("source", source),
-    :field("time", time),
-    :file("file", "batch.txt", "text/plain", headlines),
-  ]) catch _ {
-    panic("these parts make a form")
-  }
-
-  feed.with_header("content-type", form.content_type).call_with_bytes("POST", "/batches", form.body)
 }
 
 test "a symbol replaces the one that has its name, and survives a crash" {
@@ -149,19 +99,6 @@ test "a name or a security that was pasted with an invisible character is refuse
     expect spaced.text_at("field") == "name"
       and spaced.text_at("message").contains("no space at an end")
   })
-}
-
-fn format_characters() -> List<Char> {
-  ranges = unicode.property_ranges("Cf") else panic("Unicode has that category")
-  var all = List<Char>()
-  for range in ranges.chunks(2) {
-    for code in range[0]..=range[1] {
-      all.push(Char.of(u32(code)) else panic("that's a character"))
-    }
-  }
-
-  expect all.size >= 170
-  all
 }
 
 test "no route takes a format character at an end of either field, and each takes one inside" {
@@ -352,18 +289,6 @@ test "an upload is tagged and stored, and keeps its tags when the list changes" 
   })
 }
 
-// Uploads one headline, expects it to be stored as it was sent, and returns its tags.
-fn tags_in(desk: TestClient, feed: TestClient, headline: Str) -> Text {
-  stored = desk.get("/batches/{upload(feed, headline).text_at("id")}")
-  expect stored.text_at("headlines.0.text") == headline
-  List
-    .filled_by(stored.int_at("headlines.0.tags.size"), i => {
-      tag = "headlines.0.tags.{i}"
-      "{stored.text_at("{tag}.security")} {stored.int_at("{tag}.start")}-{stored.int_at("{tag}.end")}"
-    })
-    .join(", ")
-}
-
 test "look-alike apostrophes, spaces and hyphens match, and are stored as they were sent" {
   with_server(() => {
     desk = log_in("desk")
@@ -400,19 +325,6 @@ test "of two spellings on the list, the headline's own wins, or else the first t
     expect tags_in(desk, add_feed(desk, "wire"), "Moody's Moody\u{2019}s Moody\u{2018}s")
       == "MCO 0-7, X 8-15, MCO 16-23"
   })
-}
-
-fn list_companies(desk: TestClient) {
-  list = list_of([
-    symbol("Apple", "AAPL"),
-    symbol("Apple Hospitality", "APLE"),
-    symbol("CAT", "CAT"),
-    symbol("Ford", "F"),
-    symbol("McDonald's", "MCD"),
-    symbol("Nestlé", "NESN"),
-    symbol("Nvidia", "NVDA"),
-  ])
-  expect desk.put("/symbols", list).status() == 204
 }
 
 test "a name in capitals is tagged, and no other change of case is" {
@@ -747,24 +659,6 @@ test "uploads that race with a change to the list don't leave the old list in us
   })
 }
 
-// Returns what stands between the first `start` and the next `end`.
-fn between(text: Str, start: Str, end: Str) -> Text {
-  rest = text.cut_text(start).1 else panic("the page doesn't have that")
-  rest.cut_text(end).0
-}
-
-// A row of the page's table. Its id is its headline's position.
-data Row { id: Text, headline_html: Text }
-
-// Returns the rows in a page, or in a reply from `GET /rows`, from top to bottom.
-fn rows_in(html: Str) -> List<Row> {
-  html.split_text("<tr ").list()[1..].map(row => {
-    Row { id: between(row, `id="`, `"`), headline_html: between(row, `class="headline">`, "</td>") }
-  })
-}
-
-fn hides_older_link(html: Str) -> Bool { between(html, `id="older"`, ">").contains("hidden") }
-
 test "the page shows headlines only while someone is signed in" {
   with_server(() => {
     desk = log_in("desk")
@@ -976,49 +870,6 @@ test "a removed analyst's open page gets nothing more" {
   })
 }
 
-// A desk with two analysts and two batches. The headline A3 is line 3 of batch A.
-data Office {
-  desk: TestClient,
-  ann: TestClient,
-  bob: TestClient,
-  feed: TestClient,
-  a: Text,
-  b: Text,
-}
-
-fn Office.new() -> Office {
-  desk = log_in("desk")
-  (ann, bob, feed) = (add_analyst(desk, "ann"), add_analyst(desk, "bob"), add_feed(desk, "wire"))
-  list = list_of([
-    symbol("Apple", "AAPL"),
-    symbol("AAPL", "AAPL"),
-    symbol("Apple Hospitality", "APLE"),
-    symbol("Ford", "F"),
-    symbol("Brown-Forman", "BF/B"),
-    symbol("ALL", "ALL", common_word: true),
-  ])
-  expect desk.put("/symbols", list).status() == 204
-
-  first = "Apple rises as $AAPL buyers return\nApple Hospitality falls\nALL eyes on Ford and Apple"
-  second = "$ALL and Ford slip\nBrown-Forman gains\nMarkets are quiet"
-  a = upload(feed, first, "wire", "2027-01-07T09:30:00Z").text_at("id")
-  b = upload(feed, second, "ticker", "2027-01-07T08:00:00Z").text_at("id")
-  Office { desk, ann, bob, feed, a, b }
-}
-
-// Returns a name such as "A3", or the headline's text if it's from a later batch.
-fn Office.name_of(self, batch: Str, line: Int, text: Str) -> Text {
-  if batch == @a { "A{line}" } else if batch == @b { "B{line}" } else { text }
-}
-
-// Names the headlines in a reply from `GET /headlines`.
-fn Office.headlines_in_json(self, reply: Reply) -> List<Text> {
-  List.filled_by(reply.int_at("headlines.size"), i => {
-    at = "headlines.{i}"
-    @name_of(reply.text_at("{at}.batch"), reply.int_at("{at}.line"), reply.text_at("{at}.text"))
-  })
-}
-
 test "headlines are listed with the last one stored first, and each has its batch and its tags" {
   with_server(() => {
     office = Office()
@@ -1057,11 +908,6 @@ test "headlines come in pages, as batches do" {
       }
     }
   })
-}
-
-// Calls `GET /headlines` with the query, and names the headlines that it gets.
-fn Office.get_headlines(self, client: TestClient, query: Str) -> List<Text> {
-  @headlines_in_json(client.get("/headlines?{query}"))
 }
 
 test "a security's headlines are those with a tag for exactly that security" {
@@ -1129,14 +975,6 @@ test "whatever fails while old batches are indexed, none is left out" {
     expect office.get_headlines(office.ann, "security=F") == ["B1", "A3"]
   })
 }
-
-fn watch(client: TestClient, securities: [Text]) -> Reply {
-  client.put("/watchlist", json.object().put("securities", securities).finish())
-}
-
-fn get_watchlist(client: TestClient) -> Text { client.get("/watchlist").json_at("securities") }
-
-fn numbered_securities(count: Size) -> List<Text> { List.filled_by(count, i => "S{i.zero_pad(3)}") }
 
 test "each person has a watchlist of their own, which outlasts a restart" {
   with_server(() => {
@@ -1247,24 +1085,6 @@ test "when a ticker changes, old headlines keep the old one, and a watchlist say
   })
 }
 
-// Names the headlines in some rows of HTML, from top to bottom.
-fn Office.headlines_in_html(self, html: Str) -> List<Text> {
-  rows_in(html).map(row => {
-    (batch, line) = rows.read_position(row.id) catch _ { panic("a row's id is a position") }
-    pieces = row.headline_html.split('<').list()
-    @name_of(batch, line, pieces.map(piece => copy piece.cut_last('>').1 else piece).join(""))
-  })
-}
-
-// Returns where the first link that begins like this leads.
-fn link_in(html: Str, start: Str) -> Text {
-  between(html, "{start}<a href=\"", `"`).replace("&amp;", "&")
-}
-
-fn older_link(html: Str) -> Text {
-  between(html, `id="older" href="`, `"`).replace("&amp;", "&")
-}
-
 test "each view has its heading, its own headlines, a box to look a security up, and links" {
   with_server(() => {
     office = Office()
@@ -1315,16 +1135,6 @@ test "a view's older headlines keep its filter" {
   })
 }
 
-const odd_securities: List<Text> = [
-  "BRK/B",
-  "A&B=C",
-  "A+B C",
-  "A#B?",
-  "A%20B",
-  `<A "B" 'C'>`,
-  "É株",
-]
-
 test "a security's links lead to its view, whatever characters it has" {
   with_server(() => {
     office = Office()
@@ -1340,18 +1150,6 @@ test "a security's links lead to its view, whatever characters it has" {
       expect older_link(html).starts_with("/?{filter}before=")
     }
   })
-}
-
-// Returns the securities that the watchlist's view names, with a "?" after each that's marked.
-fn securities_in_panel(html: Str) -> List<Text> {
-  html.split_text("<li>").list()[1..].map(rest => {
-    item = rest.cut_text("</li>").0
-    between(item, `">`, "</a>") + if item.contains("(unlisted)") { "?" } else { "" }
-  })
-}
-
-fn submit_on_panel(client: TestClient, action: Str, security: Str) -> Reply {
-  client.post("/watchlist/{action}", "security={security.percent_encode()}", :form)
 }
 
 test "the page adds or removes just one security, whatever the watchlist had when it was opened" {
