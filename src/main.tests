@@ -28,101 +28,8 @@ import server/scenarios {
 
 with scenarios
 
-fn with_server(scene: fn()) {
+pub fn with_server(scene: fn()) {
   scenarios.run(main, settings: ["DESK_NAME=desk", "DESK_PASSWORD=desk password"], scene)
-}
-
-test "a symbol replaces the one that has its name, and survives a crash" {
-  with_server(() => {
-    desk = log_in("desk")
-    expect desk.post("/symbols", symbol("ALL", "ALL")).status() == 200
-    expect desk.post("/symbols", symbol("ALL", "ALL", common_word: true)).status() == 200
-
-    kill()
-    start([])
-    expect desk.get("/symbols").json_at("symbols") == "[{symbol("ALL", "ALL", common_word: true)}]"
-    expect anonymous().get("/symbols").status() == 401
-  })
-}
-
-test "the desk replaces the whole list, or removes one symbol" {
-  with_server(() => {
-    desk = log_in("desk")
-    (apple, berkshire) = (symbol("Apple", "AAPL"), symbol("BRK/B", "BRK.B"))
-    expect desk.post("/symbols", symbol("Enron", "ENE")).status() == 200
-    expect desk.put("/symbols", list_of([berkshire, apple])).status() == 204
-    expect desk.get("/symbols").body == list_of([apple, berkshire])
-
-    expect desk.delete("/symbols/BRK%2FB").status() == 204
-    expect desk.delete("/symbols/BRK%2FB").status() == 404
-    expect desk.get("/symbols").body == list_of([apple])
-  })
-}
-
-test "a list with a bad or repeated symbol changes nothing" {
-  with_server(() => {
-    desk = log_in("desk")
-    expect desk.post("/symbols", symbol("Apple", "AAPL")).status() == 200
-    for bad in [
-      symbol("", "X"),
-      symbol("CAT ", "X"),
-      symbol("a\nb", "X"),
-      symbol("..", "X"),
-      symbol("x".repeat(101), "X"),
-      symbol("CAT", ""),
-      symbol("CAT", "X".repeat(33)),
-      symbol("IBM", "X"),
-      `{"name":"ALL","security":"ALL"}`,
-    ] {
-      expect desk.put("/symbols", list_of([symbol("IBM", "IBM"), bad])).status() == 400
-    }
-
-    expect desk.get("/symbols").body == list_of([symbol("Apple", "AAPL")])
-  })
-}
-
-test "a name or a security that was pasted with an invisible character is refused" {
-  with_server(() => {
-    desk = log_in("desk")
-    expect desk.post("/symbols", symbol("Apple", "AAPL")).status() == 200
-    posted = desk.post("/symbols", symbol("\u{feff}Tesla", "TSLA"))
-    expect posted.status() == 400 and posted.text_at("field") == "name"
-    expect posted.text_at("message").contains("format character")
-
-    put = desk.put("/symbols", list_of([symbol("IBM", "IBM"), symbol("Nvidia", "NVDA\u{200b}")]))
-    expect put.status() == 400 and put.text_at("field") == "symbols[1].security"
-    expect put.text_at("message").contains("format character")
-    expect desk.get("/symbols").body == list_of([symbol("Apple", "AAPL")])
-
-    expect desk.post("/symbols", symbol("Mehr\u{200c}Bank", "MEHR")).status() == 200
-    spaced = desk.post("/symbols", symbol("Tesla ", "TSLA"))
-    expect spaced.text_at("field") == "name"
-      and spaced.text_at("message").contains("no space at an end")
-  })
-}
-
-test "no route takes a format character at an end of either field, and each takes one inside" {
-  set_time_limit(2m)
-  with_server(() => {
-    desk = log_in("desk")
-    inside = format_characters().map(c => symbol("a{c}z", "A{c}Z"))
-    expect desk.put("/symbols", list_of(inside)).status() == 204
-    expect desk.post("/symbols", inside[0]).status() == 200
-    before = desk.get("/symbols").body
-
-    for c in format_characters() {
-      for text in ["{c}IBM", "IBM{c}"] {
-        for (field, bad) in [("name", symbol(text, "IBM")), ("security", symbol("IBM", text))] {
-          (posted, put) =
-            (desk.post("/symbols", bad), desk.put("/symbols", list_of([inside[0], bad])))
-          expect posted.status() == 400 and posted.text_at("field") == field
-          expect put.status() == 400 and put.text_at("field") == "symbols[1].{field}"
-        }
-      }
-    }
-
-    expect desk.get("/symbols").body == before
-  })
 }
 
 // Stands in for an earlier release, which stored a symbol whatever was at its ends, and didn't
@@ -195,7 +102,7 @@ fn either_release() -> u8 {
 }
 
 // The scene goes on to this release with `start(["RELEASE=this"])`.
-fn with_earlier_release(scene: fn()) {
+pub fn with_earlier_release(scene: fn()) {
   settings: List<Str> = ["DESK_NAME=desk", "DESK_PASSWORD=desk password", "RELEASE=earlier"]
   scenarios.run(either_release, settings: settings, scene)
 }
@@ -264,150 +171,6 @@ test "a feed's key reads nothing, and an old session needs the password to make 
     expect desk.post("/feed-keys", `{"label":"late"}`).status() == 403
     expect desk.post("/feed-keys", `{"label":"late","password":"desk password"}`).status() == 201
     expect desk.get("/feed-keys").int_at("keys.size") == 2
-  })
-}
-
-test "an upload is tagged and stored, and keeps its tags when the list changes" {
-  with_server(() => {
-    desk = log_in("desk")
-    (ann, feed) = (add_analyst(desk, "ann"), add_feed(desk, "wire"))
-    list = list_of([symbol("Nestlé", "NESN"), symbol("ALL", "ALL", common_word: true)])
-    expect desk.put("/symbols", list).status() == 204
-    created = upload(feed, "Nestlé and $ALL rise\n\nALL quiet\n")
-    expect created.status() == 201 and created.int_at("headline_count") == 2
-    expect created.text_at("source") == "wire"
-      and created.text_at("time") == "2027-01-07T14:30:00.000Z"
-
-    expect desk.put("/symbols", list_of([])).status() == 204
-    stored = ann.get("/batches/{created.text_at("id")}")
-    expect stored.json_at("batch") == created.body
-    expect stored.json_at("headlines")
-      == `[{"line":1,"text":"Nestlé and $ALL rise","tags":[`
-        + `{"start":0,"end":6,"security":"NESN"},{"start":12,"end":15,"security":"ALL"}]},`
-        + `{"line":3,"text":"ALL quiet","tags":[]}]`
-    expect ann.get("/batches/unknown").status() == 404
-  })
-}
-
-test "look-alike apostrophes, spaces and hyphens match, and are stored as they were sent" {
-  with_server(() => {
-    desk = log_in("desk")
-    feed = add_feed(desk, "wire")
-    list = list_of([
-      symbol("Apple", "AAPL"),
-      symbol("Apple Hospitality", "APLE"),
-      symbol("Coca-Cola", "KO"),
-      symbol("Dick's", "DKS", common_word: true),
-      symbol("Macy\u{2019}s", "M"),
-      symbol("McDonald's", "MCD"),
-    ])
-    expect desk.put("/symbols", list).status() == 204
-    expect desk.get("/symbols").body == list
-
-    expect tags_in(desk, feed, "McDonald\u{2019}s and Macy's rise") == "MCD 0-10, M 15-21"
-    expect tags_in(desk, feed, "Apple\u{a0}Hospitality buys Coca\u{2011}Cola")
-      == "APLE 0-17, KO 23-32"
-    expect tags_in(desk, feed, "Coca\u{2013}Cola") == ""
-    expect tags_in(desk, feed, "Apple  Hospitality") == "AAPL 0-5"
-    expect tags_in(desk, feed, "Dick\u{2019}s up, $Dick\u{2019}s down") == "DKS 12-18"
-  })
-}
-
-test "of two spellings on the list, the headline's own wins, or else the first that's listed" {
-  with_server(() => {
-    desk = log_in("desk")
-    (plain, curly) = (symbol("Moody's", "MCO"), symbol("Moody\u{2019}s", "X"))
-    for added in each([plain, curly], [curly, plain]) {
-      expect desk.post("/symbols", added).status() == 200
-    }
-
-    expect desk.get("/symbols").body == list_of([plain, curly])
-    expect tags_in(desk, add_feed(desk, "wire"), "Moody's Moody\u{2019}s Moody\u{2018}s")
-      == "MCO 0-7, X 8-15, MCO 16-23"
-  })
-}
-
-test "a name in capitals is tagged, and no other change of case is" {
-  with_server(() => {
-    desk = log_in("desk")
-    feed = add_feed(desk, "wire")
-    list_companies(desk)
-    expect tags_in(desk, feed, "FORD RECALLS 90,000 TRUCKS") == "F 0-4"
-    expect tags_in(desk, feed, "NVIDIA and Apple sign") == "NVDA 0-6, AAPL 11-16"
-    expect tags_in(desk, feed, "APPLE HOSPITALITY FALLS AS APPLE RISES") == "APLE 0-17, AAPL 27-32"
-    expect tags_in(desk, feed, "STANFORD BUYS PINEAPPLES") == ""
-    expect tags_in(desk, feed, "MCDONALD\u{2019}S DROPS NESTLÉ") == "MCD 0-10, NESN 17-23"
-    expect tags_in(desk, feed, "NESTLE GAINS") == ""
-    expect tags_in(desk, feed, "ford, FOrd, apple, Cat and cat") == ""
-    expect tags_in(desk, feed, "CAT rises") == "CAT 0-3"
-
-    expect desk.post("/symbols", symbol("Weiß", "WSS")).status() == 200
-    expect tags_in(desk, feed, "WEIß GAINS") == "WSS 0-4"
-    expect tags_in(desk, feed, "WEISS GAINS") == ""
-  })
-}
-
-test "a name that fits as it's listed beats one in capitals, and of those the first wins" {
-  with_server(() => {
-    desk = log_in("desk")
-    feed = add_feed(desk, "wire")
-    list_companies(desk)
-    for (name, security) in [("Ross", "ROST"), ("ROSS", "ROSS"), ("eBay", "TWO"), ("Ebay", "ONE")] {
-      expect desk.post("/symbols", symbol(name, security)).status() == 200
-    }
-
-    expect tags_in(desk, feed, "Ross and ROSS") == "ROST 0-4, ROSS 9-13"
-    expect tags_in(desk, feed, "eBay and EBAY") == "TWO 0-4, ONE 9-13"
-    expect desk.delete("/symbols/ROSS").status() == 204
-    expect tags_in(desk, feed, "Ross and ROSS") == "ROST 0-4, ROST 9-13"
-  })
-}
-
-fn list_common_words(desk: TestClient) {
-  list = list_of([
-    symbol("Snap", "SNAP"),
-    symbol("Gap", "GAP"),
-    symbol("Gap Inc", "GAP"),
-    symbol("Lowe's", "LOW"),
-    symbol("Target", "TGT"),
-    symbol("Ford", "F"),
-    symbol("SNAP", "SNAP", common_word: true),
-    symbol("GAP", "GAP", common_word: true),
-    symbol("LOWE'S", "LOW", common_word: true),
-  ])
-  expect desk.put("/symbols", list).status() == 204
-}
-
-test "a common word needs its cashtag sign, even if it's another name's capitals" {
-  with_server(() => {
-    desk = log_in("desk")
-    feed = add_feed(desk, "wire")
-    list_common_words(desk)
-    expect tags_in(desk, feed, "Senate votes to cut SNAP benefits") == ""
-    expect tags_in(desk, feed, "TRADE GAP WIDENS") == ""
-    expect tags_in(desk, feed, "LOWE\u{2019}S FALLS") == ""
-    expect tags_in(desk, feed, "Snap beats") == "SNAP 0-4"
-    expect tags_in(desk, feed, "$SNAP beats") == "SNAP 1-5"
-    expect tags_in(desk, feed, "Lowe\u{2019}s falls") == "LOW 0-6"
-    expect tags_in(desk, feed, "GAP INC AND FORD FALL") == "GAP 0-7, F 12-16"
-  })
-}
-
-test "marking a name's capitals as a common word stops them in new uploads, until it's removed" {
-  with_server(() => {
-    desk = log_in("desk")
-    feed = add_feed(desk, "wire")
-    list_common_words(desk)
-    stored = "/batches/{upload(feed, "PRICE TARGET CUT").text_at("id")}"
-
-    expect desk.post("/symbols", symbol("TARGET", "TGT", common_word: true)).status() == 200
-    expect tags_in(desk, feed, "PRICE TARGET CUT") == ""
-    expect desk.get(stored).json_at("headlines.0.tags") == `[{"start":6,"end":12,"security":"TGT"}]`
-    expect tags_in(desk, feed, "Target cuts prices") == "TGT 0-6"
-    expect tags_in(desk, feed, "$TARGET falls") == "TGT 1-7"
-
-    expect desk.delete("/symbols/TARGET").status() == 204
-    expect tags_in(desk, feed, "PRICE TARGET CUT") == "TGT 6-12"
   })
 }
 
@@ -542,22 +305,6 @@ test "an empty part called file is ignored, and so is an unknown field" {
   })
 }
 
-test "each change to the list applies to the next upload" {
-  with_server(() => {
-    desk = log_in("desk")
-    feed = add_feed(desk, "wire")
-    expect tags_in(desk, feed, "CAT up") == ""
-    expect desk.post("/symbols", symbol("CAT", "CAT")).status() == 200
-    expect tags_in(desk, feed, "CAT up") == "CAT 0-3"
-    expect desk.post("/symbols", symbol("CAT", "CAT", common_word: true)).status() == 200
-    expect tags_in(desk, feed, "CAT up") == ""
-    expect desk.put("/symbols", list_of([symbol("CAT", "CAT.N")])).status() == 204
-    expect tags_in(desk, feed, "CAT up") == "CAT.N 0-3"
-    expect desk.delete("/symbols/CAT").status() == 204
-    expect tags_in(desk, feed, "CAT up") == ""
-  })
-}
-
 // This runs many times, with a crash, a power loss, a full disk or a failed sync at each step.
 test "whatever fails, an acknowledged batch is kept whole, and a retry doesn't store it twice" {
   set_time_limit(5m)
@@ -632,30 +379,6 @@ test "a large upload that gets no turn gets 503 and can be sent again, and other
     expect stored.int_at("batches.size") == 13 and not stored.contains("late")
     expect upload(late, large_file(), source: "late").status() == 201
     expect upload(late, "another file").text_at("error") == "already_done"
-  })
-}
-
-// With `only: []` there are no faults, and just the order of the server's tasks changes.
-test "uploads that race with a change to the list don't leave the old list in use" {
-  with_server(() => {
-    desk = log_in("desk")
-    feed = add_feed(desk, "wire")
-    expect desk.post("/symbols", symbol("CAT", "OLD")).status() == 200
-    simulate(only: [], () => {
-      _ = tasks.map_index(3, i => {
-        if i == 0 {
-          expect desk.post("/symbols", symbol("CAT", "NEW")).status() == 200
-          expect tags_in(desk, feed, "CAT") == "NEW 0-3"
-        } else {
-          expect tags_in(desk, feed, "CAT CAT") is "OLD 0-3, OLD 4-7" | "NEW 0-3, NEW 4-7"
-        }
-      })
-    })
-
-    expect tags_in(desk, feed, "CAT") == "NEW 0-3"
-    kill()
-    start([])
-    expect tags_in(desk, feed, "CAT") == "NEW 0-3"
   })
 }
 
