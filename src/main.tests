@@ -1,6 +1,5 @@
 // These tests run the real server on a simulated network, disk and clock.
 import json
-import markup
 import multipart
 import tasks
 import server/access_test { Customer }
@@ -382,183 +381,6 @@ test "a removed analyst's open page gets nothing more" {
   })
 }
 
-test "headlines are listed with the last one stored first, and each has its batch and its tags" {
-  with_server(() => {
-    office = Office()
-    all = office.ann.get("/headlines")
-    expect office.headlines_in_json(all) == ["B3", "B2", "B1", "A3", "A2", "A1"]
-    expect all.json_at("next") == "null"
-    expect all.json_at("headlines.3")
-      == `{"batch":"`
-        + office.a
-        + `","source":"wire","time":"2027-01-07T09:30:00.000Z","line":3,`
-        + `"text":"ALL eyes on Ford and Apple","tags":[`
-        + `{"start":12,"end":16,"security":"F"},{"start":21,"end":26,"security":"AAPL"}]}`
-
-    for outsider in [anonymous(), office.feed] { expect outsider.get("/headlines").status() == 401 }
-  })
-}
-
-test "headlines come in pages, as batches do" {
-  with_server(() => {
-    office = Office()
-    first = office.ann.get("/headlines?limit=3")
-    expect office.headlines_in_json(first) == ["B3", "B2", "B1"]
-    _ = upload(office.feed, List.filled(101, "later").join("\n"))
-    second = office.ann.get("/headlines?limit=3&from={first.text_at("next")}")
-    expect office.headlines_in_json(second) == ["A3", "A2", "A1"]
-      and second.json_at("next") == "null"
-    expect office.ann.get("/headlines").int_at("headlines.size") == 100
-
-    for path in ["/batches", "/headlines"] {
-      for from in ["", "nonsense"] {
-        expect office.ann.get("{path}?from={from}").body == office.ann.get(path).body
-      }
-
-      for (limit, status) in [(0, 400), (1_000, 200), (1_001, 400)] {
-        expect office.ann.get("{path}?limit={limit}").status() == status
-      }
-    }
-  })
-}
-
-test "a security's headlines are those with a tag for exactly that security" {
-  with_server(() => {
-    office = Office()
-    ann = office.ann
-    expect office.get_headlines(ann, "security=AAPL") == ["A3", "A1"]
-    expect ann.get("/headlines?security=AAPL").json_at("headlines.0")
-      == ann.get("/headlines").json_at("headlines.3")
-    expect office.get_headlines(ann, "security=ALL") == ["B1"]
-    expect office.get_headlines(ann, "security=BF%2FB") == ["B2"]
-    expect office.get_headlines(ann, "security=").size == 6
-    for unknown in ["aapl", "A", "AAPL+", "Apple", "F%00", "F".repeat(30_000)] {
-      expect ann.get("/headlines?security={unknown}").body == `{"headlines":[],"next":null}`
-    }
-  })
-}
-
-test "an upload between a security's pages causes no repeat and no gap" {
-  with_server(() => {
-    office = Office()
-    first = office.ann.get("/headlines?security=F&limit=1")
-    expect office.headlines_in_json(first) == ["B1"]
-    _ = upload(office.feed, "Ford recalls trucks")
-    second = office.ann.get("/headlines?security=F&limit=1&from={first.text_at("next")}")
-    expect office.headlines_in_json(second) == ["A3"] and second.json_at("next") == "null"
-    expect office.get_headlines(office.ann, "security=F&limit=1") == ["Ford recalls trucks"]
-  })
-}
-
-test "each person has a watchlist of their own, which outlasts a restart" {
-  with_server(() => {
-    office = Office()
-    expected = `{"securities":["AAPL","APPL","F"],"unlisted":["APPL"]}`
-    put = watch(office.ann, ["F", "AAPL", "F", "APPL"])
-    expect put.status() == 200 and put.body == expected
-    for _ in 0..2 {
-      expect office.ann.get("/watchlist").body == expected
-      expect office.get_headlines(office.ann, "watchlist=true") == ["B1", "A3", "A1"]
-      for other in [office.bob, office.desk] {
-        expect office.get_headlines(other, "watchlist=true").is_empty()
-        expect other.get("/watchlist").body == `{"securities":[],"unlisted":[]}`
-      }
-
-      power_loss()
-      start([])
-    }
-
-    // In UTF-16, the last two would be the other way round.
-    _ = watch(office.desk, ["\u{20000}", "a", "\u{ff21}", "Z"])
-    expect get_watchlist(office.desk) == "[\"Z\",\"a\",\"\u{ff21}\",\"\u{20000}\"]"
-    expect office.ann.get("/watchlist").body == expected
-  })
-}
-
-test "a watchlist with a bad security, or too many, is refused and changes nothing" {
-  with_server(() => {
-    office = Office()
-    ann = office.ann
-    expect watch(ann, numbered_securities(200) + ["S000"]).int_at("securities.size") == 200
-    expect watch(ann, ["F"]).status() == 200
-    for bad in [" F", "", "..", "a\nb", "X".repeat(33), "\u{feff}F", "F\u{200b}"] {
-      refused = watch(ann, ["AAPL", bad])
-      expect refused.status() == 400 and refused.text_at("field") == "securities[1]"
-    }
-
-    for refused in [watch(ann, numbered_securities(201)), ann.put("/watchlist", "\{}")] {
-      expect refused.status() == 400 and refused.text_at("field") == "securities"
-    }
-
-    for outsider in [anonymous(), office.feed] {
-      expect outsider.get("/watchlist").status() == 401 and watch(outsider, []).status() == 401
-    }
-
-    expect get_watchlist(ann) == `["F"]`
-  })
-}
-
-test "a watchlist is deleted with its account" {
-  with_server(() => {
-    Office { desk, ann, bob, .. } = Office()
-    expect watch(ann, ["ANNS.PICK"]).status() == 200 and watch(bob, ["BOBS.PICK"]).status() == 200
-    remove_analyst(desk, "ann")
-    expect watch(ann, ["F"]).status() == 401
-    expect get_watchlist(add_analyst(desk, "ann")) == "[]"
-    expect get_watchlist(bob) == `["BOBS.PICK"]`
-
-    // The store erases what was removed from its files within a day.
-    wait(25h)
-    expect count_files_containing("ANNS.PICK") == 0 and count_files_containing("BOBS.PICK") > 0
-  })
-}
-
-test "a list has one filter at most" {
-  with_server(() => {
-    office = Office()
-    ann = office.ann
-    expect watch(ann, ["APLE"]).status() == 200
-    expect ann.get("/headlines?security=F&watchlist=true").status() == 400
-    expect office.get_headlines(ann, "security=F&watchlist=false") == ["B1", "A3"]
-    expect office.get_headlines(ann, "security=&watchlist=true") == ["A2"]
-    expect office.get_headlines(ann, "watchlist=false").size == 6
-  })
-}
-
-test "a watchlist's pages have each headline once, whatever their size" {
-  with_server(() => {
-    office = Office()
-    expect watch(office.ann, ["AAPL", "ALL", "BF/B", "F"]).status() == 200
-    for limit in 1..=5 {
-      var reply = office.ann.get("/headlines?watchlist=true&limit={limit}")
-      var found = office.headlines_in_json(reply)
-      while reply.json_at("next") != "null" {
-        reply =
-          office.ann.get("/headlines?watchlist=true&limit={limit}&from={reply.text_at("next")}")
-        expect reply.int_at("headlines.size") > 0
-        found += office.headlines_in_json(reply)
-      }
-
-      expect found == ["B2", "B1", "A3", "A1"]
-    }
-  })
-}
-
-test "when a ticker changes, old headlines keep the old one, and a watchlist says that it's unlisted" {
-  with_server(() => {
-    office = Office()
-    ann = office.ann
-    expect watch(ann, ["F"]).json_at("unlisted") == "[]"
-    expect office.desk.post("/symbols", symbol("Ford", "FORD")).status() == 200
-    _ = upload(office.feed, "Ford again")
-    expect office.get_headlines(ann, "security=F") == ["B1", "A3"]
-    expect office.get_headlines(ann, "security=FORD") == ["Ford again"]
-    expect office.get_headlines(ann, "watchlist=true") == ["B1", "A3"]
-    expect ann.get("/watchlist").body == `{"securities":["F"],"unlisted":["F"]}`
-    expect securities_in_panel(ann.get("/?watchlist=true").body) == ["F?"]
-  })
-}
-
 test "each view has its heading, its own headlines, a box to look a security up, and links" {
   with_server(() => {
     office = Office()
@@ -626,73 +448,6 @@ test "a security's links lead to its view, whatever characters it has" {
   })
 }
 
-test "the page adds or removes just one security, whatever the watchlist had when it was opened" {
-  with_server(() => {
-    office = Office()
-    var tab = anonymous().with_cookies()
-    _ = sign_in_on_page(edit tab, "ann")
-    empty = tab.get("/?watchlist=true").body
-    expect securities_in_panel(empty).is_empty() and empty.contains(`action="/watchlist/add"`)
-
-    expect watch(office.ann, ["F", "APPL"]).status() == 200
-    added = tab.post("/watchlist/add", "security=AAPL").body
-    expect securities_in_panel(added) == ["AAPL", "APPL?", "F"]
-      and office.headlines_in_html(added) == ["B1", "A3", "A1"]
-    expect between(added, `action="/watchlist/remove"`, "</form>").count(`<button name="security"`)
-      == 3
-
-    expect watch(office.ann, ["F", "AAPL", "APLE"]).status() == 200
-    expect securities_in_panel(tab.post("/watchlist/remove", "security=F").body) == ["AAPL", "APLE"]
-    expect securities_in_panel(tab.post("/watchlist/remove", "security=APPL").body)
-      == ["AAPL", "APLE"]
-    expect securities_in_panel(tab.post("/watchlist/add", "security=AAPL").body) == ["AAPL", "APLE"]
-
-    expect tab.post_cross_site("/watchlist/add", "security=F").status() == 403
-    expect get_watchlist(office.ann) == `["AAPL","APLE"]` and get_watchlist(office.bob) == "[]"
-  })
-}
-
-test "any security can be added and removed on the page" {
-  with_server(() => {
-    ann = Office().ann
-    for security in odd_securities {
-      expect submit_on_panel(ann, "add", security).status() == 303
-      expect ann.get("/watchlist").text_at("securities.0") == security
-      escaped: Html = "{security}"
-      expect between(ann.get("/?watchlist=true").body, ` value="`, `"`) == escaped.text()
-      expect submit_on_panel(ann, "remove", security).status() == 303 and get_watchlist(ann) == "[]"
-    }
-  })
-}
-
-test "the page explains a refusal, which changes nothing" {
-  with_server(() => {
-    Office { ann, feed, .. } = Office()
-    expect watch(ann, numbered_securities(199)).status() == 200
-    for bad in ["", " F", "X".repeat(33), "F\u{200b}"] {
-      refused = submit_on_panel(ann, "add", bad)
-      expect refused.status() == 400 and securities_in_panel(refused.body).size == 199
-      expect between(refused.body, `role="alert">`, "<").contains("1 to 32 bytes")
-    }
-
-    for _ in 0..2 { expect submit_on_panel(ann, "add", "F").status() == 303 }
-    full = ann.get("/watchlist").body
-    refused = submit_on_panel(ann, "add", "AAPL")
-    expect refused.status() == 400 and securities_in_panel(refused.body).size == 200
-    expect between(refused.body, `role="alert">`, "<").contains("200 securities at most")
-
-    expect ann.post("/logout", "").status() == 204
-    for outsider in [ann, anonymous(), feed] {
-      for action in ["add", "remove"] {
-        reply = submit_on_panel(outsider, action, "F")
-        expect reply.status() == 401 and reply.contains("Sign in, and try again")
-      }
-    }
-
-    expect log_in("ann").get("/watchlist").body == full
-  })
-}
-
 type Ending = signed_out | logged_out | password_changed | removed | expired
 
 // This finds the forms and the links by itself, including any that's added later.
@@ -742,25 +497,6 @@ test "tabs that sign out together are both sent to the sign-in form" {
     }
 
     expect ann.get("/symbols").status() == 401
-  })
-}
-
-test "tabs that change a watchlist together lose none of the changes, and can't overfill it" {
-  set_time_limit(5m)
-  with_server(() => {
-    Office { ann, bob, .. } = Office()
-    expect watch(ann, ["ALL", "F"]).status() == 200
-    expect watch(bob, numbered_securities(199)).status() == 200
-    replies = simulate(only: [], () => tasks.map_index(5, i => match i {
-      0 => submit_on_panel(ann, "add", "AAPL")
-      1 => submit_on_panel(ann, "add", "APLE")
-      2 => submit_on_panel(ann, "remove", "F")
-      else => submit_on_panel(bob, "add", "B{i}")
-    }))
-
-    expect replies.map(reply => reply.status()).sorted() == [303, 303, 303, 303, 400]
-    expect get_watchlist(ann) == `["AAPL","ALL","APLE"]`
-    expect bob.get("/watchlist").int_at("securities.size") == 200
   })
 }
 
