@@ -1,9 +1,9 @@
 // Accounts, the feeds' keys, and signing out.
 import tasks
-import server/scenarios { anonymous, as_user, wait }
+import server/scenarios { anonymous, as_user, start, wait }
 import ../main { with_server }
 import ./clients {
-  add_analyst, add_feed, list_of, log_in, remove_analyst, sign_in_on_page, symbol, watch,
+  add_analyst, add_feed, id_of, list_of, log_in, remove_analyst, sign_in_on_page, symbol, watch,
 }
 import ./html { between }
 import ./office { Office }
@@ -37,6 +37,22 @@ test "an analyst reads until the desk removes them, and changes only their passw
     expect desk.get("/people").int_at("people.size") == 2
     expect desk.delete("/people/{id}").status() == 204
     expect ann.get("/symbols").status() == 401
+  })
+}
+
+test "a new DESK_NAME adds a desk account, and neither can remove the other" {
+  with_server(() => {
+    start(["DESK_NAME=night", "DESK_PASSWORD=night password"])
+    for (name, other) in [("desk", "night"), ("night", "desk")] {
+      desk = log_in(name)
+      expect desk.post("/symbols", symbol(name, "X")).status() == 200
+      expect desk.delete("/people/{id_of(desk, other)}").status() == 403
+
+      people = desk.get("/people")
+      expect people.int_at("people.size") == 2
+      expect people.text_at("people.0.name") == "desk"
+        and people.text_at("people.1.name") == "night"
+    }
   })
 }
 

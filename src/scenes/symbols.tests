@@ -32,6 +32,35 @@ test "the desk replaces the whole list, or removes one symbol" {
   })
 }
 
+test "a name is escaped to be removed, and one with .. as a part only goes with the whole list" {
+  with_server(() => {
+    desk = log_in("desk")
+    dotted = symbol("../A", "A")
+    expect desk.put("/symbols", list_of([symbol("BRK/B", "BRK.B"), dotted])).status() == 204
+    expect desk.delete("/symbols/BRK/B").status() == 404
+    expect desk.delete("/symbols/BRK%2FB").status() == 204
+    expect desk.delete("/symbols/..%2FA").status() == 400
+    expect desk.get("/symbols").body == list_of([dotted])
+
+    expect desk.put("/symbols", list_of([])).status() == 204
+    expect desk.get("/symbols").body == list_of([])
+  })
+}
+
+test "a list whose names have 500,000 bytes takes no new name, but its symbols can be replaced" {
+  set_time_limit(2m)
+  with_server(() => {
+    desk = log_in("desk")
+    names = List.filled_by(5_000, i => i.zero_pad(100))
+    expect desk.put("/symbols", list_of(names.map(name => symbol(name, "X")))).status() == 204
+
+    refused = desk.post("/symbols", symbol("A", "A"))
+    expect refused.status() == 409 and refused.text_at("message").contains("500,000 bytes")
+    expect desk.get("/symbols").int_at("symbols.size") == 5_000
+    expect desk.post("/symbols", symbol(names[0], "Y")).status() == 200
+  })
+}
+
 test "a list with a bad or repeated symbol changes nothing" {
   with_server(() => {
     desk = log_in("desk")

@@ -28,6 +28,19 @@ test "an upload is tagged and stored, and keeps its tags when the list changes" 
   })
 }
 
+test "a name in a link is tagged, and so is a common word after a currency's sign" {
+  with_server(() => {
+    desk = log_in("desk")
+    feed = add_feed(desk, "wire")
+    list =
+      list_of([symbol("Ford", "F"), symbol("Apple", "AAPL"), symbol("M", "M", common_word: true)])
+    expect desk.put("/symbols", list).status() == 204
+    expect tags_in(desk, feed, "See x.com/Ford/Apple") == "F 10-14, AAPL 15-20"
+    expect tags_in(desk, feed, "Sales (US$M)") == "M 10-11"
+    expect tags_in(desk, feed, "$m and $ M") == ""
+  })
+}
+
 test "look-alike apostrophes, spaces and hyphens match, and are stored as they were sent" {
   with_server(() => {
     desk = log_in("desk")

@@ -41,6 +41,19 @@ test "only a live key uploads, only people read, and a bad upload stores nothing
   })
 }
 
+test "a source has up to 100 bytes" {
+  with_server(() => {
+    desk = log_in("desk")
+    (feed, longest) = (add_feed(desk, "wire"), "é".repeat(50))
+    created = upload(feed, "Ford recalls trucks", source: longest)
+    expect created.status() == 201 and created.text_at("source") == longest
+
+    refused = upload(feed, "Ford recalls trucks", source: longest + "a")
+    expect refused.status() == 400 and refused.text_at("field") == "source"
+    expect desk.get("/batches").int_at("batches.size") == 1
+  })
+}
+
 test "a file with a zero byte is refused at its first such line, and adds no batch" {
   (file, line) = each(
     ("Apple rises\n\nApple\u{0} falls", 3),
@@ -93,6 +106,25 @@ test "an empty part called file is ignored, and so is an unknown field" {
     stored = desk.get("/headlines")
     expect stored.int_at("headlines.size") == 1
     expect stored.text_at("headlines.0.text") == "Ford recalls trucks"
+  })
+}
+
+test "a file is stored again, unless the same feed repeats its idempotency key" {
+  with_server(() => {
+    desk = log_in("desk")
+    feeds = [add_feed(desk, "wire"), add_feed(desk, "rival")]
+    for _ in 0..2 {
+      expect upload(feeds[0], "Ford recalls trucks").status() == 201
+    }
+
+    for status in [201, 409] {
+      for feed in feeds {
+        expect upload(feed.with_header("idempotency-key", "k1"), "Ford recalls trucks").status()
+          == status
+      }
+    }
+
+    expect desk.get("/batches").int_at("batches.size") == 4
   })
 }
 

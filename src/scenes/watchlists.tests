@@ -60,6 +60,17 @@ test "a watchlist with a bad security, or too many, is refused and changes nothi
   })
 }
 
+test "a watchlist may repeat a security, until its body is too large" {
+  with_server(() => {
+    desk = log_in("desk")
+    expect watch(desk, ["F"]).status() == 200
+    expect watch(desk, List.filled(20_000, "GM")).status() == 413
+    expect get_watchlist(desk) == `["F"]`
+    expect watch(desk, List.filled(1_000, "GM")).status() == 200
+    expect get_watchlist(desk) == `["GM"]`
+  })
+}
+
 test "a watchlist is deleted with its account" {
   with_server(() => {
     Office { desk, ann, bob, .. } = Office()
