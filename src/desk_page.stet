@@ -11,6 +11,7 @@ import ./rows
 import ./readers { Reader }
 import ./state { State, database }
 import ./watchlist_panel
+import ./watchlist_versions
 
 const style: Html = embed "page/style.html"
 const rows_per_page = 200
@@ -128,9 +129,15 @@ fn headlines(state: State, reader: Reader, filter: Filter, before: Str?) -> Html
   oldest = shown.last().map(((key, _)) => rows.position(key)) else ""
   older = "/?{filter.query_prefix()}before={oldest}"
   empty: Html = if found.is_empty() { `<p id="empty">There are no headlines here.</p>` } else { "" }
+  rows_version: Text = if filter is :watchlist {
+    watchlist_versions.of_rows(state, reader)
+  } else {
+    ""
+  }
+
   """
     <section id="headlines" data-filter="{markup.attribute_text(filter.query_prefix())}"
-    data-version="{markup.attribute_text(filter.version(state, reader))}">
+    data-version="{markup.attribute_text(rows_version)}">
     <table><thead><tr><th>Time (UTC)</th><th>Source</th><th>Headline</th><th>Securities</th></tr></thead>
     <tbody id="rows">{shown.map(((key, headline)) => rows.render(state, key, headline))}</tbody></table>
     {empty}<a id="older" href="{older}" hidden={found.size <= rows_per_page}>Older headlines</a></section>

@@ -32,12 +32,6 @@ pub fn Filter.query_prefix(self) -> Text {
   }
 }
 
-// Changes whenever the filter comes to stand for other securities. Someone else may sign in on the
-// same browser, so a watchlist's has its owner in it.
-pub fn Filter.version(self, state: State, reader: Reader) -> Text {
-  if self is :watchlist { "{reader.id}.{state.watchlists.of(reader).version}" } else { "" }
-}
-
 pub fn Filter.find(
   self,
   state: State,

@@ -6,12 +6,13 @@ import server/page
 import server/store
 import server/updates
 import server/verbs { Verbs }
-import ./filters { FilterQuery }
+import ./filters { Filter, FilterQuery }
 import ./headline_index { Search }
 import ./rows
 import ./readers { Reader }
-import ./state { database }
+import ./state { State, database }
 import ./watchlist_panel
+import ./watchlist_versions
 
 const script: Literal = embed "page/live.js"
 const rows_at_once = 200
@@ -34,15 +35,16 @@ fn watch(caller: SignedIn<Text>, edit out: http.Stream, request: Request) {
     () => some(
       store.read_state(
         database.state(),
-        state => (state.batches.size(), watchlist_panel.version(state, reader)),
+        state => (state.batches.size(), watchlist_versions.of_panel(state, reader)),
       )
     ),
   )
 }
 
-// `after` is the newest row that the page has, and is empty if it has none. The watchlist's view
-// also sends its rows' `version`. A tab from before `GET /panel` sends its panel's instead.
-data Wanted is http.Query { after: Text?, version: Text? }
+// `after` is the newest row that the page has, and is empty if it has none. Only the watchlist's
+// view has a version to send.
+data RowsQuery { after: Text?, rows_version: Text? }
+RowsQuery is http.Query { rows_version as "version" }
 
 // Sends the rows that go directly above the page's, or 204 if it has them all. Keys rise in the
 // order that batches are saved, so nothing is ever added behind `after`. A 205 tells the
@@ -51,15 +53,16 @@ fn next_rows(
   caller: SignedIn<Text>,
   request: Request,
   query: FilterQuery,
-  wanted: Wanted,
+  tab: RowsQuery,
 ) -> Response {
   (reader, filter) = (Reader(caller), query.filter())
   var search = Search { order: :oldest_first, count: rows_at_once }
-  if wanted.after is some(position) { search.after = rows.read_position(position) }
+  if tab.after is some(position) { search.after = rows.read_position(position) }
 
   reader.read(request, state => {
-    current = [filter.version(state, reader), watchlist_panel.version(state, reader)]
-    if wanted.version is some(seen) and not current.has(seen) { return http.empty(205) }
+    if tab.rows_version is some(sent) and not has_current_rows(state, reader, filter, sent) {
+      return http.empty(205)
+    }
 
     found = filter.find(state, reader, search)
     if found.is_empty() { return http.empty(204) }
@@ -70,13 +73,25 @@ fn next_rows(
   })
 }
 
-data Seen is http.Query { version: Text? }
+fn has_current_rows(state: State, reader: Reader, filter: Filter, sent: Str) -> Bool {
+  (filter is :watchlist and sent == watchlist_versions.of_rows(state, reader))
+    or is_current_old_tab(state, reader, sent)
+}
+
+// A tab that was opened before there was a `GET /panel` has only the panel's version. It sends that
+// for its rows, and fetches the whole view again when either part is out of date.
+fn is_current_old_tab(state: State, reader: Reader, sent: Str) -> Bool {
+  sent == watchlist_versions.of_panel(state, reader)
+}
+
+data PanelQuery { panel_version: Text? }
+PanelQuery is http.Query { panel_version as "version" }
 
 // Sends the watchlist's panel, or 204 if the page has this version of it.
-fn newer_panel(caller: SignedIn<Text>, request: Request, seen: Seen) -> Response {
+fn newer_panel(caller: SignedIn<Text>, request: Request, tab: PanelQuery) -> Response {
   reader = Reader(caller)
   reader.read(request, state => {
-    if seen.version == watchlist_panel.version(state, reader) { return http.empty(204) }
+    if tab.panel_version == watchlist_versions.of_panel(state, reader) { return http.empty(204) }
     page.html(200, watchlist_panel.render(state, reader, problem: ""))
   })
 }

@@ -1,14 +1,9 @@
 // The part of the watchlist's view that names its securities, and has the forms that change them.
 import markup
-import ./filters { Filter }
 import ./readers { Reader }
 import ./rows
 import ./state { State }
-
-// Changes whenever the panel may have: with the watchlist, or with the symbols behind its marks.
-pub fn version(state: State, reader: Reader) -> Text {
-  "{Filter.watchlist.version(state, reader)}.{state.symbols_version}"
-}
+import ./watchlist_versions
 
 // `problem` says why a change was refused, and is empty if none was.
 pub fn render(state: State, reader: Reader, problem: Str) -> Html {
@@ -21,10 +16,11 @@ pub fn render(state: State, reader: Reader, problem: Str) -> Html {
     "<ul>{items}</ul>"
   }
 
+  panel_version = watchlist_versions.of_panel(state, reader)
   """
     <form class="inline" method="post" action="/watchlist/add">
     <label>Security to add <input name="security" required></label> <button>Add</button></form>
-    <section id="watched" data-version="{markup.attribute_text(version(state, reader))}">
+    <section id="watched" data-version="{markup.attribute_text(panel_version)}">
     <p role="alert">{problem}</p>
     <form method="post" action="/watchlist/remove">{list}</form></section>
     """

@@ -34,3 +34,11 @@ pub fn securities_in_panel(html: Str) -> List<Text> {
     between(item, `">`, "</a>") + if item.contains("(unlisted)") { "?" } else { "" }
   })
 }
+
+pub fn rows_version_in(html: Str) -> Text { version_of_section(html, "headlines") }
+
+pub fn panel_version_in(html: Str) -> Text { version_of_section(html, "watched") }
+
+fn version_of_section(html: Str, id: Str) -> Text {
+  between(between(html, "<section id=\"{id}\"", ">"), `data-version="`, `"`)
+}

@@ -8,7 +8,7 @@ import ./clients {
   add_analyst, add_feed, list_companies, log_in, remove_analyst, submit_on_panel, symbol, upload,
   watch,
 }
-import ./html { between, rows_in, securities_in_panel }
+import ./html { panel_version_in, rows_in, rows_version_in, securities_in_panel }
 import ./office { Office }
 
 with scenarios
@@ -160,13 +160,21 @@ test "a removed analyst's open page gets nothing more" {
   })
 }
 
+// Returns the requests by which this copy of the watchlist's view asks for rows, and for its panel.
+fn update_paths(html: Str) -> (Text, Text) {
+  (
+    "/rows?watchlist=true&version={rows_version_in(html)}",
+    "/panel?version={panel_version_in(html)}",
+  )
+}
+
 test "a headline in capitals reaches its security's list, and a watchlist's open tab" {
   with_server(() => {
     desk = log_in("desk")
     (ann, feed) = (add_analyst(desk, "ann"), add_feed(desk, "wire"))
     list_companies(desk)
     expect watch(ann, ["F"]).status() == 200
-    version = between(ann.get("/?watchlist=true").body, `id="watched" data-version="`, `"`)
+    (rows_path, _) = update_paths(ann.get("/?watchlist=true").body)
     stream = ann.stream("/events")
     expect stream.read_for(2s).size == 1
 
@@ -176,35 +184,42 @@ test "a headline in capitals reaches its security's list, and a watchlist's open
     expect found.text_at("headlines.0.text") == "FORD RECALLS 90,000 TRUCKS"
 
     expect stream.next(2s).header("event") == "changed"
-    added = ann.get("/rows?watchlist=true&version={version}").body
+    added = ann.get(rows_path).body
     expect added.count("<tr ") == 1 and added.contains(">FORD</mark>")
     expect added.contains(" RECALLS 90,000 TRUCKS")
   })
 }
 
+// In this order, the second undoes the first, and the third changes only which securities are
+// listed.
+type ViewChange = watch_ford | unwatch_ford | unlist_ford
+
+fn Office.change_anns_view(self, change: ViewChange) {
+  _ = match change {
+    :watch_ford => watch(@ann, ["F"])
+    :unwatch_ford => submit_on_panel(@ann, "remove", "F")
+    :unlist_ford => @desk.delete("/symbols/Ford")
+  }
+}
+
 test "the watchlist's view is told when it's out of date, and nobody else's is" {
   with_server(() => {
-    Office { desk, ann, bob, .. } = Office()
+    office = Office()
+    Office { ann, bob, .. } = office
     (hers, his) = (ann.stream("/events"), bob.stream("/events"))
     for stream in [hers, his] { expect stream.read_for(2s).size == 1 }
 
-    // The second step undoes the first, and the third changes only which securities are listed.
-    for step in 0..3 {
-      version = between(ann.get("/?watchlist=true").body, `id="watched" data-version="`, `"`)
-      (rows_path, panel_path) =
-        ("/rows?watchlist=true&version={version}", "/panel?version={version}")
+    for change in ViewChange.all {
+      (rows_path, panel_path) = update_paths(ann.get("/?watchlist=true").body)
       expect ann.get(panel_path).status() == 204
         and securities_in_panel(bob.get(panel_path).body).is_empty()
       expect ann.get(rows_path).status() is 200 | 204 and bob.get(rows_path).status() == 205
-      _ = match step {
-        0 => watch(ann, ["F"])
-        1 => submit_on_panel(ann, "remove", "F")
-        else => desk.delete("/symbols/Ford")
-      }
 
-      expect hers.next(2s).header("event") == "changed" and ann.get(rows_path).status() == 205
-      expect ann.get(panel_path).status() == 200
-      expect his.read_for(2s).is_empty() == (step < 2)
+      office.change_anns_view(change)
+      is_to_watchlist = change is not :unlist_ford
+      expect hers.next(2s).header("event") == "changed" and ann.get(panel_path).status() == 200
+      expect ann.get(rows_path).status() == if is_to_watchlist { 205 } else { 204 }
+      expect his.read_for(2s).is_empty() == is_to_watchlist
     }
   })
 }
@@ -214,10 +229,7 @@ test "a change to the list puts a watchlist's panel out of date, but not its row
     office = Office()
     Office { desk, ann, bob, .. } = office
     expect watch(ann, ["F"]).status() == 200
-    html = ann.get("/?watchlist=true").body
-    rows_version = between(between(html, `id="headlines"`, ">"), `data-version="`, `"`)
-    rows_path = "/rows?watchlist=true&version={rows_version}"
-    panel_path = "/panel?version={between(html, `id="watched" data-version="`, `"`)}"
+    (rows_path, panel_path) = update_paths(ann.get("/?watchlist=true").body)
 
     expect desk.delete("/symbols/Ford").status() == 204
     expect securities_in_panel(ann.get(panel_path).body) == ["F?"]
@@ -225,5 +237,32 @@ test "a change to the list puts a watchlist's panel out of date, but not its row
 
     expect bob.get(rows_path).status() == 205
     expect watch(ann, ["AAPL"]).status() == 200 and ann.get(rows_path).status() == 205
+  })
+}
+
+// A tab that was opened before there was a `GET /panel` asks for rows with the panel's version.
+fn old_tabs_rows_path(html: Str) -> Text { "/rows?watchlist=true&version={panel_version_in(html)}" }
+
+test "an old tab gets its watchlist's new rows" {
+  with_server(() => {
+    office = Office()
+    expect watch(office.ann, ["F"]).status() == 200
+    rows_path = old_tabs_rows_path(office.ann.get("/?watchlist=true").body)
+    expect upload(office.feed, "FORD RECALLS TRUCKS\nApple signs").status() == 201
+    added = office.ann.get("{rows_path}&after={office.b}-1").body
+    expect office.headlines_in_html(added) == ["FORD RECALLS TRUCKS"]
+  })
+}
+
+test "an old tab is out of date when either its rows or its panel is, or it's someone else's" {
+  with_server(() => {
+    office = Office()
+    Office { ann, bob, .. } = office
+    for change in ViewChange.all {
+      rows_path = old_tabs_rows_path(ann.get("/?watchlist=true").body)
+      expect ann.get(rows_path).status() is 200 | 204 and bob.get(rows_path).status() == 205
+      office.change_anns_view(change)
+      expect ann.get(rows_path).status() == 205
+    }
   })
 }
