@@ -1,26 +1,15 @@
 // The desk's page, which lists the headlines with the newest first. Each filter has its own view.
-import error
 import markup
-import server/http { Anyone, IfSignedIn, NoLimit, Request, Response, SignedIn }
-import server/members
-import server/page
-import server/verbs { Verbs }
-import ./filters { Filter, FilterQuery }
+import ./filters { Filter }
 import ./headline_index { Search }
 import ./rows
 import ./readers { Reader }
-import ./state { State, database }
+import ./state { State }
 import ./watchlist_panel
 import ./watchlist_versions
 
 const style: Html = embed "page/style.html"
 const rows_per_page = 200
-
-pub fn add_routes(edit router: http.Router<Text>) {
-  router.read("GET /", show)
-  router.write("POST /sign-out", sign_out)
-  router.with(members.slow, group => group.write("POST /sign-in", sign_in))
-}
 
 fn layout(title: Str, body: Html) -> Html {
   """
@@ -30,7 +19,7 @@ fn layout(title: Str, body: Html) -> Html {
     """
 }
 
-fn sign_in_form(problem: Str) -> Html {
+pub fn sign_in_form(problem: Str) -> Html {
   layout(
     "Headlines",
     """
@@ -41,49 +30,6 @@ fn sign_in_form(problem: Str) -> Html {
       <button>Sign in</button></form>
       """,
   )
-}
-
-fn sign_in(_: Anyone<NoLimit>, request: Request) -> Response {
-  login = members.login_in(request, "name")
-  members.log_in(
-    request,
-    login,
-    database,
-    (_, _) => http.redirect("/"),
-  ) catch error.Error { status: 401, .. } {
-    page.html(401, sign_in_form("That name or password is wrong."))
-  }
-}
-
-fn sign_out(caller: SignedIn<Text>, request: Request) -> Response {
-  members.log_out(request, caller, database, http.redirect("/"))
-}
-
-// An old tab may outlast its session. The library then refuses its forms with a 401.
-pub fn explain_signed_out(request: Request, failure: error.Error) -> Response? {
-  if failure.status != 401 { return none }
-
-  // The library keeps the 401 unless the browser sends sec-fetch-mode, which over plain HTTP it may
-  // not. So the redirect has the form in it too.
-  if request.path == "/sign-out" {
-    return page.html(303, sign_in_form("")).header("location", "/")
-  }
-
-  if not request.path.starts_with("/watchlist/") { return none }
-  page.html(401, sign_in_form("Your watchlist wasn't changed. Sign in, and try again."))
-}
-
-data Wanted is http.Query { before: Text? }
-
-fn show(
-  visitor: IfSignedIn<Text>,
-  request: Request,
-  query: FilterQuery,
-  wanted: Wanted,
-) -> Response {
-  reader = Reader.of(visitor) else return page.html(200, sign_in_form(""))
-  filter = query.filter()
-  reader.read(request, state => page.html(200, view(state, reader, filter, wanted.before)))
 }
 
 fn heading(filter: Filter) -> Text {

@@ -11,18 +11,18 @@ import server/http
 import server/members
 import server/saved_state
 import server/saved_state_disk
-import ./accounts
-import ./batches
-import ./desk_page
-import ./headlines
-import ./live
+import ./account_routes
+import ./batch_routes
+import ./headline_routes
+import ./live_routes
 import ./old_batches
+import ./page_routes
 import ./readers
 import ./state { database, desk_role }
-import ./symbol_list
+import ./symbol_routes
 import ./tagger_cache { Taggers }
 import ./upload_turns
-import ./watchlist_forms
+import ./watchlist_form_routes
 import ./watchlist_routes
 
 // Outside a change, only the desk and its analysts read the tables. The exceptions are the tagger,
@@ -31,19 +31,19 @@ import ./watchlist_routes
 claim never uses saved_state.Database.state except [
   readers.Reader.read,
   tagger_cache.current,
-  live.watch,
+  live_routes.watch,
   old_batches.any_left,
 ]
 
 fn add_routes(edit router: http.Router<Text>) {
-  accounts.add_routes(edit router)
-  symbol_list.add_routes(edit router)
-  batches.add_routes(edit router)
-  headlines.add_routes(edit router)
+  account_routes.add_routes(edit router)
+  symbol_routes.add_routes(edit router)
+  batch_routes.add_routes(edit router)
+  headline_routes.add_routes(edit router)
   watchlist_routes.add_routes(edit router)
-  desk_page.add_routes(edit router)
-  watchlist_forms.add_routes(edit router)
-  live.add_routes(edit router)
+  page_routes.add_routes(edit router)
+  watchlist_form_routes.add_routes(edit router)
+  live_routes.add_routes(edit router)
   router.health("/healthz", () => true)
 }
 
@@ -52,7 +52,7 @@ fn sign_in(request: http.SignInRequest) -> auth.SignIn<Text> {
 }
 
 fn respond_to_failure(request: http.Request, failure: error.Error) -> http.Response {
-  desk_page.explain_signed_out(request, failure)
+  page_routes.explain_signed_out(request, failure)
     else http.coded_errors(request, upload_turns.busy_if_short_of_memory(request, failure))
 }
 

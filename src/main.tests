@@ -37,7 +37,7 @@ fn earlier_release() {
 data EarlierList is json.Json { symbols: List<Symbol> }
 
 fn add_earlier_routes(edit router: http.Router<Text>) {
-  accounts.add_routes(edit router)
+  account_routes.add_routes(edit router)
   router.write("PUT /symbols", put_anything)
   router.with(
     http.Options { caller_kinds: ["team_key"] },

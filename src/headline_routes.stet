@@ -2,7 +2,7 @@
 import json { Json }
 import server/http { Request, Response, SignedIn }
 import server/verbs { Verbs }
-import ./batches { Wanted }
+import ./batch_routes { Wanted }
 import ./filters { FilterQuery }
 import ./headline_index { Search }
 import ./readers { Reader }
