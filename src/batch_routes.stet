@@ -4,11 +4,12 @@ import json { Json }
 import multipart
 import server/http { Created, Reply, Request, Response, SignedIn }
 import server/verbs { Verbs }
+import ./headlines { Tag }
+import ./paging { PageQuery }
 import ./readers { Reader }
 import ./state { Batch, database, is_feed }
 import ./tagged_upload { TaggedUpload }
 import ./tagger_cache
-import ./tagging { Tag }
 import ./upload { Upload }
 import ./upload_turns
 
@@ -67,14 +68,10 @@ fn tag_and_store(feed: SignedIn<Text>, request: Request, sent: Upload) -> Respon
   })
 }
 
-pub type PageSize = Int where 1 <= it <= 1_000
-pub data Wanted { from: Text = "", limit: PageSize = 100 }
-pub Wanted is http.Query
-
 data Batches { batches: List<Summary>, next: Text? }
 Batches is Json { writes_null = true }
 
-fn list(caller: SignedIn<Text>, request: Request, wanted: Wanted) -> Batches {
+fn list(caller: SignedIn<Text>, request: Request, wanted: PageQuery) -> Batches {
   Reader(caller).read(request, state => {
     page = state.batches.all()
       .reversed()
@@ -88,7 +85,7 @@ data TaggedLine is Json { line: Int, text: Text, tags: List<Tag> }
 data Contents { batch: Summary, headlines: List<TaggedLine>, next: Text? }
 Contents is Json { writes_null = true }
 
-fn show(caller: SignedIn<Text>, request: Request, id: Str, wanted: Wanted) -> Contents {
+fn show(caller: SignedIn<Text>, request: Request, id: Str, wanted: PageQuery) -> Contents {
   Reader(caller).read(request, state => {
     batch = error.found(state.batches.get(id))
     page = state.headlines.all()

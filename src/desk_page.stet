@@ -2,6 +2,7 @@
 import markup
 import ./filters { Filter }
 import ./headline_index { Search }
+import ./headlines
 import ./rows
 import ./readers { Reader }
 import ./state { State }
@@ -62,17 +63,17 @@ pub fn view(
     <nav><a href="/">All headlines</a> <a href="/?watchlist=true">Watchlist</a>
     <form action="/" class="inline" role="search"><label>Security <input name="security" required></label>
     <button>Look up</button></form></nav>
-    <h2>{heading(filter)}</h2>{panel}{headlines(state, reader, filter, before)}{live}
+    <h2>{heading(filter)}</h2>{panel}{headlines_section(state, reader, filter, before)}{live}
     """)
 }
 
-fn headlines(state: State, reader: Reader, filter: Filter, before: Str?) -> Html {
+fn headlines_section(state: State, reader: Reader, filter: Filter, before: Str?) -> Html {
   var search = Search { order: :newest_first, count: rows_per_page + 1 }
-  if before is some(position) { search.before = rows.read_position(position) }
+  if before is some(position) { search.before = headlines.read_position(position) }
 
   found = filter.find(state, reader, search)
   shown = found.first_items(rows_per_page)
-  oldest = shown.last().map(((key, _)) => rows.position(key)) else ""
+  oldest = shown.last().map(((key, _)) => headlines.position(key)) else ""
   older = "/?{filter.query_prefix()}before={oldest}"
   empty: Html = if found.is_empty() { `<p id="empty">There are no headlines here.</p>` } else { "" }
   rows_version: Text = if filter is :watchlist {

@@ -2,9 +2,9 @@
 import error
 import server/http
 import ./headline_index { Search }
+import ./headlines { Headline, HeadlineKey }
 import ./readers { Reader }
-import ./state { HeadlineKey, State }
-import ./tagging { Headline }
+import ./state { State }
 
 pub type Filter = everything | security(Text) | watchlist
 

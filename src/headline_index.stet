@@ -1,7 +1,7 @@
+import ./headlines { Headline, HeadlineKey, Tag }
+
 // Finds the headlines that are tagged with some securities, without reading any others.
 import server/store
-import ./state { HeadlineKey }
-import ./tagging { Headline, Tag }
 
 // A row's key is a security and a batch's id, and it has the lines that are tagged with that
 // security, in rising order. So an upload adds a row for each security at most. One of the store's

@@ -1,5 +1,4 @@
 import ./symbols { Security }
-import ./tagging { Tag }
 
 // With only a few, headlines often share them. One's name begins with another's.
 table Ticker | security: Str {

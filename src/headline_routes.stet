@@ -2,13 +2,12 @@
 import json { Json }
 import server/http { Request, Response, SignedIn }
 import server/verbs { Verbs }
-import ./batch_routes { Wanted }
 import ./filters { FilterQuery }
 import ./headline_index { Search }
+import ./headlines { Headline, HeadlineKey, Tag }
+import ./paging { PageQuery }
 import ./readers { Reader }
-import ./rows
-import ./state { HeadlineKey, State }
-import ./tagging { Headline, Tag }
+import ./state { State }
 
 pub fn add_routes(edit router: http.Router<Text>) { router.read("GET /headlines", list) }
 
@@ -31,23 +30,28 @@ data Headlines { headlines: List<Item>, next: Text? }
 Headlines is Json { writes_null = true }
 
 // As in `GET /batches`, a `from` that can't be read gets the first page.
-fn list(caller: SignedIn<Text>, request: Request, query: FilterQuery, wanted: Wanted) -> Response {
+fn list(
+  caller: SignedIn<Text>,
+  request: Request,
+  query: FilterQuery,
+  wanted: PageQuery,
+) -> Response {
   (reader, filter) = (Reader(caller), query.filter())
   search = Search {
     order: :newest_first,
     count: wanted.limit + 1,
-    before: rows.parse_position(wanted.from),
+    before: headlines.parse_position(wanted.from),
   }
 
   reader.read(request, state => {
     found = filter.find(state, reader, search)
-    headlines = found.first_items(wanted.limit).map(((key, headline)) => item(state, key, headline))
+    items = found.first_items(wanted.limit).map(((key, headline)) => item(state, key, headline))
     next: Text? = if found.size > wanted.limit {
-      rows.position(found[wanted.limit - 1].0)
+      headlines.position(found[wanted.limit - 1].0)
     } else {
       none
     }
 
-    http.json_of(200, Headlines { headlines, next })
+    http.json_of(200, Headlines { headlines: items, next })
   })
 }

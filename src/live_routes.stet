@@ -8,6 +8,7 @@ import server/updates
 import server/verbs { Verbs }
 import ./filters { Filter, FilterQuery }
 import ./headline_index { Search }
+import ./headlines
 import ./rows
 import ./readers { Reader }
 import ./state { State, database }
@@ -57,7 +58,7 @@ fn next_rows(
 ) -> Response {
   (reader, filter) = (Reader(caller), query.filter())
   var search = Search { order: :oldest_first, count: rows_at_once }
-  if tab.after is some(position) { search.after = rows.read_position(position) }
+  if tab.after is some(position) { search.after = headlines.read_position(position) }
 
   reader.read(request, state => {
     if tab.rows_version is some(sent) and not has_current_rows(state, reader, filter, sent) {

@@ -45,18 +45,16 @@ pub fn explain_signed_out(request: Request, failure: error.Error) -> Response? {
   page.html(401, desk_page.sign_in_form("Your watchlist wasn't changed. Sign in, and try again."))
 }
 
-data Wanted is http.Query { before: Text? }
+// `before` is a headline's position, in a link to the older ones.
+data OlderQuery is http.Query { before: Text? }
 
 fn show(
   visitor: IfSignedIn<Text>,
   request: Request,
   query: FilterQuery,
-  wanted: Wanted,
+  older: OlderQuery,
 ) -> Response {
   reader = Reader.of(visitor) else return page.html(200, desk_page.sign_in_form(""))
   filter = query.filter()
-  reader.read(
-    request,
-    state => page.html(200, desk_page.view(state, reader, filter, wanted.before)),
-  )
+  reader.read(request, state => page.html(200, desk_page.view(state, reader, filter, older.before)))
 }

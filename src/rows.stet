@@ -1,23 +1,9 @@
 // A stored headline as a row of the desk's page.
-import error
 import markup
 import time
 import ./code_points { text_of }
-import ./state { HeadlineKey, State }
-import ./tagging { Headline }
-
-// A headline's key as text, which is its row's id and its place in a link.
-pub fn position(key: HeadlineKey) -> Text { "{key.0}-{key.1}" }
-
-pub fn parse_position(text: Str) -> HeadlineKey? {
-  (batch_id, digits) = text.cut('-')
-  if batch_id.size == 32 and digits?.to_int() is some(line) { (batch_id, line) } else { none }
-}
-
-pub fn read_position(text: Str) -> HeadlineKey {
-  parse_position(text)
-    else fail error.bad_request("that isn't a headline's position", code: "bad_position")
-}
+import ./headlines { Headline, HeadlineKey }
+import ./state { State }
 
 pub fn render(state: State, key: HeadlineKey, headline: Headline) -> Html {
   batch = state.batches.get(key.0) else panic("a headline is stored with its batch")
@@ -27,7 +13,7 @@ pub fn render(state: State, key: HeadlineKey, headline: Headline) -> Html {
   }
 
   """
-    <tr id="{position(key)}"><td class="time">{clock_text(batch.time)}</td><td>{batch.source}</td>
+    <tr id="{headlines.position(key)}"><td class="time">{clock_text(batch.time)}</td><td>{batch.source}</td>
     <td class="headline">{marked(headline)}</td><td class="securities">{securities}</td></tr>
     """
 }

@@ -3,9 +3,9 @@
 import server/saved_state { Tx }
 import server/store
 import ./headline_index { HeadlineIndex }
+import ./headlines { Headline, HeadlineKey }
 import ./symbols { Name, NewSymbol, Security, Symbol, max_name_bytes, max_symbols }
 import ./tagged_upload { TaggedUpload }
-import ./tagging { Headline }
 import ./watchlists { Watchlists }
 
 pub const desk_role = 1
@@ -15,9 +15,6 @@ pub data Listing { security: Security, common_word: Bool }
 
 // `time` is the feed's, and `received_at` is the server's.
 pub data Batch { source: Text, time: Moment, received_at: Moment, headline_count: Int }
-
-// A batch's id and a line of its file. Later batches have greater ids.
-pub type HeadlineKey = (Text, Int)
 
 // The batches keep growing, so they're on disk.
 pub type State {

@@ -1,8 +1,8 @@
 // These tests break each rule in `State.rules` on purpose. The routes never do, so nothing else
 // would notice if a rule were weakened or removed.
 
+import ./headlines { Tag }
 import ./symbols { NewName }
-import ./tagging { Tag }
 
 // A change that no request made is a nobody's.
 table Author | id: Str    | role: Int {

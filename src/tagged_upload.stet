@@ -1,6 +1,7 @@
 // An upload whose headlines have been tagged. Its claim tells the store's proofs about the tags,
 // which are worked out before the change that saves them.
-import ./tagging { Headline, Tagger }
+import ./headlines { Headline }
+import ./tagging { Tagger }
 import ./upload { Upload }
 
 // Each headline comes with the number of its line.

@@ -1,16 +1,10 @@
 // Tags a headline with the securities that it mentions.
-import json { Json }
+import ./headlines { Headline, Tag }
 import ./look_alikes { plain }
 import ./span_finder { SpanFinder }
 import ./spans
 import ./spellings { Spellings }
-import ./symbols { Security, Symbol }
-
-// Offsets count Unicode code points, and `end` is exclusive. A cashtag sign is outside its tag.
-pub data Tag { start: Size, end: Size, security: Security }
-pub Tag is Json
-
-pub data Headline { text: Text, tags: List<Tag> }
+import ./symbols { Symbol }
 
 // A symbol list, compiled for searching.
 pub type Tagger { pub readonly list: Spellings, pub readonly finder: SpanFinder }

@@ -1,6 +1,6 @@
 import random
 import unicode
-import ./symbols { Name }
+import ./symbols { Name, Security }
 
 fn listed(name: Name, security: Security, common_word: Bool = false) -> Symbol {
   Symbol { name, security, common_word }

@@ -1,6 +1,6 @@
 // The desk that many scenes begin with, and short names for its headlines.
 import server/scenarios { Reply, TestClient }
-import ../rows
+import ../headlines
 import ./clients { add_analyst, add_feed, list_of, log_in, symbol, upload }
 import ./html { rows_in }
 
@@ -55,7 +55,7 @@ pub fn Office.get_headlines(self, client: TestClient, query: Str) -> List<Text> 
 // Names the headlines in some rows of HTML, from top to bottom.
 pub fn Office.headlines_in_html(self, html: Str) -> List<Text> {
   rows_in(html).map(row => {
-    (batch, line) = rows.read_position(row.id) catch _ { panic("a row's id is a position") }
+    (batch, line) = headlines.read_position(row.id) catch _ { panic("a row's id is a position") }
     pieces = row.headline_html.split('<').list()
     @name_of(batch, line, pieces.map(piece => copy piece.cut_last('>').1 else piece).join(""))
   })
