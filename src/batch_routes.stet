@@ -11,16 +11,16 @@ import ./state { Batch, database, is_feed }
 import ./tagged_upload { TaggedUpload }
 import ./tagger_cache
 import ./upload { Upload }
+import ./upload_limits
 import ./upload_turns
 
-// Only a feed's key is accepted. The memory is for compiling the largest symbol list. An upload
-// that has waited its longest for a turn still has time to finish.
+// Only a feed's key is accepted.
 const uploads = http.Options {
   caller_kinds: ["team_key"],
-  max_body: upload_turns.max_upload_bytes,
-  memory: 1 << 30,
-  cpu: 30s,
-  time_limit: 75s,
+  max_body: upload_limits.max_upload_bytes,
+  memory: upload_limits.max_memory,
+  cpu: upload_limits.max_work,
+  time_limit: upload_limits.time_limit,
 }
 
 pub fn add_routes(edit router: http.Router<Text>) {

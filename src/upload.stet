@@ -2,9 +2,7 @@
 import error
 import multipart
 import time
-
-const max_headlines = 10_000
-const max_headline_bytes = 1_000
+import ./upload_limits { max_headline_bytes, max_headlines }
 
 pub type Source = Text where it.size <= 100 and not it.is_blank()
 

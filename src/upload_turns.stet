@@ -3,24 +3,20 @@
 import error
 import server/http { Response }
 import server/slots
-
-pub const max_upload_bytes = 2_000_000
-const large_upload_bytes = 200_000
+import ./upload_limits { large_upload_bytes, max_upload_bytes }
 
 // The server reads a body before it calls the handler, so the first wait has to come before both.
-// There's room for several bodies, so that a slow feed doesn't hold up the others.
 pub data ReadInTurn {}
 
 pub ReadInTurn is http.Order<Text> {
   fn answer(self, edit arrived: http.Arrived<Text>, steps: http.OrderSteps<Text>) -> Response {
     usual = http.UsualOrder {}
     bytes = large_upload_size(edit arrived) else return usual.answer(edit arrived, steps)
-    room = 12 * max_upload_bytes
     slots.run_when_free_by_size(
       "read uploads",
       bytes,
-      room,
-      30s,
+      upload_limits.room_for_large_bodies,
+      upload_limits.max_wait_to_read,
       () => usual.answer(edit arrived, steps),
     ) else fail too_busy()
   }
@@ -39,22 +35,27 @@ fn large_upload_size(edit arrived: http.Arrived<Text>) -> Size? {
   }
 }
 
-// A tag takes about 400 bytes of memory until it's saved, so 1 GB has room for a million, which one
-// file can have. Small files have room of their own, and don't wait behind large ones.
+// Small files have room of their own, and don't wait behind large ones.
 pub fn store_in_turn(body: [u8], store: fn() -> Response fails error.Error) -> Response {
   (queue, room): (Str, Size) = if body.size < large_upload_bytes {
-    ("small uploads", 250_000)
+    ("small uploads", upload_limits.room_for_small_uploads_tags)
   } else {
-    ("large uploads", 1_000_000)
+    ("large uploads", upload_limits.room_for_large_uploads_tags)
   }
 
-  slots.run_when_free_by_size(queue, tags_to_allow_for(body), room, 45s, store) else fail too_busy()
+  slots.run_when_free_by_size(
+    queue,
+    tags_to_allow_for(body),
+    room,
+    upload_limits.max_wait_to_store,
+    store,
+  ) else fail too_busy()
 }
 
-// Tags end at word boundaries, so there are no more than the bytes that could end a word. Text with
-// few of those takes memory too.
+// Tags end at word boundaries, so there are no more than the bytes that could end a word.
 fn tags_to_allow_for(body: [u8]) -> Size {
-  max(body.count(byte => not byte.is_letter() and not byte.is_digit()), body.size / 4)
+  word_ends = body.count(byte => not byte.is_letter() and not byte.is_digit())
+  max(word_ends, body.size / upload_limits.bytes_per_assumed_tag)
 }
 
 fn too_busy() -> error.Error { error.unavailable("other uploads are being stored") }
