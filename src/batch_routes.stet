@@ -7,12 +7,15 @@ import server/verbs { Verbs }
 import ./headlines { Tag }
 import ./paging { PageQuery }
 import ./readers { Reader }
+import ./routing
 import ./state { Batch, database, is_feed }
 import ./tagged_upload { TaggedUpload }
 import ./tagger_cache
 import ./upload { Upload }
 import ./upload_limits
 import ./upload_turns
+
+pub const upload_route = "POST /batches"
 
 // Only a feed's key is accepted.
 const uploads = http.Options {
@@ -24,10 +27,12 @@ const uploads = http.Options {
 }
 
 pub fn add_routes(edit router: http.Router<Text>) {
-  router.with(uploads, group => group.write("POST /batches", create))
+  router.with(uploads, group => group.write(upload_route, create))
   router.read("GET /batches", list)
   router.read("GET /batches/:id", show)
 }
+
+pub fn is_upload(request: Request) -> Bool { routing.is_for(request, upload_route) }
 
 data Summary is Json {
   id: Text,

@@ -51,9 +51,22 @@ fn sign_in(request: http.SignInRequest) -> auth.SignIn<Text> {
   members.identify_caller(request, database.members())
 }
 
+// A failure is sent as JSON, with its own status. The two exceptions are here because they come
+// from the library, so no handler can catch them.
 fn respond_to_failure(request: http.Request, failure: error.Error) -> http.Response {
-  page_routes.explain_signed_out(request, failure)
-    else http.coded_errors(request, upload_turns.busy_if_short_of_memory(request, failure))
+  // A tab may outlast its session. Its forms then get a 401, and a person needs a page to go on
+  // from.
+  if failure.status == 401 {
+    if page_routes.is_sign_out(request) { return page_routes.already_signed_out() }
+    if watchlist_form_routes.is_form(request) { return watchlist_form_routes.ask_to_sign_in() }
+  }
+
+  // An upload may be stopped for lack of memory, and its feed needs to be told to send it again.
+  if batch_routes.is_upload(request) {
+    return http.coded_errors(request, upload_turns.busy_if_short_of_memory(failure))
+  }
+
+  http.coded_errors(request, failure)
 }
 
 fn main() {
@@ -80,7 +93,7 @@ fn main() {
         respond_to_failure,
         add_routes,
         store: database.upkeep(),
-        order: upload_turns.ReadInTurn {},
+        order: upload_turns.ReadInTurn { route: batch_routes.upload_route },
       )
     })
   }

@@ -7,11 +7,14 @@ import server/verbs { Verbs }
 import ./desk_page
 import ./filters { FilterQuery }
 import ./readers { Reader }
+import ./routing
 import ./state { database }
+
+const sign_out_route = "POST /sign-out"
 
 pub fn add_routes(edit router: http.Router<Text>) {
   router.read("GET /", show)
-  router.write("POST /sign-out", sign_out)
+  router.write(sign_out_route, sign_out)
   router.with(members.slow, group => group.write("POST /sign-in", sign_in))
 }
 
@@ -31,18 +34,12 @@ fn sign_out(caller: SignedIn<Text>, request: Request) -> Response {
   members.log_out(request, caller, database, http.redirect("/"))
 }
 
-// An old tab may outlast its session. The library then refuses its forms with a 401.
-pub fn explain_signed_out(request: Request, failure: error.Error) -> Response? {
-  if failure.status != 401 { return none }
+pub fn is_sign_out(request: Request) -> Bool { routing.is_for(request, sign_out_route) }
 
-  // The library keeps the 401 unless the browser sends sec-fetch-mode, which over plain HTTP it may
-  // not. So the redirect has the form in it too.
-  if request.path == "/sign-out" {
-    return page.html(303, desk_page.sign_in_form("")).header("location", "/")
-  }
-
-  if not request.path.starts_with("/watchlist/") { return none }
-  page.html(401, desk_page.sign_in_form("Your watchlist wasn't changed. Sign in, and try again."))
+// The library keeps its 401 unless the browser sends sec-fetch-mode, which over plain HTTP it may
+// not. So the redirect has the form in it too.
+pub fn already_signed_out() -> Response {
+  page.html(303, desk_page.sign_in_form("")).header("location", "/")
 }
 
 // `before` is a headline's position, in a link to the older ones.

@@ -11,17 +11,15 @@ pub const large_upload_bytes = 200_000
 const largest_bodies_at_once = 12
 pub const room_for_large_bodies = largest_bodies_at_once * max_upload_bytes
 
-// These count the tags that are being stored. Each takes about 400 bytes of memory until it's
-// saved, so 1 GB has room for a million, which one file can have, and for some small files beside
-// it.
+// These count the tags that are being stored. Each takes about 400 bytes until it's saved, so 1 GB
+// has room for a million, which one file can have, and for some small files beside it.
 pub const room_for_large_uploads_tags = 1_000_000
 pub const room_for_small_uploads_tags = 250_000
 
-// Text with few tags takes memory too, so a file counts as having a tag for at least every four
-// bytes.
+// Text with few tags takes memory too, so each file counts as having a tag at least this often.
 pub const bytes_per_assumed_tag = 4
 
-// The most memory that one upload may use, which has to do for compiling the largest symbol list.
+// One upload may use this much memory, since it may have to compile the largest symbol list.
 pub const max_memory = 1 << 30
 
 // An upload waits to be read, waits to be stored, and is then checked, tagged and saved.

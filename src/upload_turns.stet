@@ -3,15 +3,17 @@
 import error
 import server/http { Response }
 import server/slots
+import ./routing
 import ./upload_limits { large_upload_bytes, max_upload_bytes }
 
 // The server reads a body before it calls the handler, so the first wait has to come before both.
-pub data ReadInTurn {}
+// `route` is the one that takes uploads.
+pub data ReadInTurn { route: Text }
 
 pub ReadInTurn is http.Order<Text> {
   fn answer(self, edit arrived: http.Arrived<Text>, steps: http.OrderSteps<Text>) -> Response {
     usual = http.UsualOrder {}
-    bytes = large_upload_size(edit arrived) else return usual.answer(edit arrived, steps)
+    bytes = large_upload_size(edit arrived, @route) else return usual.answer(edit arrived, steps)
     slots.run_when_free_by_size(
       "read uploads",
       bytes,
@@ -24,9 +26,9 @@ pub ReadInTurn is http.Order<Text> {
 
 // Returns none for any other request, and for one that's about to be refused for its size or its
 // caller. A body that doesn't give its size may have the largest.
-fn large_upload_size(edit arrived: http.Arrived<Text>) -> Size? {
+fn large_upload_size(edit arrived: http.Arrived<Text>, route: Str) -> Size? {
   request = arrived.request()
-  if not is_upload(request) { return none }
+  if not routing.is_for(request, route) { return none }
   bytes = request.header("content-length")?.to_int() else max_upload_bytes
   if large_upload_bytes <= bytes <= max_upload_bytes and arrived.caller() is not none {
     bytes
@@ -62,14 +64,10 @@ fn too_busy() -> error.Error { error.unavailable("other uploads are being stored
 
 // The store's own work takes memory too, which comes and goes. So an upload that was stopped for
 // lack of it, with nothing saved, is one to send again.
-pub fn busy_if_short_of_memory(request: http.Request, failure: error.Error) -> error.Error {
-  if is_upload(request) and failure.server_kind() is :over_memory and failure.had_no_effect() {
+pub fn busy_if_short_of_memory(failure: error.Error) -> error.Error {
+  if failure.server_kind() is :over_memory and failure.had_no_effect() {
     too_busy()
   } else {
     failure
   }
-}
-
-fn is_upload(request: http.Request) -> Bool {
-  request.method == "POST" and request.path == "/batches"
 }

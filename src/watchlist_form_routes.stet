@@ -6,13 +6,17 @@ import server/page
 import server/verbs { Verbs }
 import ./desk_page
 import ./readers { Reader }
+import ./routing
 import ./state { database }
 import ./symbols { NewSecurity }
 import ./watchlists { Change }
 
+const add_route = "POST /watchlist/add"
+const remove_route = "POST /watchlist/remove"
+
 pub fn add_routes(edit router: http.Router<Text>) {
-  router.write("POST /watchlist/add", add)
-  router.write("POST /watchlist/remove", remove)
+  router.write(add_route, add)
+  router.write(remove_route, remove)
 }
 
 data Chosen is http.Form { security: Text }
@@ -43,4 +47,12 @@ fn refuse(caller: SignedIn<Text>, request: Request, problem: Str) -> Response {
   reader.read(request, state => {
     page.html(400, desk_page.view(state, reader, :watchlist, problem: problem))
   })
+}
+
+pub fn is_form(request: Request) -> Bool {
+  routing.is_for(request, add_route) or routing.is_for(request, remove_route)
+}
+
+pub fn ask_to_sign_in() -> Response {
+  page.html(401, desk_page.sign_in_form("Your watchlist wasn't changed. Sign in, and try again."))
 }
