@@ -23,7 +23,7 @@ spec fn is_mention_of(headline: [Char], mention: Mention, name: PlainName) -> Bo
 }
 
 // Whether the name is there, at word boundaries, and after a cashtag sign if it needs one.
-pub spec fn is_candidate(headline: [Char], start: Int, end: Int, name: PlainName) -> Bool {
+pub spec fn name_fits_at(headline: [Char], start: Int, end: Int, name: PlainName) -> Bool {
   spells(headline, start, end, name.text.char_list())
     and not spans.splits_word(headline, start)
     and not spans.splits_word(headline, end)
@@ -34,7 +34,7 @@ pub spec fn is_candidate(headline: [Char], start: Int, end: Int, name: PlainName
 pub fn SpanFinder.spans_in(self, chars: [Char]) -> List<Mention> {
   claim every span in result { span.end <= chars.size }
   claim every span in result {
-    any name in @names { is_candidate(chars, span.start, span.end, name) }
+    any name in @names { name_fits_at(chars, span.start, span.end, name) }
   }
 
   claim every j in 0..result.size {
@@ -44,7 +44,7 @@ pub fn SpanFinder.spans_in(self, chars: [Char]) -> List<Mention> {
   claim every name in @names {
     every end in 0..=chars.size {
       every start in 0..end {
-        if is_candidate(chars, start, end, name) {
+        if name_fits_at(chars, start, end, name) {
           any span in result { spans.prevails(span, start, end) }
         }
       }
@@ -65,7 +65,7 @@ fn SpanFinder.mentions(self, text: Str) -> List<Mention> {
   claim every name in @names {
     every end in 0..=chars.size {
       every start in 0..end {
-        if is_candidate(chars, start, end, name) {
+        if name_fits_at(chars, start, end, name) {
           any mention in result {
             mention.common_word == name.common_word
               and mention.start == start
@@ -101,7 +101,7 @@ fn SpanFinder.mentions(self, text: Str) -> List<Mention> {
   prove every index, name in @names {
     every end in 0..=chars.size {
       every start in 0..end {
-        if is_candidate(chars, start, end, name) {
+        if name_fits_at(chars, start, end, name) {
           any mention in mentions {
             mention.common_word == name.common_word
               and mention.start == start

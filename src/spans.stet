@@ -94,7 +94,7 @@ fn is_boundary(headline: [Char], at: Size) -> Bool {
   kind_of(headline[before]) is :other or kind_of(headline[at + after]) is :other
 }
 
-fn is_candidate(headline: [Char], mention: Mention) -> Bool {
+fn is_taggable(headline: [Char], mention: Mention) -> Bool {
   require mention.end <= headline.size
   claim result == may_be_tagged(headline, mention)
 
@@ -121,7 +121,7 @@ pub fn choose(headline: [Char], mentions: [Mention]) -> List<Mention> {
   }
 
   // Those that can't be tagged go first, so that they never hide a shorter name.
-  var candidates = mentions.filter(mention => is_candidate(headline, mention))
+  var candidates = mentions.filter(mention => is_taggable(headline, mention))
   candidates.sort_by(mention => (mention.start - mention.end, mention.start))
 
   var tags = List<Mention>()

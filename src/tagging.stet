@@ -21,7 +21,7 @@ pub fn Tagger.new(take symbols: List<Symbol>) -> Tagger {
 // Whether the symbol's name is there, as it's listed or in capitals, or a look-alike of either, at
 // word boundaries, and after a cashtag sign if it needs one. Capitals that are a common word on the
 // list don't count.
-spec fn is_candidate(
+spec fn symbol_fits_at(
   headline: [Char],
   start: Int,
   end: Int,
@@ -89,7 +89,7 @@ pub fn Tagger.tag(self, text: Str) -> Headline {
   claim every symbol in @list.symbols {
     every end in 0..=chars.size {
       every start in 0..end {
-        if is_candidate(chars, start, end, @list.symbols, symbol) {
+        if symbol_fits_at(chars, start, end, @list.symbols, symbol) {
           any tag in result.tags { prevails(tag, start, end) }
         }
       }
@@ -107,7 +107,7 @@ pub fn Tagger.tag(self, text: Str) -> Headline {
   // Some symbol fits each span, so `pick` always finds one.
   prove every span in found {
     any symbol in @list.symbols {
-      is_candidate(headline, span.start, span.end, @list.symbols, symbol)
+      symbol_fits_at(headline, span.start, span.end, @list.symbols, symbol)
     }
   }
 
@@ -121,8 +121,8 @@ pub fn Tagger.tag(self, text: Str) -> Headline {
   prove every symbol in @list.symbols {
     every end in 0..=chars.size {
       every start in 0..end {
-        if is_candidate(chars, start, end, @list.symbols, symbol) {
-          any name in @finder.names { span_finder.is_candidate(plain(chars), start, end, name) }
+        if symbol_fits_at(chars, start, end, @list.symbols, symbol) {
+          any name in @finder.names { span_finder.name_fits_at(plain(chars), start, end, name) }
         }
       }
     }
@@ -136,7 +136,7 @@ pub fn Tagger.tag(self, text: Str) -> Headline {
   prove every symbol in @list.symbols {
     every end in 0..=chars.size {
       every start in 0..end {
-        if is_candidate(chars, start, end, @list.symbols, symbol) {
+        if symbol_fits_at(chars, start, end, @list.symbols, symbol) {
           any span in found { spans.prevails(span, start, end) }
         }
       }
