@@ -5,6 +5,7 @@ It takes about five minutes, so the gate doesn't run it. Run `stet build`, and t
 """
 import os
 import pathlib
+import random
 import string
 import sys
 import tempfile
@@ -16,13 +17,24 @@ os.environ.setdefault("PROGRAM", str(project / "tmp/main"))
 os.environ.setdefault("URL", f"http://127.0.0.1:{os.environ.setdefault('PORT', '8099')}")
 sys.path.append(str(project / "test"))
 
-from memory import burst, densest_file, densest_file_in_capitals, rng, set_names, with_server
-from run import desk, form_for, send
+from harness import Server, burst, desk, form_for, send, set_symbols
+from samples import (
+    dense_list,
+    dense_list_for_capitals,
+    densest_file,
+    densest_file_in_capitals,
+    names_of_length,
+    with_own_securities,
+)
+
+rng = random.Random(1)
 
 
 def dense_files(key):
     """Of sixty, at least sixteen are stored. One that was turned away can be sent again."""
-    body, headers = form_for(key, densest_file()[0])
+    symbols = dense_list()
+    set_symbols(symbols)
+    body, headers = form_for(key, densest_file(symbols))
     forms = [(body, {**headers, "idempotency-key": f"batch-{i}"}) for i in range(60)]
     statuses = burst(forms)
     assert statuses.count(201) >= 16
@@ -33,7 +45,7 @@ def dense_files(key):
 def ordinary_files(key):
     """Each has 10,000 headlines of 179 bytes, with two of the 50,000 names."""
     names = ["".join(rng.choices(string.ascii_letters, k=10)) for _ in range(50_000)]
-    set_names(names)
+    set_symbols(with_own_securities(names))
     form = form_for(key, [(" ".join(rng.choices(names, k=2)) + " word" * 40)[:179] for _ in range(10_000)])
     assert burst([form] * 60) == (201,) * 60
     burst([form] * 100)
@@ -52,8 +64,10 @@ def expect_others_served_during(key, forms):
 
 def files_of_every_shape(key):
     """Each burst comes just after the costliest list was set, so it has to be compiled too."""
-    dense, securities = densest_file_in_capitals()
-    words = [name for name in securities if len(name) == 3]
+    symbols = dense_list_for_capitals()
+    set_symbols(symbols)
+    dense = densest_file_in_capitals(symbols)
+    words = [name.upper() for name in names_of_length(symbols, 3)]
     wide = [" ".join(words[line::10_000]) for line in range(10_000)]  # the most securities in the fewest bytes
     half = [line[:490].ljust(990, "Q") for line in dense[1:]]  # two of these are stored at a time
     shapes = [dense, half, dense[:201], dense[:199], wide, wide + ["\n" * 1_800_000], words[:10_000]]
@@ -62,11 +76,11 @@ def files_of_every_shape(key):
     # A body that's given in pieces is sent without its length.
     forms += [([body], headers) for body, headers in forms]
     for choices in [[forms[3]], [forms[0], forms[3]], [forms[1]], [forms[len(shapes)]], forms]:
-        densest_file_in_capitals()
+        set_symbols(dense_list_for_capitals())
         expect_others_served_during(key, rng.choices(choices, k=100))
 
 
+os.chdir(tempfile.gettempdir())
 for check in [files_of_every_shape, dense_files, ordinary_files]:
-    with tempfile.TemporaryDirectory() as folder:
-        os.chdir(folder)
-        with_server(check)
+    with Server() as server:
+        check(server.key)

@@ -1,8 +1,5 @@
 #!/usr/bin/env python3
-"""Checks the filters at full size: a million headlines, and the uploads that add most to the index.
-
-It runs as run.py does, and uses its helpers.
-"""
+"""Checks the filters at full size: a million headlines, and the uploads that add most to the index."""
 import itertools
 import json
 import random
@@ -10,7 +7,7 @@ import string
 import time
 from concurrent.futures import ThreadPoolExecutor
 
-from run import DESK, call, desk, send, set_symbols, start, upload
+from harness import Server, call, desk, send, set_symbols, upload
 
 rng = random.Random(1)
 
@@ -77,12 +74,7 @@ def most_securities(key, length, per_line):
         assert send(desk, "GET", path).read().count(b"<mark") == 200 * per_line
 
 
-server = start()
-try:
-    call("POST", "/login", DESK)
-    key = call("POST", "/feed-keys", {"label": "wire"})["key"]
-    a_million_headlines(key)
-    most_securities(key, length=2, per_line=500)
-    most_securities(key, length=4, per_line=250)
-finally:
-    server.kill()
+with Server() as server:
+    a_million_headlines(server.key)
+    most_securities(server.key, length=2, per_line=500)
+    most_securities(server.key, length=4, per_line=250)

@@ -1,79 +1,13 @@
 #!/usr/bin/env python3
-"""Checks the built server for what a simulation can't show: real sockets, files, speed and memory.
-
-It runs in an empty folder, with the program's path in PROGRAM, and a free port in PORT and URL.
-"""
-import http.cookiejar
+"""Checks the built server for what a simulation can't show: real sockets, files, speed and memory."""
 import itertools
-import json
-import os
 import random
 import string
-import subprocess
-import time
 import urllib.parse
-import urllib.request
 from concurrent.futures import ThreadPoolExecutor
 
-URL = os.environ["URL"]
-DESK = {"name": "desk", "password": "a long password"}
-direct = urllib.request.ProxyHandler({})
-desk = urllib.request.build_opener(direct, urllib.request.HTTPCookieProcessor(http.cookiejar.CookieJar()))
-feed = urllib.request.build_opener(direct)
-
-
-def start(memory="1G"):
-    """Starts the server, by default with the memory that README.md advises, and waits until it says that it's ready."""
-    env = dict(os.environ, DESK_NAME=DESK["name"], DESK_PASSWORD=DESK["password"], STET_MEMORY=memory)
-    server = subprocess.Popen([os.environ["PROGRAM"]], env=env, stdout=subprocess.PIPE)
-    assert server.stdout.readline(), "the server didn't start"
-    return server
-
-
-def send(client, method, path, data=None, headers={}):
-    began = time.monotonic()
-    reply = client.open(urllib.request.Request(URL + path, data, headers, method=method), timeout=60)
-    if (seconds := time.monotonic() - began) > 0.05:
-        print(f"{seconds:5.2f} s  {method} {path[:60]}")
-    return reply
-
-
-def call(method, path, body=None):
-    """Calls a JSON route as the desk."""
-    data = None if body is None else json.dumps(body, ensure_ascii=False).encode()
-    return json.loads(send(desk, method, path, data, {"content-type": "application/json"}).read() or "null")
-
-
-def form_for(key, headlines):
-    """Returns the body and the headers of an upload."""
-    parts = [
-        ('name="source"', "wire"),
-        ('name="time"', "2027-01-07T09:30:00Z"),
-        ('name="file"; filename="batch.txt"', "\n".join(headlines)),
-    ]
-    form = "".join(f"--==\r\ncontent-disposition: form-data; {head}\r\n\r\n{body}\r\n" for head, body in parts)
-    headers = {"authorization": f"Bearer {key}", "content-type": 'multipart/form-data; boundary="=="'}
-    return f"{form}--==--\r\n".encode(), headers
-
-
-def upload(key, headlines):
-    """Uploads a batch, and returns its id."""
-    return json.load(send(feed, "POST", "/batches", *form_for(key, headlines)))["id"]
-
-
-def stored(batch_id):
-    """Returns all of a batch's headlines."""
-    headlines, cursor = [], ""
-    while cursor is not None:
-        page = call("GET", f"/batches/{batch_id}?limit=1000&from={cursor}")
-        headlines += page["headlines"]
-        cursor = page["next"]
-    return headlines
-
-
-def set_symbols(securities):
-    symbols = [{"name": name, "security": security, "common_word": False} for name, security in securities.items()]
-    call("PUT", "/symbols", {"symbols": symbols})
+from harness import Server, call, desk, send, set_symbols, stored, upload
+from samples import costliest_names, with_own_securities
 
 
 def wait_for_change(stream):
@@ -97,7 +31,7 @@ def longest_list_and_batch(key):
     # Each byte value that a name has makes the search tables wider.
     letters = [c for c in map(chr, range(0xC0, 0x800)) if c.isalpha()]
     names += ["".join(rng.choices(letters, k=5)) for _ in range(1_000)]
-    set_symbols({name: str(i).rjust(32, "X") for i, name in enumerate(names)})
+    set_symbols(with_own_securities(names))
     assert len(call("GET", "/symbols")["symbols"]) == 50_000
 
     headlines = [" ".join(rng.choices(names, k=18)) for _ in range(10_000)]
@@ -125,16 +59,6 @@ def most_tags(key, previous_id):
     set_symbols({" ".join("A" * words): "X" for words in range(1, 51)})
     assert [len(row["tags"]) for row in stored(upload(key, headlines))] == [10] * 1_997
     return dense_id
-
-
-def costliest_names():
-    """Returns 500,000 bytes of names that share almost no prefixes, and use almost every byte value."""
-    rng = random.Random(1)
-    printable = [chr(code) for code in range(0x20, 0x7F)]
-    others = [chr(code) for code in [*range(0xA1, 0x800), *range(0x800, 0xD000, 0x400), 0xFF21, 0x20000]]
-    middles = ["".join(others[at : at + 24]) for at in range(0, len(others), 24)]
-    middles += ["".join(rng.choices(printable, k=98)) for _ in range(5_000 - len(middles))]
-    return [f"a{middle}z" for middle in middles]
 
 
 def securities_in(key, headline):
@@ -182,27 +106,14 @@ def most_spellings(key):
         assert [tag["security"] for tag in row["tags"]] == ["19681", "0"] * 47
 
 
-def main():
-    server = start()
-    try:
-        call("POST", "/login", DESK)
-        key = call("POST", "/feed-keys", {"label": "wire"})["key"]
-        dense_id = most_tags(key, longest_list_and_batch(key))
+with Server() as server:
+    dense_id = most_tags(server.key, longest_list_and_batch(server.key))
 
-        server.kill()
-        server.wait()
-        server = start()
-        assert len(call("GET", "/batches")["batches"]) == 6, "a batch is lost"
-        assert [len(row["tags"]) for row in stored(dense_id)] == [500] * 1_997
-        changing_the_costliest_list(key)
-        uploads_share_a_changing_list(key)
-        most_spellings(key)
-
-        server.terminate()
-        assert server.wait(30) == 0, "the server didn't stop cleanly"
-    finally:
-        server.kill()
-
-
-if __name__ == "__main__":
-    main()
+    server.kill()
+    server.start()
+    assert len(call("GET", "/batches")["batches"]) == 6, "a batch is lost"
+    assert [len(row["tags"]) for row in stored(dense_id)] == [500] * 1_997
+    changing_the_costliest_list(server.key)
+    uploads_share_a_changing_list(server.key)
+    most_spellings(server.key)
+    server.stop()
