@@ -1,57 +1,13 @@
 // Checks that an open page gets every new headline once and in order, whatever its network does.
 // live_page.sh starts this in an empty folder, with the server's path in PROGRAM.
 import assert from "node:assert/strict";
-import { spawn } from "node:child_process";
-import { once } from "node:events";
 import { setTimeout as sleep } from "node:timers/promises";
 import { isDeepStrictEqual } from "node:util";
+import {
+  addSymbol, get, killServer, removeSymbol, setSymbols, signInAsAnn, startAfresh, startServer, stored, symbol, upload,
+  uploadLines, watch,
+} from "./server.mjs";
 import { Browser, rowsIn } from "./tab.mjs";
-
-const desk = { name: "desk", password: "a long password" };
-let server, cookie, feedKey;
-
-// Every headline that has been uploaded, oldest first.
-const stored = [];
-
-async function startServer() {
-  const env = { ...process.env, DESK_NAME: desk.name, DESK_PASSWORD: desk.password };
-  server = spawn(process.env.PROGRAM, { env, stdio: ["ignore", "pipe", "inherit"] });
-  await once(server.stdout, "data", { signal: AbortSignal.timeout(60_000) });
-}
-
-function get(path, options) {
-  return fetch(process.env.URL + path, { ...options, headers: { cookie } });
-}
-
-async function post(path, headers, body) {
-  const reply = await fetch(process.env.URL + path, { method: "POST", headers, body });
-  assert.ok(reply.ok, `${path} answered ${reply.status}`);
-  return reply;
-}
-
-async function signIn(person) {
-  cookie = (await post("/login", json, JSON.stringify(person))).headers.get("set-cookie").split(";")[0];
-}
-
-async function put(path, body) {
-  const headers = { "content-type": "application/json", cookie };
-  const reply = await fetch(process.env.URL + path, { method: "PUT", headers, body: JSON.stringify(body) });
-  assert.ok(reply.ok, `${path} answered ${reply.status}`);
-}
-
-// Uploads stories that each begin with `prefix`.
-function upload(count, prefix = "") {
-  return uploadLines(Array.from({ length: count }, (_, i) => `${prefix}story ${stored.length + i}`));
-}
-
-async function uploadLines(headlines) {
-  const form = new FormData();
-  form.set("source", "wire");
-  form.set("time", "2027-01-07T09:30:00Z");
-  form.set("file", new Blob([headlines.join("\n")]), "batch.txt");
-  await (await post("/batches", { authorization: `Bearer ${feedKey}` }, form)).text();
-  stored.push(...headlines);
-}
 
 async function until(what, isSo, ms = 30_000) {
   for (const deadline = Date.now() + ms; !isSo(); await sleep(5)) {
@@ -104,11 +60,7 @@ async function scene(title, steps, whileLoading = () => {}) {
   tab.close();
 }
 
-process.on("exit", () => server.kill("SIGKILL"));
-await startServer();
-const json = { "content-type": "application/json" };
-await signIn(desk);
-feedKey = (await (await post("/feed-keys", { ...json, cookie }, '{"label":"wire"}')).json()).key;
+await startAfresh();
 
 await scene("an empty page gets a batch that takes three replies", () => upload(450));
 await scene("a batch is stored before the script starts", () => {}, () => upload(3));
@@ -211,8 +163,7 @@ await scene("a page says so if a request fails after its stream was replaced", a
 
 await scene("the server is killed while rows are on their way", async (tab) => {
   const release = await holdNextReply(tab);
-  server.kill("SIGKILL");
-  await once(server, "exit");
+  await killServer();
   await until("the page says so", () => tab.connection.textContent.startsWith("Reconnecting"));
   release();
   await sleep(200);
@@ -287,8 +238,7 @@ for (const count of [1, 5]) {
 }
 
 await tabsScene("every tab says so while the server is down", { count: 12 }, async (tabs) => {
-  server.kill("SIGKILL");
-  await once(server, "exit");
+  await killServer();
   await until("they say so", () => tabs.every((tab) => tab.connection.textContent.startsWith("Reconnecting")));
   await startServer();
   await upload(3);
@@ -351,7 +301,7 @@ await tabsScene("tabs are opened, hidden, shown and closed, or crash", { count: 
 
 // The scenes below have filtered views. Each company's security is its name in capitals.
 async function listCompanies(...names) {
-  await put("/symbols", { symbols: names.map((name) => ({ name, security: name.toUpperCase(), common_word: false })) });
+  await setSymbols(names.map((name) => symbol(name, name.toUpperCase())));
 }
 
 function storiesAbout(...names) {
@@ -385,7 +335,7 @@ await viewsScene("a view says that it has no headlines, until one comes", ["/?se
 });
 
 await listCompanies("Apple", "Ford", "Nokia");
-await put("/watchlist", { securities: ["FORD"] });
+await watch("FORD");
 await uploadLines(["Apple rises", "Ford and Apple slip", "Ford gains"]);
 const mixedViews = ["/", "/?security=APPLE", "/?watchlist=true"];
 
@@ -407,8 +357,7 @@ await viewsScene("filtered views catch up after a lost reply and a crash", mixed
   for (const tab of [...apple, ...watchlist]) faultAt(tab, "/rows?", badReplies["is lost"]);
   await upload(2, "Ford ");
   await until("each has lost its reply", () => [...apple, ...watchlist].every((tab) => tab.faults.length === 0));
-  server.kill("SIGKILL");
-  await once(server, "exit");
+  await killServer();
   await startServer();
   await upload(3, "Apple ");
   await Promise.all([
@@ -453,11 +402,11 @@ await viewsScene("one tab's changes to the watchlist reach the others", mixedVie
   // The page that explains a refusal is live too.
   await submit(watchlist, "add", " FORD");
   assert.match(watchlist[0].page.watched.html, /wasn.+t added/);
-  await put("/watchlist", { securities: [] });
+  await watch();
   await expectWatching(watchlist, [], []);
   assert.doesNotMatch(watchlist[0].page.watched.html, /wasn.+t added/);
 
-  await put("/watchlist", { securities: ["NOKIA"] });
+  await watch("NOKIA");
   await expectWatching(watchlist, ["NOKIA"], storiesAbout("Nokia").slice(-200));
   for (const tab of watchlist) assert.equal(tab.page.headlines.older.hidden, false);
   await expectShownWithin(3_000, all);
@@ -484,9 +433,9 @@ await viewsScene("a change to the watchlist isn't missed by a tab that's held up
   faultAt(slowPanel, "/panel?", hold);
   faultAt(unlucky, "/?", badReplies["is lost"]);
   faultAt(unluckyPanel, "/panel?", badReplies["is lost"]);
-  await put("/watchlist", { securities: ["FORD"] });
+  await watch("FORD");
   await until("the scripts ask for a new page and a new panel", () => held.length === 2);
-  await put("/watchlist", { securities: ["APPLE"] });
+  await watch("APPLE");
   await upload(2, "Apple ");
   await expectWatching(others, ["APPLE"], storiesAbout("Apple"));
 
@@ -497,38 +446,22 @@ await viewsScene("a change to the watchlist isn't missed by a tab that's held up
 });
 
 await viewsScene("someone else signs in while the last person's tabs are open", ["/"], async (tabs) => {
-  const ann = { name: "ann", password: "her first password" };
-  await post("/people", { ...json, cookie }, JSON.stringify(ann));
   await until("one tab leads", () => tabs.filter((tab) => tab.streams.size > 0).length === 1);
-  await signIn(ann);
+  await signInAsAnn();
   tabs.push(await openTab(tabs[0].browser, false, "/?watchlist=true"));
   await sleep(500);
-  await put("/watchlist", { securities: ["FORD"] });
+  await watch("FORD");
   await expectWatching(tabs.slice(-1), ["FORD"], storiesAbout("Ford"));
 });
 
 // In the scenes below the desk edits its list, while ann's requests each take 30 ms longer.
-await signIn(desk);
-const deskCookie = cookie;
-await signIn({ name: "ann", password: "her first password" });
-await put("/watchlist", { securities: ["F", "GM"] });
-
-async function asDesk(method, path, body) {
-  const options = { method, headers: { ...json, cookie: deskCookie }, body: JSON.stringify(body) };
-  const reply = await fetch(process.env.URL + path, options);
-  assert.ok(reply.ok, `${path} answered ${reply.status}`);
-  await reply.text();
-}
-
-const symbol = (name, security) => ({ name, security, common_word: false });
-const addSymbol = (name, security) => asDesk("POST", "/symbols", symbol(name, security));
-const removeSymbol = (name) => asDesk("DELETE", `/symbols/${name}`);
+await watch("F", "GM");
 
 // Runs `steps` on a tab of each view, with Ford and 4,999 other symbols on the list.
 async function editingScene(title, steps) {
   console.log(title);
   const others = Array.from({ length: 4_999 }, (_, i) => symbol(`Other${i}`, `O${i}`));
-  await asDesk("PUT", "/symbols", { symbols: [symbol("Ford", "F"), ...others] });
+  await setSymbols([symbol("Ford", "F"), ...others]);
   const browser = new Browser((path, options) => sleep(30).then(() => get(path, options)), 1);
   const tabs = await Promise.all(["/", "/?security=F", "/?watchlist=true"].map((path) => openTab(browser, false, path)));
   await until("each tab is live", () => tabs.every((tab) => tab.connection.textContent === "Live"), 3_000);
@@ -577,7 +510,7 @@ await editingScene("no mix of changes to the list, and of trouble with the marks
   const changes = [
     (i) => addSymbol(`N${i}`, ["F", "GM", "N"][below(3)]),
     () => addSymbol("GM", "GM").then(() => removeSymbol("GM")),
-    () => asDesk("PUT", "/symbols", { symbols: [symbol("Ford", "F")] }),
+    () => setSymbols([symbol("Ford", "F")]),
   ];
 
   const { browser } = tabs[0];
