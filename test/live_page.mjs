@@ -3,17 +3,14 @@
 import assert from "node:assert/strict";
 import { setTimeout as sleep } from "node:timers/promises";
 import { isDeepStrictEqual } from "node:util";
+import { openTab, scene, until } from "./scene.mjs";
 import {
-  addSymbol, get, killServer, removeSymbol, setSymbols, signInAsAnn, startAfresh, startServer, stored, symbol, upload,
-  uploadLines, watch,
+  addSymbol, get, killServer, removeSymbol, setSymbols, signInAsAnn, startServer, stored, symbol, upload, uploadLines,
+  watch,
 } from "./server.mjs";
 import { Browser, rowsIn } from "./tab.mjs";
 
-async function until(what, isSo, ms = 30_000) {
-  for (const deadline = Date.now() + ms; !isSo(); await sleep(5)) {
-    assert.ok(Date.now() < deadline, `gave up waiting until ${what}`);
-  }
-}
+// The scenes below have one tab.
 
 // Waits for the tab to settle, and expects it to show what it opened with and all that came since.
 async function expectUpToDate(tab) {
@@ -42,43 +39,37 @@ async function uploadAndBeTold(tab, count) {
   await until("the page is told", () => tab.eventCount > before);
 }
 
-// Runs `steps` on a page that has just been opened. `whileLoading` comes before its script.
-async function scene(title, steps, whileLoading = () => {}) {
-  console.log(title);
-  const tab = await new Browser(get, 100).load();
-  tab.firstShown = Math.max(stored.length - 200, 0);
-  await whileLoading();
-  await tab.runScript();
-  await until("the page has been told to catch up", () => tab.eventCount > 0);
-  await expectUpToDate(tab);
-  await steps(tab);
-  await expectUpToDate(tab);
+// Whatever happens to the tab, it has to go on following the feeds.
+const oneTab = {
+  speed: 100,
+  async before([tab]) {
+    await until("the page has been told to catch up", () => tab.eventCount > 0);
+    await expectUpToDate(tab);
+  },
+  async after([tab]) {
+    await expectUpToDate(tab);
+    await upload(1);
+    await expectUpToDate(tab);
+  },
+};
 
-  // Whatever happened, it goes on following the feeds.
-  await upload(1);
-  await expectUpToDate(tab);
-  tab.close();
-}
+await scene("an empty page gets a batch that takes three replies", { ...oneTab, history: 0 }, () => upload(450));
+await scene("a batch is stored before the script starts", { ...oneTab, whileLoading: () => upload(3) }, () => {});
 
-await startAfresh();
-
-await scene("an empty page gets a batch that takes three replies", () => upload(450));
-await scene("a batch is stored before the script starts", () => {}, () => upload(3));
-
-await scene("a batch is stored while rows are on their way", async (tab) => {
+await scene("a batch is stored while rows are on their way", oneTab, async ([tab]) => {
   const release = await holdNextReply(tab);
   await uploadAndBeTold(tab, 2);
   release();
 });
 
-await scene("a batch is stored while a reply that says there's no more is on its way", async (tab) => {
+await scene("a batch is stored while a reply that says there's no more is on its way", oneTab, async ([tab]) => {
   tab.faults.push(() => {});
   const release = await holdNextReply(tab);
   await uploadAndBeTold(tab, 2);
   release();
 });
 
-await scene("the stream reconnects while rows are on their way", async (tab) => {
+await scene("the stream reconnects while rows are on their way", oneTab, async ([tab]) => {
   const release = await holdNextReply(tab);
   const before = tab.eventCount;
   for (const stream of tab.streams) stream.cut();
@@ -93,7 +84,7 @@ const badReplies = {
 };
 
 for (const [what, fault] of Object.entries(badReplies)) {
-  await scene(`a reply in the middle of a batch ${what}, twice`, async (tab) => {
+  await scene(`a reply in the middle of a batch ${what}, twice`, oneTab, async ([tab]) => {
     tab.faults.push(() => {}, fault, fault);
     await upload(450);
   });
@@ -103,14 +94,14 @@ function neverReply(_, options) {
   return new Promise((_, reject) => options?.signal?.addEventListener("abort", reject));
 }
 
-await scene("a reply never comes", async (tab) => {
+await scene("a reply never comes", oneTab, async ([tab]) => {
   tab.faults.push(neverReply);
   await upload(2);
   await until("the script asks for rows", () => tab.faults.length === 0);
   tab.passMinute();
 });
 
-await scene("the stream goes silent without closing", async (tab) => {
+await scene("the stream goes silent without closing", oneTab, async ([tab]) => {
   for (const stream of tab.streams) stream.silence();
   await upload(2);
   tab.passMinute();
@@ -125,7 +116,7 @@ const stalls = {
 
 for (const first of Object.keys(stalls)) {
   for (const second of Object.keys(stalls)) {
-    await scene(`a silent stream is followed by ${first}, and then by ${second}`, async (tab) => {
+    await scene(`a silent stream is followed by ${first}, and then by ${second}`, oneTab, async ([tab]) => {
       for (const stream of tab.streams) stream.silence();
       await upload(2);
       for (const stall of [first, second]) {
@@ -139,7 +130,7 @@ for (const first of Object.keys(stalls)) {
   }
 }
 
-await scene("a page says that it's live while it's quiet, but not once it can't connect", async (tab) => {
+await scene("a page says that it's live while it's quiet, but not once it can't connect", oneTab, async ([tab]) => {
   tab.nextStall = "before opening";
   tab.passMinute();
   await until("the script tries the connection", () => !tab.nextStall);
@@ -148,7 +139,7 @@ await scene("a page says that it's live while it's quiet, but not once it can't 
   assert.match(tab.connection.textContent, /^Reconnecting/);
 });
 
-await scene("a page says so if a request fails after its stream was replaced", async (tab) => {
+await scene("a page says so if a request fails after its stream was replaced", oneTab, async ([tab]) => {
   let fail;
   tab.faults.push(() => new Promise((_, reject) => (fail = reject)));
   await upload(2);
@@ -161,7 +152,7 @@ await scene("a page says so if a request fails after its stream was replaced", a
   assert.match(tab.connection.textContent, /^Reconnecting/);
 });
 
-await scene("the server is killed while rows are on their way", async (tab) => {
+await scene("the server is killed while rows are on their way", oneTab, async ([tab]) => {
   const release = await holdNextReply(tab);
   await killServer();
   await until("the page says so", () => tab.connection.textContent.startsWith("Reconnecting"));
@@ -172,9 +163,9 @@ await scene("the server is killed while rows are on their way", async (tab) => {
   await upload(3);
 });
 
-await scene("a full page drops its oldest rows, and links to them", async (tab) => {
-  tab.page.headlines.older.hidden = true; // as on a page that opened with every headline
-  await upload(10_000 - tab.headlines().length);
+await scene("a full page drops its oldest rows, and links to them", { ...oneTab, history: 0 }, async ([tab]) => {
+  assert.equal(tab.page.headlines.older.hidden, true);
+  await upload(10_000);
   await expectUpToDate(tab);
   for (const count of [1, 250]) {
     await upload(count);
@@ -186,19 +177,6 @@ await scene("a full page drops its oldest rows, and links to them", async (tab) 
 });
 
 // The scenes below have many tabs in one browser.
-async function openTab(browser, hidden = false, path = "/") {
-  let tab;
-  const firstShown = Math.max(stored.length - 200, 0);
-  browser.load(path).then(async (loaded) => {
-    loaded.firstShown = firstShown;
-    loaded.setHidden(hidden);
-    await loaded.runScript();
-    tab = loaded;
-  });
-
-  await until("a new tab has loaded", () => tab, 3_000);
-  return tab;
-}
 
 function inView(tabs) {
   return tabs.filter((tab) => !tab.document.hidden);
@@ -212,32 +190,26 @@ async function expectShownWithin(ms, tabs) {
   for (const tab of inView(tabs)) assert.deepEqual(tab.headlines(), stored.slice(tab.firstShown).slice(-10_000));
 }
 
-// Runs `steps` on some tabs that have just been opened together.
-async function tabsScene(title, { count, speed = 1 }, steps) {
-  console.log(title);
-  const browser = new Browser(get, speed);
-  const tabs = await Promise.all(Array.from({ length: count }, () => openTab(browser)));
-  await upload(1);
-  await expectShownWithin(3_000, tabs);
-  await steps(tabs, browser);
-  for (const tab of tabs) tab.crash();
+function manyTabs(copies, speed = 1) {
+  return { copies, speed, before: (tabs) => upload(1).then(() => expectShownWithin(3_000, tabs)) };
 }
 
-await tabsScene("twelve tabs share six connections, and the first is closed", { count: 12 }, async (tabs) => {
+await scene("twelve tabs share six connections, and the first is closed", manyTabs(12), async (tabs) => {
   tabs.shift().close();
   await upload(1);
   await expectShownWithin(5_000, tabs);
 });
 
 for (const count of [1, 5]) {
-  await tabsScene(`news reaches ${count} in view with no pause`, { count, speed: 0.001 }, async (tabs, browser) => {
-    while (tabs.length < 30) tabs.push(await openTab(browser, true));
+  await scene(`news reaches ${count} in view with no pause`, manyTabs(count, 0.001), async (tabs) => {
+    const { browser } = tabs[0];
+    while (tabs.length < 30) tabs.push(await openTab(browser, { hidden: true }));
     await upload(1);
     await expectShownWithin(3_000, tabs);
   });
 }
 
-await tabsScene("every tab says so while the server is down", { count: 12 }, async (tabs) => {
+await scene("every tab says so while the server is down", manyTabs(12), async (tabs) => {
   await killServer();
   await until("they say so", () => tabs.every((tab) => tab.connection.textContent.startsWith("Reconnecting")));
   await startServer();
@@ -245,7 +217,7 @@ await tabsScene("every tab says so while the server is down", { count: 12 }, asy
   await expectShownWithin(5_000, tabs);
 });
 
-await tabsScene("every tab loses a reply, and then every stream goes silent", { count: 12 }, async (tabs) => {
+await scene("every tab loses a reply, and then every stream goes silent", manyTabs(12), async (tabs) => {
   for (const tab of tabs) tab.faults.push(badReplies["is lost"]);
   await upload(2);
   await until("they say so", () => tabs.every((tab) => tab.connection.textContent.startsWith("Reconnecting")));
@@ -257,25 +229,30 @@ await tabsScene("every tab loses a reply, and then every stream goes silent", { 
   await expectShownWithin(3_000, tabs);
 });
 
-await tabsScene("forty tabs get a batch that takes three replies", { count: 40 }, async (tabs) => {
+await scene("forty tabs get a batch that takes three replies", manyTabs(40), async (tabs) => {
   await upload(450);
   await expectShownWithin(30_000, tabs);
 });
 
-await tabsScene("twelve tabs get the largest batch", { count: 12 }, async (tabs) => {
+await scene("twelve tabs get the largest batch", manyTabs(12), async (tabs) => {
   await upload(10_000);
   await expectShownWithin(30_000, tabs);
 });
 
-let seed = 1;
-const below = (limit) => (seed = (seed * 48_271) % 2_147_483_647) % limit;
+// Returns a function that draws a number below its limit, with the same draws in every run.
+function seededRandom() {
+  let seed = 1;
+  return (limit) => (seed = (seed * 48_271) % 2_147_483_647) % limit;
+}
 
-await tabsScene("tabs are opened, hidden, shown and closed, or crash", { count: 12 }, async (tabs, browser) => {
+await scene("tabs are opened, hidden, shown and closed, or crash", manyTabs(12), async (tabs) => {
+  const { browser } = tabs[0];
+  const below = seededRandom();
   const remove = (tab) => tabs.splice(tabs.indexOf(tab), 1)[0];
 
   // Each returns how long the tabs in view may then take to show a new headline.
   const actions = [
-    async () => (tabs.push(await openTab(browser, true)), 3_000),
+    async () => (tabs.push(await openTab(browser, { hidden: true })), 3_000),
     (tab) => (tab.setHidden(true), 3_000),
     () => (tabs.find((tab) => tab.document.hidden)?.setHidden(false), 3_000),
     (tab) => (remove(tab).close(), 5_000),
@@ -299,7 +276,9 @@ await tabsScene("tabs are opened, hidden, shown and closed, or crash", { count: 
   await expectShownWithin(30_000, tabs);
 });
 
-// The scenes below have filtered views. Each company's security is its name in capitals.
+// The scenes below have filtered views.
+
+// Each company's security is its name in capitals.
 async function listCompanies(...names) {
   await setSymbols(names.map((name) => symbol(name, name.toUpperCase())));
 }
@@ -315,18 +294,32 @@ async function expectHeadlinesWithin(ms, tabs, headlines) {
   for (const tab of tabs) assert.equal(tab.page.headlines.empty !== null, headlines.length === 0);
 }
 
-// Runs `steps` on a list of tabs for each path. There are twelve in all.
-async function viewsScene(title, paths, steps) {
-  console.log(title);
-  const browser = new Browser(get, 1);
-  const open = (path) => Promise.all(Array.from({ length: 12 / paths.length }, () => openTab(browser, false, path)));
-  const views = await Promise.all(paths.map(open));
-  await until("each tab is live", () => views.flat().every((tab) => tab.connection.textContent === "Live"), 3_000);
-  await steps(...views);
-  for (const tab of views.flat()) tab.crash();
+// There are twelve tabs in all.
+function viewsOf(paths, given = () => {}) {
+  return { paths, given, copies: 12 / paths.length };
 }
 
-await viewsScene("a view says that it has no headlines, until one comes", ["/?security=TESLA"], async (tabs) => {
+async function watchingFord() {
+  await listCompanies("Apple", "Ford", "Nokia");
+  await watch("FORD");
+  await uploadLines(["Apple rises", "Ford and Apple slip", "Ford gains"]);
+}
+
+// Nokia has more headlines than a view opens with.
+async function watchingFordWithNokiaNews() {
+  await watchingFord();
+  await upload(250, "Nokia ");
+}
+
+async function watchingNokia() {
+  await watchingFordWithNokiaNews();
+  await watch("NOKIA");
+}
+
+const mixedViews = viewsOf(["/", "/?security=APPLE", "/?watchlist=true"], watchingFord);
+const nokiaWatchlists = viewsOf(["/?watchlist=true"], watchingNokia);
+
+await scene("a view says that it has no headlines, until one comes", viewsOf(["/?security=TESLA"]), async (tabs) => {
   await upload(1, "Tesla ");
   await expectHeadlinesWithin(3_000, tabs, []);
   await listCompanies("Tesla");
@@ -334,12 +327,7 @@ await viewsScene("a view says that it has no headlines, until one comes", ["/?se
   await expectHeadlinesWithin(3_000, tabs, ["Tesla slides"]);
 });
 
-await listCompanies("Apple", "Ford", "Nokia");
-await watch("FORD");
-await uploadLines(["Apple rises", "Ford and Apple slip", "Ford gains"]);
-const mixedViews = ["/", "/?security=APPLE", "/?watchlist=true"];
-
-await viewsScene("each of twelve tabs gets just its view's headlines", mixedViews, async (all, apple, watchlist) => {
+await scene("each of twelve tabs gets just its view's headlines", mixedViews, async (all, apple, watchlist) => {
   await uploadLines([...Array(500).fill("Markets are quiet"), "Ford and Apple sign"]);
   await Promise.all([
     expectShownWithin(3_000, all),
@@ -353,7 +341,7 @@ function faultAt(tab, start, fault) {
   tab.faults.push((reply, options, path) => (path.startsWith(start) ? fault(reply, options) : faultAt(tab, start, fault)));
 }
 
-await viewsScene("filtered views catch up after a lost reply and a crash", mixedViews, async (all, apple, watchlist) => {
+await scene("filtered views catch up after a lost reply and a crash", mixedViews, async (all, apple, watchlist) => {
   for (const tab of [...apple, ...watchlist]) faultAt(tab, "/rows?", badReplies["is lost"]);
   await upload(2, "Ford ");
   await until("each has lost its reply", () => [...apple, ...watchlist].every((tab) => tab.faults.length === 0));
@@ -367,7 +355,9 @@ await viewsScene("filtered views catch up after a lost reply and a crash", mixed
   ]);
 });
 
-await viewsScene("a full view's link to its older headlines keeps its filter", ["/?security=NOKIA"], async (tabs) => {
+const nokiaViews = viewsOf(["/?security=NOKIA"], () => listCompanies("Nokia"));
+
+await scene("a full view's link to its older headlines keeps its filter", nokiaViews, async (tabs) => {
   await uploadLines(["Nokia first", "Markets are quiet"]);
   await upload(10_000, "Nokia ");
   await expectHeadlinesWithin(30_000, tabs, storiesAbout("Nokia").slice(1));
@@ -393,7 +383,9 @@ async function submit(tabs, action, security) {
   await tabs[0].runScript();
 }
 
-await viewsScene("one tab's changes to the watchlist reach the others", mixedViews, async (all, apple, watchlist) => {
+const withNokiaNews = { ...mixedViews, given: watchingFordWithNokiaNews };
+
+await scene("one tab's changes to the watchlist reach the others", withNokiaNews, async (all, apple, watchlist) => {
   await submit(watchlist, "add", "APPLE");
   await expectWatching(watchlist, ["APPLE", "FORD"], storiesAbout("Apple", "Ford"));
   await submit(watchlist, "remove", "FORD");
@@ -413,13 +405,13 @@ await viewsScene("one tab's changes to the watchlist reach the others", mixedVie
   await expectHeadlinesWithin(3_000, apple, storiesAbout("Apple"));
 });
 
-await viewsScene("a change to the symbols moves the marks, and drops no rows", ["/?watchlist=true"], async (tabs) => {
+await scene("a change to the symbols moves the marks, and drops no rows", nokiaWatchlists, async (tabs) => {
   await upload(5, "Nokia ");
   await listCompanies("Apple", "Ford");
   await expectWatching(tabs, ["NOKIA?"], storiesAbout("Nokia").slice(-205));
 });
 
-await viewsScene("a change to the watchlist isn't missed by a tab that's held up", ["/?watchlist=true"], async (tabs) => {
+await scene("a change to the watchlist isn't missed by a tab that's held up", nokiaWatchlists, async (tabs) => {
   const [hidden, slow, unlucky, ...others] = tabs;
   const held = [];
   hidden.setHidden(true);
@@ -445,29 +437,27 @@ await viewsScene("a change to the watchlist isn't missed by a tab that's held up
   await expectWatching([unlucky, unluckyPanel], ["APPLE"], storiesAbout("Apple"), 5_000);
 });
 
-await viewsScene("someone else signs in while the last person's tabs are open", ["/"], async (tabs) => {
+await scene("someone else signs in while the last person's tabs are open", viewsOf(["/"], watchingFord), async (tabs) => {
   await until("one tab leads", () => tabs.filter((tab) => tab.streams.size > 0).length === 1);
   await signInAsAnn();
-  tabs.push(await openTab(tabs[0].browser, false, "/?watchlist=true"));
+  tabs.push(await openTab(tabs[0].browser, { path: "/?watchlist=true" }));
   await sleep(500);
   await watch("FORD");
   await expectWatching(tabs.slice(-1), ["FORD"], storiesAbout("Ford"));
 });
 
-// In the scenes below the desk edits its list, while ann's requests each take 30 ms longer.
-await watch("F", "GM");
-
-// Runs `steps` on a tab of each view, with Ford and 4,999 other symbols on the list.
-async function editingScene(title, steps) {
-  console.log(title);
-  const others = Array.from({ length: 4_999 }, (_, i) => symbol(`Other${i}`, `O${i}`));
-  await setSymbols([symbol("Ford", "F"), ...others]);
-  const browser = new Browser((path, options) => sleep(30).then(() => get(path, options)), 1);
-  const tabs = await Promise.all(["/", "/?security=F", "/?watchlist=true"].map((path) => openTab(browser, false, path)));
-  await until("each tab is live", () => tabs.every((tab) => tab.connection.textContent === "Live"), 3_000);
-  await steps(tabs);
-  for (const tab of tabs) tab.crash();
-}
+// In the scenes below the desk edits its list, which begins with Ford and 4,999 other symbols. Ann has
+// a tab of each view, and her requests each take 30 ms longer.
+const deskEditing = {
+  paths: ["/", "/?security=F", "/?watchlist=true"],
+  latency: 30,
+  async given() {
+    await setSymbols([symbol("Ford", "F"), ...Array.from({ length: 4_999 }, (_, i) => symbol(`Other${i}`, `O${i}`))]);
+    await uploadLines(["Ford gains"]);
+    await signInAsAnn();
+    await watch("F", "GM");
+  },
+};
 
 // Calls `step` again and again, with a pause after each call, for as long as `work` takes.
 async function repeatDuring(step, pause, work) {
@@ -499,14 +489,17 @@ const edits = {
 };
 
 for (const [what, edit] of Object.entries(edits)) {
-  await editingScene(`a headline reaches each view while the desk ${what}`, async (tabs) => {
+  await scene(`a headline reaches each view while the desk ${what}`, deskEditing, async (...views) => {
+    const tabs = views.flat();
     await repeatDuring(edit, 20, () => sleep(1_000).then(() => expectNewsToReach(tabs)));
     await expectMarksOfReload(tabs[2]);
   });
 }
 
 // A tab needs nothing but `/rows` for its headlines, so what becomes of its other requests can't matter.
-await editingScene("no mix of changes to the list, and of trouble with the marks, holds a headline back", async (tabs) => {
+await scene("no mix of changes to the list, and of trouble with the marks, holds a headline back", deskEditing, async (...views) => {
+  const tabs = views.flat();
+  const below = seededRandom();
   const changes = [
     (i) => addSymbol(`N${i}`, ["F", "GM", "N"][below(3)]),
     () => addSymbol("GM", "GM").then(() => removeSymbol("GM")),
@@ -534,11 +527,11 @@ await editingScene("no mix of changes to the list, and of trouble with the marks
   await expectWatching([tabs[2]], ["F", "GM"], tabs[2].headlines(), 5_000);
 });
 
-await editingScene("the marks follow the list while headlines keep coming", async (tabs) => {
+await scene("the marks follow the list while headlines keep coming", deskEditing, async (_all, _ford, [watchlist]) => {
   await repeatDuring(() => upload(1, "Ford "), 0, async () => {
     for (const change of [() => addSymbol("GM", "GM"), () => removeSymbol("GM")]) {
       await sleep(200).then(change);
-      await expectMarksOfReload(tabs[2]);
+      await expectMarksOfReload(watchlist);
     }
   });
 });
