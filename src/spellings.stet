@@ -192,6 +192,12 @@ fn Spellings.contenders(self, text: Text) -> Namesakes? {
     }
   }
 
+  claim if result is some(namesakes) and namesakes.first_unmarked is some(i) {
+    i < @symbols.size
+      and is_name_of(@symbols, @symbols[i], text.char_list())
+      and not @symbols[i].common_word
+  }
+
   proof looked_up(@alike, @symbols, plain_names_of(@symbols), text)
   proof looked_up(@in_capitals, @symbols, capital_names_of(@symbols), text)
   @alike.get(text) else @in_capitals.get(text)
@@ -243,8 +249,6 @@ fn Spellings.needs_cashtag(self, text: Text) -> Bool {
     if is_name_of(@symbols, symbol, text.char_list()) { symbol.common_word }
   }
 
-  proof looked_up(@alike, @symbols, plain_names_of(@symbols), text)
-  proof looked_up(@in_capitals, @symbols, capital_names_of(@symbols), text)
   @contenders(text)?.first_unmarked is none
 }
 
@@ -253,10 +257,7 @@ proof fn key_is_a_name(list: Spellings, text: Text) {
   require list.alike.has(text) or list.in_capitals.has(text)
   claim any symbol in list.symbols { is_name_of(list.symbols, symbol, text.char_list()) }
 
-  if not list.alike.has(text) {
-    looked_up(list.alike, list.symbols, plain_names_of(list.symbols), text)
-    prove not is_common_word(list.symbols, text.char_list())
-  }
+  if not list.alike.has(text) { prove not is_common_word(list.symbols, text.char_list()) }
 }
 
 // Each is listed once, so that the search costs no more for a name with thousands of spellings.
